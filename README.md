@@ -1,0 +1,3 @@
+# Ship and Shore Board
+
+A discussion board that runs once aboard a research vessel and once ashore. See SPEC.md.

@@ -1,0 +1,67 @@
+// A discussion board that runs once aboard a ship and once ashore. NOTES.md lists what must always
+// hold, and README.md says what checks each of those rules.
+import cores
+import settings
+import system
+import server/auth
+import server/config
+import server/http
+import server/members
+import server/rules
+import server/saved_state
+import ./accounts
+import ./post { Side }
+import ./state { database }
+import ./threads
+
+const operator_role = 1
+
+fn add_routes(edit router: http.Router<Text>) {
+  accounts.add_routes(edit router)
+  threads.add_routes(edit router)
+  router.health("/healthz", () => true)
+}
+
+fn sign_in(request: http.SignInRequest) -> auth.SignIn<Text> {
+  members.identify_caller(request, database.members())
+}
+
+// Data that was started as the other side would give out ids that are already in use.
+fn claim_side(side: Side) {
+  if database.state().side is none {
+    database.change(rules.no_caller(), (state, _) => { state.side = side })
+  }
+
+  if database.state().side != side {
+    fail settings.invalid("SIDE", "this data folder belongs to the other side")
+  }
+}
+
+fn main() {
+  system.private_file_modes()  // so that this machine's other users can't read what it saves
+  host = settings.host("HOST") else "127.0.0.1"
+  port = settings.port("PORT") else 8080
+  side =
+    settings.choice("SIDE", Side.all) else fail settings.invalid("SIDE", "set it to ship or shore")
+
+  // The longest post fits, even if JSON escapes each of its bytes.
+  http_config = http.Config { max_body: 131_072, staff_role: operator_role, logged_params: ["id"] }
+
+  // Check the settings first, since opening the data may upgrade it, and that can't be undone.
+  http_config.validate(host)
+  with saved_state.Store = database.open() {
+    claim_side(side)
+    members.add_admin_from_env("OPERATOR_NAME", "OPERATOR_PASSWORD", database, operator_role)
+    cores.each(config.core_count(port), _ => {
+      http.serve(
+        host,
+        port,
+        http_config,
+        sign_in,
+        http.coded_errors,
+        add_routes,
+        store: database.upkeep(),
+      )
+    })
+  }
+}

@@ -1,0 +1,40 @@
+// A post, as both sides know it. Nothing in one changes once it's written.
+import json { Json }
+
+pub type Side = ship | shore
+
+pub fn Side.other(self) -> Side {
+  match self {
+    :ship => :shore
+    :shore => :ship
+  }
+}
+
+// A side's first posts, from number 1 on. The limit only keeps sums in range.
+pub type Count = Int where 0 <= it <= 1_000_000_000_000
+pub type Number = Int where 1 <= it <= 1_000_000_000_000
+
+// Each side numbers its own posts, across all threads. It's written as "ship-12".
+pub data PostId { side: Side, number: Number }
+
+pub PostId is Shown {
+  fn text(self) -> Text { "{@side.name}-{@number}" }
+}
+
+pub PostId is FromText {
+  misfit = "must be a post's id, such as ship-12"
+
+  fn read(text: Str) -> PostId? {
+    (side, number) = text.cut('-')
+    PostId { side: try Side.from_name(side), number: try Number.of(try (try number).to_int()) }
+  }
+}
+
+pub type Title = Text
+  where not it.is_blank() and it.char_count() <= 200, "must have 1 to 200 characters"
+
+pub type Body = Text where not it.is_blank() and it.size <= 20_000, "must have 1 to 20,000 bytes"
+
+pub data Post { id: PostId, title: Title, author: Text, written_at: Moment, text: Body }
+
+pub Post is Json
