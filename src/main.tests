@@ -19,6 +19,11 @@ fn log_in(name: Str) -> TestClient {
   as_user(name).with_login(anonymous().post("/login", credentials(name)))
 }
 
+fn add_member(operator: TestClient, name: Str) -> TestClient {
+  expect operator.post("/members", credentials(name)).status() == 201
+  log_in(name)
+}
+
 fn new_thread(title: Str) -> Text {
   json.object().put("title", title).put("text", "Hello").finish()
 }
@@ -72,5 +77,48 @@ test "whatever fails, an accepted post keeps its id and a retry doesn't post it 
     }
 
     expect ids.sorted() == ["ship-1", "ship-2", "ship-3"]
+  })
+}
+
+test "only the operator adds members, shuts them out and lets them back in" with scenarios {
+  with_ship(() => {
+    radio = log_in("radio")
+    ann = add_member(radio, "ann")
+    reset = `{"password":"ann-password"}`
+    expect anonymous().post("/members", credentials("bo")).status() == 401
+    expect ann.post("/members", credentials("bo")).status() == 403
+    expect ann.delete("/members/radio").status() == 403
+    expect ann.put("/members/radio/password", reset).status() == 403
+    expect radio.delete("/members/radio").status() == 403
+    expect radio.delete("/members/nobody").status() == 404
+
+    expect radio.delete("/members/ann").status() == 204
+    expect ann.post("/threads", new_thread("Ice")).status() == 401
+    expect radio.post("/members", credentials("ann")).status() == 409
+
+    expect radio.put("/members/ann/password", reset).status() == 204
+    expect open_thread(log_in("ann"), "Ice") == "ship-1"
+  })
+}
+
+test "a member changes their own password" with scenarios {
+  with_ship(() => {
+    ann = add_member(log_in("radio"), "ann")
+    expect ann.post("/password", `{"password":"a guess","new_password":"only mine now"}`).status()
+      == 403
+    expect ann.post("/password", `{"password":"ann-password","new_password":"only mine now"}`)
+        .status()
+      == 200
+    expect anonymous().post("/login", credentials("ann")).status() == 401
+    expect anonymous().post("/login", `{"name":"ann","password":"only mine now"}`).status() == 200
+  })
+}
+
+test "a member whose name is an address can be shut out too" with scenarios {
+  with_ship(() => {
+    radio = log_in("radio")
+    bo = add_member(radio, "bo@example.com")
+    expect radio.delete("/members/bo@example.com").status() == 204
+    expect bo.post("/threads", new_thread("Ice")).status() == 401
   })
 }
