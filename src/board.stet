@@ -1,6 +1,6 @@
 // The posts that readers can see.
 import server/store
-import ./post { Count, Post, PostId, Side }
+import ./post { Body, Count, Post, PostId, Side, Subject }
 
 // A count for each side.
 pub data Counts { ship: Count = 0, shore: Count = 0 }
@@ -24,9 +24,18 @@ pub type Key = (Text, Int)
 
 pub fn key(id: PostId) -> Key { (id.side.name, id.number) }
 
+// A thread goes by the id of the post that opened it.
+pub data Entry { thread: PostId, post: Post }
+
+pub data EntryIndexes { in_thread: store.Index<(Key, Text, Int)> }
+
+pub EntryIndexes is store.Indexes<Key, Entry> {
+  fn add_keys(edit self, id: Key, entry: Entry) { @in_thread.add((key(entry.thread), id.0, id.1)) }
+}
+
 // The board has each side's posts from number 1 to its count in `shown`, and no others.
 pub type Board {
-  pub readonly posts: store.Table<Key, Post> = store.Table(),
+  pub readonly posts: store.Table<Key, Entry, store.InMemory, EntryIndexes> = store.Table(),
   pub readonly shown: Counts = Counts {},
 }
 
@@ -34,11 +43,44 @@ pub Board is store.Tables
 
 pub fn Board.new() -> Board { Board {} }
 
+pub fn Board.has(self, id: PostId) -> Bool { id.number <= @shown.of(id.side) }
+
+// Returns a post that's known to be on the board.
+pub fn Board.entry(self, id: PostId) -> Entry {
+  @posts.get(key(id)) else panic("the board has every post up to its counts")
+}
+
 pub fn Board.next_id(self, side: Side) -> PostId { PostId { side, number: @shown.of(side) + 1 } }
 
+// Returns whether the post is its side's next, and all its predecessors are on the board.
+pub fn Board.is_ready_for(self, post: Post) -> Bool {
+  PostId { side, number } = post.id
+  if number != @shown.of(side) + 1 or post.seen > @shown.of(side.other()) { return false }
+
+  // A side never sees less than it did before, and `Post.place` relies on that.
+  number == 1 or @entry(PostId { side, number: number - 1 }).post.seen <= post.seen
+}
+
 pub fn Board.show(edit self, take post: Post) {
-  require post.id == @next_id(post.id.side)
+  require @is_ready_for(post)
+
+  thread = match post.subject {
+    :title(_) => post.id
+    :reply_to(parent) => @entry(parent).thread
+  }
 
   @shown.set(post.id.side, post.id.number)
-  @posts.insert(key(post.id), post)
+  @posts.insert(key(post.id), Entry { thread, post })
+}
+
+// What a member has written, before it has a place on the board.
+pub data Draft { subject: Subject, author: Text, written_at: Moment, text: Body }
+
+// Returns none if the draft answers a post that isn't on the board.
+pub fn Board.write(edit self, here: Side, draft: Draft) -> PostId? {
+  Draft { subject, author, written_at, text } = draft
+  if subject is :reply_to(parent) and not @has(parent) { return none }
+  id = @next_id(here)
+  @show(Post { id, seen: @shown.of(here.other()), subject, author, written_at, text })
+  id
 }

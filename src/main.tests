@@ -33,6 +33,19 @@ fn open_thread(author: TestClient, title: Str) -> Text {
   author.post("/threads", new_thread(title)).text_at("id")
 }
 
+fn send_reply(author: TestClient, to: Str, text: Str) -> Reply {
+  author.post("/posts/{to}/replies", json.object().put("text", text).finish())
+}
+
+// Returns the reply's id.
+fn reply(author: TestClient, to: Str) -> Text { send_reply(author, to, "Yes").text_at("id") }
+
+// Returns one field of each item in a list, as JSON, with spaces between them and no quotes.
+fn column(page: Reply, list: Str, field: Str) -> Text {
+  cells = List.filled_by(page.int_at("{list}.size"), i => page.json_at("{list}.{i}.{field}"))
+  cells.join(" ").replace(`"`, "")
+}
+
 test "posts are numbered in order, across a crash" with scenarios {
   with_ship(() => {
     radio = log_in("radio")
@@ -120,5 +133,42 @@ test "a member whose name is an address can be shut out too" with scenarios {
     bo = add_member(radio, "bo@example.com")
     expect radio.delete("/members/bo@example.com").status() == 204
     expect bo.post("/threads", new_thread("Ice")).status() == 401
+  })
+}
+
+test "a thread has its replies in order, a page at a time" with scenarios {
+  with_ship(() => {
+    radio = log_in("radio")
+    ann = add_member(radio, "ann")
+    (ice, krill) = (open_thread(radio, "Ice"), open_thread(radio, "Krill"))
+    first = reply(ann, ice)
+    _ = reply(ann, krill)
+    _ = reply(radio, first)
+
+    whole = ann.get("/threads/{ice}")
+    expect whole.text_at("title") == "Ice" and whole.json_at("more") == "false"
+    expect column(whole, "posts", "id") == "ship-1 ship-3 ship-5"
+    expect column(whole, "posts", "reply_to") == "null ship-1 ship-3"
+    expect column(whole, "posts", "author") == "radio ann radio"
+
+    page = ann.get("/threads/{ice}?limit=2")
+    expect column(page, "posts", "id") == "ship-1 ship-3" and page.json_at("more") == "true"
+    rest = ann.get("/threads/{ice}?limit=1&after={page.text_at("bookmark")}")
+    expect column(rest, "posts", "id") == "ship-5" and rest.json_at("more") == "false"
+  })
+}
+
+test "only what's on the board can be read or answered, and only by members" with scenarios {
+  with_ship(() => {
+    radio = log_in("radio")
+    answer = reply(radio, open_thread(radio, "Ice"))
+    for id in ["ship-3", "shore-1", "ship-0", "ship", "moon-1", "ship-99999999999999999999"] {
+      expect send_reply(radio, id, "Yes").status() == 404
+      expect radio.get("/threads/{id}").status() == 404
+    }
+
+    expect radio.get("/threads/{answer}").status() == 404
+    expect radio.get("/threads/ship-1?after=nonsense").status() == 400
+    expect anonymous().get("/threads/ship-1").status() == 401
   })
 }

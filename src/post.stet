@@ -35,6 +35,31 @@ pub type Title = Text
 
 pub type Body = Text where not it.is_blank() and it.size <= 20_000, "must have 1 to 20,000 bytes"
 
-pub data Post { id: PostId, title: Title, author: Text, written_at: Moment, text: Body }
+// A post either opens a thread or answers another post.
+pub type Subject = title(Title) | reply_to(PostId)
+
+// Its author could see all the earlier posts of their own side, and the first `seen` of the other
+// side's. Those are its predecessors.
+pub data Post {
+  id: PostId,
+  seen: Count,
+  subject: Subject,
+  author: Text,
+  written_at: Moment,  // This is only shown. The two clocks may disagree, so nothing goes by it.
+  text: Body,
+} where answers_a_predecessor(id, seen, subject)
 
 pub Post is Json
+
+fn answers_a_predecessor(id: PostId, seen: Count, subject: Subject) -> Bool {
+  :reply_to(parent) = subject else return true
+  if parent.side == id.side { parent.number < id.number } else { parent.number <= seen }
+}
+
+// Threads are shown in this order. A post has more predecessors than any one of them has, so it
+// comes after them all, and both sides work that out from the post alone.
+pub type Place = (Int, Int)
+
+pub fn Post.place(self) -> Place {
+  (@id.number - 1 + @seen, if @id.side is :ship { 0 } else { 1 })
+}

@@ -2,7 +2,7 @@
 import server/saved_state { Tx }
 import server/store
 import ./board { Board }
-import ./post { Side }
+import ./post { Post, Side }
 
 pub type State {
   pub side: Side? = none,  // This is set at the first start, before any request.
@@ -26,5 +26,17 @@ pub State is saved_state.Stored {
 
     posts_stay = board.posts.all_old_rows(before.board.posts, _ => false)
     tx.guard_rule("a post is never changed or removed", posts_stay)
+
+    in_order = board.posts.all_changes(before.board.posts, (_, _, added) => {
+      if added is some(entry) { has_predecessors(board, entry.post) } else { true }
+    })
+
+    tx.guard_rule("a post appears only with its predecessors", in_order)
   }
+}
+
+// This looks for the latest predecessor from each side, which came with its own in turn.
+fn has_predecessors(board: Board, post: Post) -> Bool {
+  (post.id.number == 1 or board.posts.has((post.id.side.name, post.id.number - 1)))
+    and (post.seen == 0 or board.posts.has((post.id.side.other().name, post.seen)))
 }

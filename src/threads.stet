@@ -1,27 +1,88 @@
 // The routes that members write and read with.
+import error
 import json { Json }
 import server/http { Created, Reply, Request, Response, SignedIn }
 import server/verbs { Verbs }
-import ./post { Body, Post, PostId, Title }
-import ./state { database }
+import ./board { Draft, key }
+import ./post { Body, Post, PostId, Side, Subject, Title }
+import ./reading { Bookmark, PageSize }
+import ./state { database, State }
 
-pub fn add_routes(edit router: http.Router<Text>) { router.write("POST /threads", start_thread) }
+pub fn add_routes(edit router: http.Router<Text>) {
+  router.write("POST /threads", start_thread)
+  router.write("POST /posts/:id/replies", reply)
+  router.read("GET /threads/:id", show_thread)
+}
+
+// ## Writing
 
 data NewThread is Json { title: Title, text: Body }
-data Posted is Json { id: PostId }
+data NewReply is Json { text: Body }
+data Posted is Json { id: PostId, thread: PostId }
 
 fn start_thread(caller: SignedIn<Text>, request: Request, new: NewThread) -> Response {
+  publish(caller, request, :title(new.title), new.text)
+}
+
+fn reply(caller: SignedIn<Text>, request: Request, id: PostId, new: NewReply) -> Response {
+  publish(caller, request, :reply_to(id), new.text)
+}
+
+fn publish(caller: SignedIn<Text>, request: Request, subject: Subject, text: Body) -> Response {
   database.write(request, caller, (state, tx) => {
     author = tx.members.get(tx.user_id) else panic("members are never removed")
-    id = state.board.next_id(state.here())
-    state.board.show(Post {
-      id,
-      title: new.title,
-      author: author.name,
-      written_at: tx.now,
-      text: new.text,
-    })
+    draft = Draft { subject, author: author.name, written_at: tx.now, text }
+    id = error.found(state.board.write(state.here(), draft))
+    Created(Posted { id, thread: state.board.entry(id).thread }).respond()
+  })
+}
 
-    Created(Posted { id }).respond()
+// ## Reading a thread
+
+data ThreadQuery is http.Query { after: Bookmark = Bookmark {}, limit: PageSize = 50 }
+
+data PostView {
+  id: PostId,
+  reply_to: PostId?,
+  side: Side,
+  author: Text,
+  written_at: Moment,
+  text: Text,
+}
+
+PostView is Json { writes_null = true }
+
+data ThreadView is Json {
+  id: PostId,
+  title: Text,
+  posts: List<PostView>,
+  bookmark: Bookmark,
+  more: Bool,
+}
+
+// Fails with 404 unless that post opens a thread.
+fn title_of(state: State, id: PostId) -> Title {
+  entry = error.found(state.board.posts.get(key(id)))
+  :title(title) = entry.post.subject else fail error.not_found()
+  title
+}
+
+fn view_of(post: Post) -> PostView {
+  PostView {
+    id: post.id,
+    reply_to: if post.subject is :reply_to(parent) { parent } else { none },
+    side: post.id.side,
+    author: post.author,
+    written_at: post.written_at,
+    text: post.text,
+  }
+}
+
+fn show_thread(_: SignedIn<Text>, request: Request, id: PostId, query: ThreadQuery) -> ThreadView {
+  database.read(request, state => {
+    title = title_of(state, id)
+    page = reading.page(state.board, id, query.after, query.limit)
+    posts = page.posts.map(post => view_of(post))
+    ThreadView { id, title, posts, bookmark: page.bookmark, more: page.has_more }
   })
 }

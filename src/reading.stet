@@ -1,0 +1,43 @@
+// Reading a thread, a page at a time.
+import ./board { Board, Counts, key }
+import ./post { Count, Post, PostId, Side }
+
+// How far someone has got in a thread. It has a number for each side, because a late arrival can
+// sort before what they've read, but it always comes after the last post from its own side. It's
+// written as "12.7", with the ship's number first.
+pub data Bookmark { through: Counts = Counts {} }
+
+pub Bookmark is Shown {
+  fn text(self) -> Text { "{@through.ship}.{@through.shore}" }
+}
+
+pub Bookmark is FromText {
+  misfit = "must be a bookmark, such as 12.7"
+
+  fn read(text: Str) -> Bookmark? {
+    (ship, shore) = text.cut('.')
+    Bookmark { through: Counts { ship: try read_count(ship), shore: try read_count(try shore) } }
+  }
+}
+
+fn read_count(text: Str) -> Count? { Count.of(try text.to_int()) }
+
+pub type PageSize = Int where 1 <= it <= 200
+
+pub data Page { posts: List<Post> = [], bookmark: Bookmark, has_more: Bool = false }
+
+// Returns the thread's first posts that the bookmark doesn't cover.
+pub fn page(board: Board, thread: PostId, after: Bookmark, limit: PageSize) -> Page {
+  ship = posts_after(board, thread, :ship, after.through.ship, limit + 1)
+  shore = posts_after(board, thread, :shore, after.through.shore, limit + 1)
+  var posts = (ship + shore).sorted_by(post => post.place()), bookmark = after
+  has_more = posts.size > limit
+  posts.truncate(limit)
+  for post in posts { bookmark.through.set(post.id.side, post.id.number) }
+  Page { posts, bookmark, has_more }
+}
+
+fn posts_after(board: Board, thread: PostId, side: Side, number: Count, limit: Int) -> List<Post> {
+  rows = board.posts.all_by(it => it.in_thread).under((key(thread), side.name))
+  rows.after((key(thread), side.name, number)).limit(limit).map(row => row.value().post)
+}
