@@ -1,6 +1,6 @@
 // The posts that readers can see.
 import server/store
-import ./post { Body, Count, Post, PostId, Side, Subject }
+import ./post { Body, Count, Place, Post, PostId, Side, Subject, Title }
 
 // A count for each side.
 pub data Counts { ship: Count = 0, shore: Count = 0 }
@@ -33,9 +33,19 @@ pub EntryIndexes is store.Indexes<Key, Entry> {
   fn add_keys(edit self, id: Key, entry: Entry) { @in_thread.add((key(entry.thread), id.0, id.1)) }
 }
 
+// `latest` is the place of the thread's last post.
+pub data Thread { title: Title, latest: Place }
+
+pub data ThreadIndexes { latest: store.Index<Place> }
+
+pub ThreadIndexes is store.Indexes<Key, Thread> {
+  fn add_keys(edit self, _id: Key, thread: Thread) { @latest.add(thread.latest) }
+}
+
 // The board has each side's posts from number 1 to its count in `shown`, and no others.
 pub type Board {
   pub readonly posts: store.Table<Key, Entry, store.InMemory, EntryIndexes> = store.Table(),
+  pub readonly threads: store.Table<Key, Thread, store.InMemory, ThreadIndexes> = store.Table(),
   pub readonly shown: Counts = Counts {},
 }
 
@@ -65,8 +75,19 @@ pub fn Board.show(edit self, take post: Post) {
   require @is_ready_for(post)
 
   thread = match post.subject {
-    :title(_) => post.id
-    :reply_to(parent) => @entry(parent).thread
+    :title(title) => {
+      @threads.insert(key(post.id), Thread { title, latest: post.place() })
+      post.id
+    }
+    :reply_to(parent) => {
+      opening = @entry(parent).thread
+      is_found = @threads.update(key(opening), row => {
+        if row.latest < post.place() { row.latest = post.place() }
+      })
+
+      if not is_found { panic("every post's thread is on the board") }
+      opening
+    }
   }
 
   @shown.set(post.id.side, post.id.number)

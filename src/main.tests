@@ -172,3 +172,19 @@ test "only what's on the board can be read or answered, and only by members" wit
     expect anonymous().get("/threads/ship-1").status() == 401
   })
 }
+
+test "threads are listed by their last post, a page at a time" with scenarios {
+  with_ship(() => {
+    radio = log_in("radio")
+    expect radio.get("/threads").body == `{"threads":[],"next":null}`
+    ids = ["Ice", "Krill", "Whales"].map(title => open_thread(radio, title))
+    _ = reply(radio, ids[0])
+
+    page = radio.get("/threads?limit=2")
+    expect column(page, "threads", "title") == "Ice Whales"
+    expect column(page, "threads", "posts") == "2 1"
+    rest = radio.get("/threads?limit=2&from={page.text_at("next")}")
+    expect column(rest, "threads", "title") == "Krill" and rest.json_at("next") == "null"
+    expect anonymous().get("/threads").status() == 401
+  })
+}

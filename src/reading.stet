@@ -41,3 +41,9 @@ fn posts_after(board: Board, thread: PostId, side: Side, number: Count, limit: I
   rows = board.posts.all_by(it => it.in_thread).under((key(thread), side.name))
   rows.after((key(thread), side.name, number)).limit(limit).map(row => row.value().post)
 }
+
+pub fn post_count(board: Board, thread: PostId) -> Int {
+  Side.all.sum(
+    side => board.posts.all_by(it => it.in_thread).under((key(thread), side.name)).count()
+  )
+}

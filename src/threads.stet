@@ -6,11 +6,12 @@ import server/verbs { Verbs }
 import ./board { Draft, key }
 import ./post { Body, Post, PostId, Side, Subject, Title }
 import ./reading { Bookmark, PageSize }
-import ./state { database, State }
+import ./state { database }
 
 pub fn add_routes(edit router: http.Router<Text>) {
   router.write("POST /threads", start_thread)
   router.write("POST /posts/:id/replies", reply)
+  router.read("GET /threads", list_threads)
   router.read("GET /threads/:id", show_thread)
 }
 
@@ -60,13 +61,6 @@ data ThreadView is Json {
   more: Bool,
 }
 
-// Fails with 404 unless that post opens a thread.
-fn title_of(state: State, id: PostId) -> Title {
-  entry = error.found(state.board.posts.get(key(id)))
-  :title(title) = entry.post.subject else fail error.not_found()
-  title
-}
-
 fn view_of(post: Post) -> PostView {
   PostView {
     id: post.id,
@@ -80,9 +74,31 @@ fn view_of(post: Post) -> PostView {
 
 fn show_thread(_: SignedIn<Text>, request: Request, id: PostId, query: ThreadQuery) -> ThreadView {
   database.read(request, state => {
-    title = title_of(state, id)
+    title = error.found(state.board.threads.get(key(id))).title
     page = reading.page(state.board, id, query.after, query.limit)
     posts = page.posts.map(post => view_of(post))
     ThreadView { id, title, posts, bookmark: page.bookmark, more: page.has_more }
+  })
+}
+
+// ## Listing threads
+
+data ListQuery is http.Query { from: Text = "", limit: PageSize = 50 }
+
+data Summary { id: PostId, title: Text, side: Side, author: Text, posts: Int }
+data ThreadList { threads: List<Summary>, next: Text? }
+ThreadList is Json { writes_null = true }
+
+fn list_threads(_: SignedIn<Text>, request: Request, query: ListQuery) -> ThreadList {
+  database.read(request, state => {
+    rows = state.board.threads.all_by(it => it.latest).reversed()
+    page = rows.page(query.from, query.limit, (thread_key, thread) => {
+      opening = state.board.posts.get(thread_key) else panic("a thread has its first post")
+      Post { id, author, .. } = opening.post
+      posts = reading.post_count(state.board, id)
+      Summary { id, title: thread.title, side: id.side, author, posts }
+    })
+
+    ThreadList { threads: page.items, next: page.next }
   })
 }
