@@ -1,12 +1,14 @@
 // The stored data, and the rules that every change to it has to follow.
 import server/saved_state { Tx }
 import server/store
-import ./board { Board }
+import ./board { Board, key }
+import ./link { Link }
 import ./post { Post, Side }
 
 pub type State {
   pub side: Side? = none,  // This is set at the first start, before any request.
   pub board: Board = Board.new(),
+  pub link: Link = Link.new(),
 }
 
 pub State is store.Tables
@@ -20,7 +22,7 @@ pub State is saved_state.Stored {
 
   fn rules(before: State, after: State, edit tx: Tx) {
     // A new field won't compile until it's listed here.
-    State { side, board } = after
+    State { side, board, link } = after
 
     tx.guard_rule("a copy never changes sides", before.side is none or side == before.side)
 
@@ -32,6 +34,12 @@ pub State is saved_state.Stored {
     })
 
     tx.guard_rule("a post appears only with its predecessors", in_order)
+
+    none_dropped = link.held.all_changes(before.link.held, (_, was, _) => {
+      if was is some(post) { board.posts.get(key(post.id))?.post == post } else { true }
+    })
+
+    tx.guard_rule("a held post leaves the hold only for the board", none_dropped)
   }
 }
 

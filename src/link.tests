@@ -1,0 +1,50 @@
+import ./reading { Bookmark }
+import ./state { State }
+import ./voyage { new_side, numbers_in, pack, unpack, write }
+
+fn thread_ids(state: State, thread: PostId) -> Text {
+  reading.page(state.board, thread, Bookmark {}, 200).posts.map(post => "{post.id}").join(" ")
+}
+
+test "a post waits for its side's earlier posts, even those in another thread" {
+  var ship = new_side(:ship), shore = new_side(:shore)
+  _ = write(edit ship, :title("Ice"))
+  first = pack(edit ship)
+  krill = write(edit ship, :title("Krill"))
+  second = pack(edit ship)
+
+  expect unpack(edit shore, second) == 0 and not shore.board.has(krill)
+  expect unpack(edit shore, second) == 0 and shore.link.held.size() == 1
+  expect unpack(edit shore, first) == 2 and shore.link.held.size() == 0
+  expect unpack(edit shore, first) == 0 and shore.link.held.size() == 0
+}
+
+test "both sides put replies that were written apart in the same order" {
+  var ship = new_side(:ship), shore = new_side(:shore)
+  ice = write(edit shore, :title("Ice"))
+  _ = unpack(edit ship, pack(edit shore))
+  _ = write(edit shore, :reply_to(write(edit shore, :reply_to(ice))))
+  _ = write(edit ship, :reply_to(ice))
+  _ = unpack(edit ship, pack(edit shore))
+  _ = write(edit ship, :reply_to(ice))
+  _ = unpack(edit shore, pack(edit ship))
+
+  for state in [ship, shore] {
+    expect thread_ids(state, ice) == "shore-1 ship-1 shore-2 shore-3 ship-2"
+  }
+}
+
+test "a side refuses its own bundle" {
+  var ship = new_side(:ship)
+  bundle = pack(edit ship)
+  expect unpack(edit ship, bundle) fails Refusal.own_bundle
+}
+
+test "what doesn't fit in a bundle goes in the next" {
+  var ship = new_side(:ship)
+  for _ in 0..4 { _ = write(edit ship, :title("Ice")) }
+  expect numbers_in(pack(edit ship, 2)) == [1, 2] and ship.link.due_count(ship.board, :ship) == 2
+  expect numbers_in(ship.link.make_bundle(ship.board, :ship, Room { bytes: 1 })) == [3]
+  expect numbers_in(pack(edit ship)) == [4]
+  expect numbers_in(pack(edit ship)) == []
+}

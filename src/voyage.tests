@@ -1,0 +1,26 @@
+// A side's stored data with no server around it, for the tests of the exchange.
+import ./board { Draft }
+import ./bundle { Bundle }
+import ./link { Room }
+import ./post { PostId, Side, Subject }
+import ./state { State }
+
+pub fn new_side(side: Side) -> State { State { side } }
+
+pub fn write(edit state: State, subject: Subject, author: Str = "ann") -> PostId {
+  draft = Draft { subject, author, written_at: Moment.epoch(), text: "Hello" }
+  state.board.write(state.here(), draft) else panic("the parent isn't on the board")
+}
+
+pub fn pack(edit state: State, max_posts: Int = 1_000) -> Bundle {
+  state.link.make_bundle(state.board, state.here(), Room { posts: max_posts })
+}
+
+// Returns how many posts appeared.
+pub fn unpack(edit state: State, bundle: Bundle) -> Int {
+  here = state.here()
+  _ = state.link.receive(state.board, here, bundle)
+  state.link.release(edit state.board, here, 1_000)
+}
+
+pub fn numbers_in(bundle: Bundle) -> List<Int> { bundle.posts.map(post => Int(post.id.number)) }
