@@ -10,7 +10,9 @@ import server/members
 import server/rules
 import server/saved_state
 import ./accounts
+import ./exchange
 import ./post { Side }
+import ./seal
 import ./state { database }
 import ./threads
 
@@ -18,6 +20,7 @@ const operator_role = 1
 
 fn add_routes(edit router: http.Router<Text>) {
   accounts.add_routes(edit router)
+  exchange.add_routes(edit router)
   threads.add_routes(edit router)
   router.health("/healthz", () => true)
 }
@@ -49,8 +52,10 @@ fn main() {
 
   // Check the settings first, since opening the data may upgrade it, and that can't be undone.
   http_config.validate(host)
+  seal.check_key()
   with saved_state.Store = database.open() {
     claim_side(side)
+    _ = exchange.release_rest()
     members.add_admin_from_env("OPERATOR_NAME", "OPERATOR_PASSWORD", database, operator_role)
     cores.each(config.core_count(port), _ => {
       http.serve(

@@ -1,49 +1,8 @@
-// These tests run the real server on a simulated network, disk and clock.
-import json
+// These tests run the ship's real server on a simulated network, disk and clock.
 import tasks
-import server/scenarios { Reply, TestClient, anonymous, as_user, kill, start }
-
-const ship_settings: [Str] = [
-  "SIDE=ship",
-  "OPERATOR_NAME=radio",
-  "OPERATOR_PASSWORD=radio-password",
-]
-
-fn with_ship(scene: fn()) { scenarios.run(main, settings: ship_settings, scene) }
-
-fn credentials(name: Str) -> Text {
-  json.object().put("name", name).put("password", "{name}-password").finish()
-}
-
-fn log_in(name: Str) -> TestClient {
-  as_user(name).with_login(anonymous().post("/login", credentials(name)))
-}
-
-fn add_member(operator: TestClient, name: Str) -> TestClient {
-  expect operator.post("/members", credentials(name)).status() == 201
-  log_in(name)
-}
-
-fn new_thread(title: Str) -> Text {
-  json.object().put("title", title).put("text", "Hello").finish()
-}
-
-// Returns the new thread's id.
-fn open_thread(author: TestClient, title: Str) -> Text {
-  author.post("/threads", new_thread(title)).text_at("id")
-}
-
-fn send_reply(author: TestClient, to: Str, text: Str) -> Reply {
-  author.post("/posts/{to}/replies", json.object().put("text", text).finish())
-}
-
-// Returns the reply's id.
-fn reply(author: TestClient, to: Str) -> Text { send_reply(author, to, "Yes").text_at("id") }
-
-// Returns one field of each item in a list, as JSON, with spaces between them and no quotes.
-fn column(page: Reply, list: Str, field: Str) -> Text {
-  cells = List.filled_by(page.int_at("{list}.size"), i => page.json_at("{list}.{i}.{field}"))
-  cells.join(" ").replace(`"`, "")
+import server/scenarios { Reply, TestClient, anonymous, kill, start }
+import ./crew {
+  add_member, column, credentials, log_in, new_thread, open_thread, reply, send_reply, with_ship,
 }
 
 test "posts are numbered in order, across a crash" with scenarios {

@@ -1,0 +1,68 @@
+// These tests run both servers, and carry bundles between them.
+import tasks
+import server/scenarios { anonymous }
+import ./crew {
+  add_member, carry, column, export_from, import_into, log_in, open_thread, reply, send_reply,
+  start_shore, with_ship,
+}
+
+with scenarios
+
+test "a reply that arrives first can't be read or answered until its question does" {
+  with_ship(() => {
+    (ship, shore) = (log_in("radio"), start_shore())
+    ice = open_thread(ship, "Ice")
+    question = export_from(ship)
+    answer = reply(ship, ice)
+    early = export_from(ship)
+
+    expect import_into(shore, early).body == `{"new":1,"duplicates":0,"appeared":0,"held":1}`
+    expect shore.get("/threads").int_at("threads.size") == 0
+    expect send_reply(shore, answer, "Yes").status() == 404
+
+    expect import_into(shore, question).body == `{"new":1,"duplicates":0,"appeared":2,"held":0}`
+    expect import_into(shore, early).body == `{"new":0,"duplicates":1,"appeared":0,"held":0}`
+    _ = reply(shore, answer)
+    expect carry(shore, ship) == 1
+    expect column(ship.get("/threads/{ice}"), "posts", "id") == "ship-1 ship-2 shore-1"
+    expect ship.get("/threads/{ice}").body == shore.get("/threads/{ice}").body
+  })
+}
+
+test "a bundle that's damaged, cut short or this side's own changes nothing" {
+  with_ship(() => {
+    (ship, shore) = (log_in("radio"), start_shore())
+    _ = open_thread(ship, "Ice")
+    bundle = export_from(ship)
+    for (file, code) in [
+      (bundle.replace("Hello", "Jello"), "bad_signature"),
+      (copy bundle[..bundle.size - 1], "not_a_bundle"),
+      (bundle.replace(`"format":1`, `"format":2`), "unknown_format"),
+      ("", "not_a_bundle"),
+    ] {
+      refused = import_into(shore, file)
+      expect refused.status() == 400 and refused.contains(code)
+    }
+
+    own = import_into(ship, bundle)
+    expect own.status() == 409 and own.contains("own_bundle")
+    expect import_into(shore, bundle).int_at("new") == 1
+  })
+}
+
+test "a bundle that has another voyage's key is refused" {
+  with_ship(() => {
+    (ship, shore) = (log_in("radio"), start_shore(key: "the-key-of-another-voyage"))
+    expect import_into(shore, export_from(ship)).contains("bad_signature")
+  })
+}
+
+test "only the operator exports and imports" {
+  with_ship(() => {
+    bundle = export_from(start_shore())
+    for (client, status) in [(anonymous(), 401), (add_member(log_in("radio"), "ann"), 403)] {
+      expect client.post("/bundles/export", "").status() == status
+      expect import_into(client, bundle).status() == status
+    }
+  })
+}

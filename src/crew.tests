@@ -1,0 +1,72 @@
+// What the scenes share: the two servers, and what people do with them.
+import json
+import server/scenarios { Reply, TestClient, anonymous, as_user, host, wait }
+import ./main
+
+const voyage_key = "the-key-of-this-voyage"
+const first_operator: [Str] = ["OPERATOR_NAME=radio", "OPERATOR_PASSWORD=radio-password"]
+
+pub fn with_ship(scene: fn()) {
+  key = "BUNDLE_KEY={voyage_key}"
+  scenarios.run(main.main, settings: first_operator + ["SIDE=ship", key], scene)
+}
+
+// Starts a second server on a machine of its own, and returns its operator.
+pub fn start_shore(key: Str = voyage_key) -> TestClient {
+  place = "SIDE=shore HOST=0.0.0.0 HOSTS=shore PORT=8090"
+  host("shore").start_service("{place} BUNDLE_KEY={key} {first_operator.join(" ")}")
+  wait(1s)
+  log_in("radio", at: "shore")
+}
+
+pub fn credentials(name: Str) -> Text {
+  json.object().put("name", name).put("password", "{name}-password").finish()
+}
+
+pub fn log_in(name: Str, at: Str = "127.0.0.1") -> TestClient {
+  as_user(name)
+    .with_host(at)
+    .with_login(anonymous().with_host(at).post("/login", credentials(name)))
+}
+
+pub fn add_member(operator: TestClient, name: Str) -> TestClient {
+  expect operator.post("/members", credentials(name)).status() == 201
+  log_in(name, at: operator.host)
+}
+
+pub fn new_thread(title: Str) -> Text {
+  json.object().put("title", title).put("text", "Hello").finish()
+}
+
+// Returns the new thread's id.
+pub fn open_thread(author: TestClient, title: Str) -> Text {
+  author.post("/threads", new_thread(title)).text_at("id")
+}
+
+pub fn send_reply(author: TestClient, to: Str, text: Str) -> Reply {
+  author.post("/posts/{to}/replies", json.object().put("text", text).finish())
+}
+
+// Returns the reply's id.
+pub fn reply(author: TestClient, to: Str) -> Text { send_reply(author, to, "Yes").text_at("id") }
+
+// Returns one field of each item in a list, as JSON, with spaces between them and no quotes.
+pub fn column(page: Reply, list: Str, field: Str) -> Text {
+  cells = List.filled_by(page.int_at("{list}.size"), i => page.json_at("{list}.{i}.{field}"))
+  cells.join(" ").replace(`"`, "")
+}
+
+pub fn export_from(operator: TestClient, options: Str = "") -> Text {
+  exported = operator.post("/bundles/export{options}", "")
+  expect exported.status() == 200
+  exported.body
+}
+
+pub fn import_into(operator: TestClient, bundle: Str) -> Reply {
+  operator.post("/bundles/import", bundle)
+}
+
+// Takes one bundle across, and returns how many posts appeared.
+pub fn carry(from: TestClient, to: TestClient) -> Int {
+  import_into(to, export_from(from)).int_at("appeared")
+}

@@ -1,0 +1,77 @@
+// The routes that the operator exports and imports with.
+import error
+import json { Json }
+import server/http { Response, Staff }
+import server/rules
+import server/verbs { Verbs }
+import ./link { Refusal }
+import ./seal
+import ./state { database }
+
+// Other writers wait for each change, so a long hold is released in several.
+const release_batch = 2_000
+
+pub fn add_routes(edit router: http.Router<Text>) {
+  // A full bundle is a little over 1 MB, and an import may release any number of held posts.
+  router.with(http.Options { max_body: 8 << 20, cpu: 5s, time_limit: 10m }, group => {
+    group.write("POST /bundles/export", export_bundle)
+    group.write("POST /bundles/import", import_bundle)
+  })
+}
+
+// If the response is lost, that's just a lost bundle, so this needs no idempotency key.
+fn export_bundle(caller: Staff<Text>) -> Response {
+  (bundle, due) = database.change(caller, (state, _) => {
+    here = state.here()
+    made = state.link.make_bundle(state.board, here)
+    (made, state.link.due_count(state.board, here))
+  })
+
+  http.json(200, seal.seal(bundle)).header("posts-left", "{due}")
+}
+
+data Imported is Json { new: Int, duplicates: Int, appeared: Int, held: Int }
+
+fn import_bundle(caller: Staff<Text>, file: http.Body) -> Imported {
+  bundle = seal.open(file.bytes)
+  (new, appeared) = database.change(caller, (state, _) => {
+    here = state.here()
+    new_count = state.link.receive(state.board, here, bundle) catch refusal {
+      fail explain(refusal)
+    }
+
+    (new_count, state.link.release(edit state.board, here, release_batch))
+  })
+
+  later = release_rest()
+  Imported {
+    new,
+    duplicates: bundle.posts.size - new,
+    appeared: appeared + later,
+    held: database.state().link.held.size(),
+  }
+}
+
+fn explain(refusal: Refusal) -> error.Error {
+  match refusal {
+    :own_bundle => error.conflict("this side made that bundle", code: "own_bundle")
+  }
+}
+
+// Shows every held post that's ready, and returns how many there were. Main calls this too, in case
+// the server stopped partway through an import.
+pub fn release_rest() -> Int {
+  var moved = 0
+  while has_ready_post() {
+    moved += database.change(rules.no_caller(), (state, _) => {
+      state.link.release(edit state.board, state.here(), release_batch)
+    })
+  }
+
+  moved
+}
+
+fn has_ready_post() -> Bool {
+  state = database.state()
+  state.link.next_ready(state.board, state.here()) is not none
+}
