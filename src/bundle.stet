@@ -1,7 +1,18 @@
 // What an operator carries from one side to the other.
 import json { Json }
-import ./post { Post, Side }
+import ./post { Count, Number, Post, Side }
+import ./spans { Span }
 
-pub data Bundle { from: Side, posts: List<Post> } where posts.all(post => post.id.side == from)
+// What the sender has of the receiver's posts. It knows of the first `heard_of`, shows the first
+// `shown`, and asks for those in between that it isn't holding.
+pub data Receipt { shown: Count, heard_of: Count, wanted: List<Span> }
+  where shown <= heard_of, wanted.all(span => shown < span.first and span.last <= heard_of)
+
+// `sent` is how many posts the sender has exported so far, in this bundle or earlier ones. So even
+// an empty bundle tells the receiver about a lost one.
+pub data Bundle { from: Side, number: Number, sent: Count, posts: List<Post>, receipt: Receipt }
+  where posts.all(
+    post => post.id.side == from and post.id.number <= sent and post.seen <= receipt.shown
+  )
 
 pub Bundle is Json

@@ -66,3 +66,33 @@ test "only the operator exports and imports" {
     }
   })
 }
+
+test "the next bundle asks for a gap, and the one after fills it" {
+  with_ship(() => {
+    (ship, shore) = (log_in("radio"), start_shore())
+    ice = open_thread(ship, "Ice")
+    _ = export_from(ship)
+    _ = reply(ship, ice)
+    expect carry(ship, shore) == 0
+    expect shore.get("/link").json_at("missing") == `[{"first":1,"last":1}]`
+
+    _ = carry(shore, ship)
+    expect ship.get("/link").int_at("to_send") == 1
+    expect carry(ship, shore) == 2
+    _ = carry(shore, ship)
+    expect ship.get("/link").body
+      == `{"side":"ship","written":2,"confirmed":2,"to_send":0,"shown":0,"held":0,"missing":[]}`
+  })
+}
+
+test "an operator who knows that a bundle is lost can resend what isn't confirmed" {
+  with_ship(() => {
+    (ship, shore) = (log_in("radio"), start_shore())
+    ice = open_thread(ship, "Ice")
+    _ = (carry(ship, shore), carry(shore, ship))
+    _ = reply(ship, ice)
+    _ = export_from(ship)
+    expect import_into(shore, export_from(ship, "?resend=true")).body
+      == `{"new":1,"duplicates":0,"appeared":1,"held":0}`
+  })
+}

@@ -1,17 +1,21 @@
 // The routes that the operator exports and imports with.
 import error
 import json { Json }
-import server/http { Response, Staff }
+import server/http { Response, SignedIn, Staff }
 import server/rules
 import server/verbs { Verbs }
 import ./link { Refusal }
+import ./post { Side }
 import ./seal
+import ./spans { Span }
 import ./state { database }
 
 // Other writers wait for each change, so a long hold is released in several.
 const release_batch = 2_000
 
 pub fn add_routes(edit router: http.Router<Text>) {
+  router.read("GET /link", show_link)
+
   // A full bundle is a little over 1 MB, and an import may release any number of held posts.
   router.with(http.Options { max_body: 8 << 20, cpu: 5s, time_limit: 10m }, group => {
     group.write("POST /bundles/export", export_bundle)
@@ -19,10 +23,39 @@ pub fn add_routes(edit router: http.Router<Text>) {
   })
 }
 
+data LinkView is Json {
+  side: Side,
+  written: Int,
+  confirmed: Int,
+  to_send: Int,
+  shown: Int,
+  held: Int,
+  missing: List<Span>,
+}
+
+// Any member may see how far behind the two sides are.
+fn show_link(_: SignedIn<Text>, request: http.Request) -> LinkView {
+  database.read(request, state => {
+    here = state.here()
+    LinkView {
+      side: here,
+      written: state.board.shown.of(here),
+      confirmed: state.link.confirmed,
+      to_send: state.link.due_count(state.board, here),
+      shown: state.board.shown.of(here.other()),
+      held: state.link.held.size(),
+      missing: state.link.gaps(state.board, here),
+    }
+  })
+}
+
+data ExportQuery is http.Query { resend: Bool = false }
+
 // If the response is lost, that's just a lost bundle, so this needs no idempotency key.
-fn export_bundle(caller: Staff<Text>) -> Response {
+fn export_bundle(caller: Staff<Text>, query: ExportQuery) -> Response {
   (bundle, due) = database.change(caller, (state, _) => {
     here = state.here()
+    if query.resend { state.link.resend_unconfirmed() }
     made = state.link.make_bundle(state.board, here)
     (made, state.link.due_count(state.board, here))
   })
@@ -55,6 +88,10 @@ fn import_bundle(caller: Staff<Text>, file: http.Body) -> Imported {
 fn explain(refusal: Refusal) -> error.Error {
   match refusal {
     :own_bundle => error.conflict("this side made that bundle", code: "own_bundle")
+    :diverged => error.conflict(
+      "the two sides disagree about what was posted, as when one has lost data",
+      code: "diverged",
+    )
   }
 }
 

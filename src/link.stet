@@ -1,14 +1,21 @@
-// This side's half of the exchange: what it has sent, and what it's holding back.
+// This side's half of the exchange: what it has to send, what it's holding back, and what it lacks.
 import json
 import server/store
 import ./board { Board }
-import ./bundle { Bundle }
-import ./post { Count, Post, PostId, Side }
+import ./bundle { Bundle, Receipt }
+import ./post { Count, Number, Post, PostId, Side }
+import ./spans { Span }
 
 pub type Link {
   // The other side's posts that have arrived before their predecessors, by number.
-  pub readonly held: store.Table<Int, Post> = store.Table(),
-  pub readonly sent: Count = 0,  // how many of this side's posts have been exported
+  pub readonly held: store.Table<Number, Post> = store.Table(),
+  pub readonly heard_of: Count = 0,  // how many posts the other side is known to have exported
+  pub readonly newest_imported: Count = 0,  // the highest number of a bundle that's been imported
+
+  pub readonly bundles_made: Count = 0,
+  pub readonly sent: Count = 0,       // how many of this side's posts have been exported
+  pub readonly confirmed: Count = 0,  // how many of those the other side has said that it shows
+  pub readonly to_resend: List<Span> = [],
 }
 
 pub Link is store.Tables
@@ -22,28 +29,66 @@ pub fn Link.new() -> Link { Link {} }
 pub data Room { posts: Int = 1_000, bytes: Int = 1_000_000 } where posts > 0, bytes > 0
 
 // Returns how many posts are waiting for a bundle.
-pub fn Link.due_count(self, board: Board, here: Side) -> Int { board.shown.of(here) - @sent }
+pub fn Link.due_count(self, board: Board, here: Side) -> Int {
+  @to_resend.sum(span => span.size()) + board.shown.of(here) - @sent
+}
+
+// Returns the other side's posts that are known to exist, and haven't arrived.
+pub fn Link.gaps(self, board: Board, here: Side) -> List<Span> {
+  spans.gaps(@held.all().keys(), board.shown.of(here.other()), @heard_of)
+}
+
+// Makes every post due again that the other side hasn't confirmed, without waiting to be asked.
+pub fn Link.resend_unconfirmed(edit self) {
+  if @confirmed < @sent { @to_resend = [Span { first: @confirmed + 1, last: @sent }] }
+}
+
+// Posts that were asked for go first, since the other side can't show later ones without them.
+fn Link.take_due(edit self, written: Count) -> Number? {
+  if spans.take_first(edit @to_resend) is some(number) { return number }
+  if @sent == written { return none }
+  @sent += 1
+  @sent
+}
 
 pub fn Link.make_bundle(edit self, board: Board, here: Side, room: Room = Room {}) -> Bundle {
   var posts = List<Post>(), bytes = 0
-  while posts.size < room.posts and bytes < room.bytes and @sent < board.shown.of(here) {
-    @sent += 1
-    post = board.entry(PostId { side: here, number: @sent }).post
+  while posts.size < room.posts and bytes < room.bytes {
+    number = @take_due(board.shown.of(here)) else break
+    post = board.entry(PostId { side: here, number }).post
     bytes += json.encode(post).size
     posts.push(post)
   }
 
-  Bundle { from: here, posts }
+  @bundles_made += 1
+  shown = board.shown.of(here.other())
+  receipt = Receipt { shown, heard_of: @heard_of, wanted: @gaps(board, here) }
+  Bundle { from: here, number: @bundles_made, sent: @sent, posts, receipt }
 }
 
 // ## Importing
 
-pub type Refusal = own_bundle
+// `:diverged` means that the two sides disagree about what was posted.
+pub type Refusal = own_bundle | diverged
+
+fn refusal(board: Board, here: Side, bundle: Bundle) -> Refusal? {
+  if bundle.from == here { return :own_bundle }
+  if bundle.receipt.heard_of > board.shown.of(here) { return :diverged }
+  none
+}
 
 // Puts the bundle's new posts in the hold, for `release` to show, and returns how many there were.
 pub fn Link.receive(edit self, board: Board, here: Side, bundle: Bundle) -> Int {
-  if bundle.from == here { fail Refusal.own_bundle }
+  if refusal(board, here, bundle) is some(reason) { fail reason }
 
+  // An older bundle's receipt is out of date, and a repeated one has been acted on.
+  if bundle.number > @newest_imported {
+    @newest_imported = bundle.number
+    @confirmed = bundle.receipt.shown
+    @to_resend = bundle.receipt.wanted
+  }
+
+  @heard_of = max(@heard_of, bundle.sent)
   var new_count = 0
   for post in bundle.posts {
     if board.has(post.id) or @held.has(post.id.number) { continue }

@@ -48,3 +48,39 @@ test "what doesn't fit in a bundle goes in the next" {
   expect numbers_in(pack(edit ship)) == [4]
   expect numbers_in(pack(edit ship)) == []
 }
+
+test "a lost bundle is asked for until it arrives, and nothing else is sent again" {
+  var ship = new_side(:ship), shore = new_side(:shore)
+  for _ in 0..6 { _ = write(edit ship, :title("Ice")) }
+  for is_lost in [true, false, true] {
+    bundle = pack(edit ship, 2)
+    if not is_lost { _ = unpack(edit shore, bundle) }
+  }
+
+  _ = unpack(edit shore, pack(edit ship))  // It's empty, but it tells of the last lost one.
+  request = pack(edit shore)
+  expect request.receipt.wanted == [Span { first: 1, last: 2 }, Span { first: 5, last: 6 }]
+  _ = unpack(edit ship, request)
+  expect numbers_in(pack(edit ship)) == [1, 2, 5, 6]  // This is lost too.
+
+  _ = unpack(edit ship, request)
+  expect numbers_in(pack(edit ship)) == []
+
+  _ = unpack(edit ship, pack(edit shore))
+  _ = write(edit ship, :title("Krill"))
+  expect unpack(edit shore, pack(edit ship, 3)) == 5
+  expect unpack(edit shore, pack(edit ship)) == 2
+  expect pack(edit shore).receipt.wanted == []
+}
+
+test "a request that's overtaken by a newer bundle isn't answered" {
+  var ship = new_side(:ship), shore = new_side(:shore)
+  _ = write(edit ship, :title("Ice"))
+  slow = pack(edit ship)
+  _ = unpack(edit shore, pack(edit ship))
+  request = pack(edit shore)
+  _ = unpack(edit shore, slow)
+  _ = unpack(edit ship, pack(edit shore))
+  _ = unpack(edit ship, request)
+  expect numbers_in(pack(edit ship)) == [] and ship.link.confirmed == 1
+}

@@ -1,0 +1,33 @@
+// Sets of one side's post numbers, written as ranges.
+import json { Json }
+import ./post { Count, Number }
+
+pub data Span { first: Number, last: Number } where first <= last
+
+pub Span is Json
+
+pub fn Span.size(self) -> Int { @last - @first + 1 }
+
+pub fn has(spans: [Span], number: Int) -> Bool {
+  spans.any(span => span.first <= number <= span.last)
+}
+
+// Returns the numbers above `after`, up to `through`, that aren't present. Those that are present
+// have to be in rising order, and in that range.
+pub fn gaps(present: [Number], after: Count, through: Count) -> List<Span> {
+  var found = List<Span>(), previous: Count = after
+  for number in present {
+    if number > previous + 1 { found.push(Span { first: previous + 1, last: number - 1 }) }
+    previous = number
+  }
+
+  if previous < through { found.push(Span { first: previous + 1, last: through }) }
+  found
+}
+
+// Removes the first number, and returns it.
+pub fn take_first(edit spans: List<Span>) -> Number? {
+  Span { first, last } = try spans.first()
+  if first == last { _ = spans.remove(0) } else { spans[0] = Span { first: first + 1, last } }
+  first
+}

@@ -1,0 +1,14 @@
+test "the gaps are exactly the numbers that aren't present" (is_present: [Bool; 8], after: u8) {
+  var numbers = List<Number>(), absent = List<Number>()
+  for i, is_here in is_present {
+    if is_here { numbers.push(Int(after) + i + 1) } else { absent.push(Int(after) + i + 1) }
+  }
+
+  var found = gaps(numbers, Int(after), Int(after) + 8), taken = List<Number>()
+  for number in 0..300 {
+    expect has(found, number) == absent.any(each => each == number)
+  }
+
+  while take_first(edit found) is some(number) { taken.push(number) }
+  expect taken == absent
+}
