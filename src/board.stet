@@ -19,6 +19,14 @@ pub fn Counts.set(edit self, side: Side, count: Count) {
   }
 }
 
+pub fn Counts.is_within(self, other: Counts) -> Bool {
+  @ship <= other.ship and @shore <= other.shore
+}
+
+pub fn Counts.joined(self, other: Counts) -> Counts {
+  Counts { ship: max(@ship, other.ship), shore: max(@shore, other.shore) }
+}
+
 // A post's id as a table's key.
 pub type Key = (Text, Int)
 
@@ -27,10 +35,17 @@ pub fn key(id: PostId) -> Key { (id.side.name, id.number) }
 // A thread goes by the id of the post that opened it.
 pub data Entry { thread: PostId, post: Post }
 
-pub data EntryIndexes { in_thread: store.Index<(Key, Text, Int)> }
+pub data EntryIndexes {
+  in_thread: store.Index<(Text, Text, Int)>,        // by thread, side and number
+  by_author: store.Index<(Text, Text, Text, Int)>,  // by thread, side, author and number
+}
 
 pub EntryIndexes is store.Indexes<Key, Entry> {
-  fn add_keys(edit self, id: Key, entry: Entry) { @in_thread.add((key(entry.thread), id.0, id.1)) }
+  fn add_keys(edit self, id: Key, entry: Entry) {
+    (side, number) = id
+    @in_thread.add((entry.thread.text(), side, number))
+    @by_author.add((entry.thread.text(), side, entry.post.author, number))
+  }
 }
 
 // `latest` is the place of the thread's last post.

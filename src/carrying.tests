@@ -2,8 +2,8 @@
 import tasks
 import server/scenarios { anonymous }
 import ./crew {
-  add_member, carry, column, export_from, import_into, log_in, open_thread, reply, send_reply,
-  start_shore, with_ship,
+  add_member, carry, column, export_from, import_into, log_in, mark_read, open_thread, reply,
+  send_reply, start_shore, with_ship,
 }
 
 with scenarios
@@ -25,7 +25,8 @@ test "a reply that arrives first can't be read or answered until its question do
     _ = reply(shore, answer)
     expect carry(shore, ship) == 1
     expect column(ship.get("/threads/{ice}"), "posts", "id") == "ship-1 ship-2 shore-1"
-    expect ship.get("/threads/{ice}").body == shore.get("/threads/{ice}").body
+    (ann, bo) = (add_member(ship, "ann"), add_member(shore, "bo"))
+    expect ann.get("/threads/{ice}").body == bo.get("/threads/{ice}").body
   })
 }
 
@@ -94,5 +95,29 @@ test "an operator who knows that a bundle is lost can resend what isn't confirme
     _ = export_from(ship)
     expect import_into(shore, export_from(ship, "?resend=true")).body
       == `{"new":1,"duplicates":0,"appeared":1,"held":0}`
+  })
+}
+
+test "a late arrival is unread, though it sorts before what was read" {
+  with_ship(() => {
+    (ship, shore) = (log_in("radio"), start_shore())
+    ann = add_member(ship, "ann")
+    ice = open_thread(ship, "Ice")
+    _ = carry(ship, shore)
+    _ = reply(add_member(shore, "ann"), ice)  // This is another Ann.
+    for _ in 0..3 { _ = reply(ship, ice) }
+
+    // It arrives while she's reading.
+    page = ann.get("/threads/{ice}?limit=3")
+    _ = carry(shore, ship)
+    expect mark_read(ann, ice, page.text_at("bookmark")) == 204
+
+    whole = ann.get("/threads/{ice}")
+    expect column(whole, "posts", "id") == "ship-1 ship-2 shore-1 ship-3 ship-4"
+    expect column(whole, "posts", "unread") == "false false true false true"
+    listed = ann.get("/threads?unread=true")
+    expect listed.int_at("threads.0.unread") == 2
+    rest = ann.get("/threads/{ice}?after={listed.text_at("threads.0.read_to")}")
+    expect column(rest, "posts", "id") == "shore-1 ship-4"
   })
 }

@@ -50,6 +50,10 @@ pub fn send_reply(author: TestClient, to: Str, text: Str) -> Reply {
 // Returns the reply's id.
 pub fn reply(author: TestClient, to: Str) -> Text { send_reply(author, to, "Yes").text_at("id") }
 
+pub fn mark_read(reader: TestClient, thread: Str, bookmark: Str) -> Int {
+  reader.post("/threads/{thread}/read", json.object().put("bookmark", bookmark).finish()).status()
+}
+
 // Returns one field of each item in a list, as JSON, with spaces between them and no quotes.
 pub fn column(page: Reply, list: Str, field: Str) -> Text {
   cells = List.filled_by(page.int_at("{list}.size"), i => page.json_at("{list}.{i}.{field}"))

@@ -2,7 +2,8 @@
 import tasks
 import server/scenarios { Reply, TestClient, anonymous, kill, start }
 import ./crew {
-  add_member, column, credentials, log_in, new_thread, open_thread, reply, send_reply, with_ship,
+  add_member, column, credentials, log_in, mark_read, new_thread, open_thread, reply, send_reply,
+  with_ship,
 }
 
 test "posts are numbered in order, across a crash" with scenarios {
@@ -145,5 +146,25 @@ test "threads are listed by their last post, a page at a time" with scenarios {
     rest = radio.get("/threads?limit=2&from={page.text_at("next")}")
     expect column(rest, "threads", "title") == "Krill" and rest.json_at("next") == "null"
     expect anonymous().get("/threads").status() == 401
+  })
+}
+
+test "each member has their own unread posts, which leave out what they wrote" with scenarios {
+  with_ship(() => {
+    radio = log_in("radio")
+    (ann, bo) = (add_member(radio, "ann"), add_member(radio, "bo"))
+    ice = open_thread(radio, "Ice")
+    _ = (reply(ann, ice), reply(bo, ice), open_thread(ann, "Krill"))
+    expect column(ann.get("/threads/{ice}"), "posts", "unread") == "true false true"
+    expect column(ann.get("/threads"), "threads", "unread") == "0 2"
+    expect column(ann.get("/threads?unread=true"), "threads", "title") == "Ice"
+
+    expect mark_read(ann, ice, ann.get("/threads/{ice}").text_at("bookmark")) == 204
+    expect mark_read(ann, ice, "1.0") == 204  // An older page doesn't move it back.
+    expect ann.get("/threads?unread=true").int_at("threads.size") == 0
+    expect column(bo.get("/threads"), "threads", "unread") == "1 2"
+
+    expect mark_read(ann, ice, "5.0") == 409 and mark_read(ann, ice, "0.1") == 409
+    expect mark_read(ann, "ship-2", "1.0") == 404
   })
 }

@@ -1,5 +1,5 @@
 // Reading a thread, a page at a time.
-import ./board { Board, Counts, key }
+import ./board { Board, Counts }
 import ./post { Count, Post, PostId, Side }
 
 // How far someone has got in a thread. It has a number for each side, because a late arrival can
@@ -38,12 +38,14 @@ pub fn page(board: Board, thread: PostId, after: Bookmark, limit: PageSize) -> P
 }
 
 fn posts_after(board: Board, thread: PostId, side: Side, number: Count, limit: Int) -> List<Post> {
-  rows = board.posts.all_by(it => it.in_thread).under((key(thread), side.name))
-  rows.after((key(thread), side.name, number)).limit(limit).map(row => row.value().post)
+  rows = board.posts.all_by(it => it.in_thread).under((thread.text(), side.name))
+  rows.after((thread.text(), side.name, number)).limit(limit).map(row => row.value().post)
 }
 
-pub fn post_count(board: Board, thread: PostId) -> Int {
-  Side.all.sum(
-    side => board.posts.all_by(it => it.in_thread).under((key(thread), side.name)).count()
-  )
+// Returns how many of the thread's posts the bookmark doesn't cover.
+pub fn count_after(board: Board, thread: PostId, after: Bookmark) -> Int {
+  Side.all.sum(side => {
+    rows = board.posts.all_by(it => it.in_thread).under((thread.text(), side.name))
+    rows.after((thread.text(), side.name, after.through.of(side))).count()
+  })
 }

@@ -4,11 +4,13 @@ import server/store
 import ./board { Board, key }
 import ./link { Link }
 import ./post { Post, Side }
+import ./unread { Bookmarks }
 
 pub type State {
   pub side: Side? = none,  // This is set at the first start, before any request.
   pub board: Board = Board.new(),
   pub link: Link = Link.new(),
+  pub bookmarks: Bookmarks = Bookmarks.new(),
 }
 
 pub State is store.Tables
@@ -22,7 +24,7 @@ pub State is saved_state.Stored {
 
   fn rules(before: State, after: State, edit tx: Tx) {
     // A new field won't compile until it's listed here.
-    State { side, board, link } = after
+    State { side, board, link, bookmarks } = after
 
     tx.guard_rule("a copy never changes sides", before.side is none or side == before.side)
 
@@ -40,6 +42,19 @@ pub State is saved_state.Stored {
     })
 
     tx.guard_rule("a held post leaves the hold only for the board", none_dropped)
+
+    only_own = bookmarks.rows.all_changes(
+      before.bookmarks.rows,
+      ((member_id, _), _, _) => member_id == tx.user_id,
+    )
+    tx.guard_rule("a member moves only their own bookmarks", only_own)
+
+    none_ahead = bookmarks.rows.all_new_values(
+      before.bookmarks.rows,
+      bookmark => bookmark.through,
+      through => through.is_within(board.shown),
+    )
+    tx.guard_rule("a post can't be marked as read before it appears", none_ahead)
   }
 }
 

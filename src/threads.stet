@@ -7,12 +7,14 @@ import ./board { Draft, key }
 import ./post { Body, Post, PostId, Side, Subject, Title }
 import ./reading { Bookmark, PageSize }
 import ./state { database }
+import ./unread { Reader }
 
 pub fn add_routes(edit router: http.Router<Text>) {
   router.write("POST /threads", start_thread)
   router.write("POST /posts/:id/replies", reply)
   router.read("GET /threads", list_threads)
   router.read("GET /threads/:id", show_thread)
+  router.write("POST /threads/:id/read", mark_read)
 }
 
 // ## Writing
@@ -40,6 +42,11 @@ fn publish(caller: SignedIn<Text>, request: Request, subject: Subject, text: Bod
 
 // ## Reading a thread
 
+fn reader_for(caller: SignedIn<Text>) -> Reader {
+  member = database.members().get(caller.id) else panic("members are never removed")
+  Reader { id: member.id, name: member.name, side: database.state().here() }
+}
+
 data ThreadQuery is http.Query { after: Bookmark = Bookmark {}, limit: PageSize = 50 }
 
 data PostView {
@@ -49,6 +56,7 @@ data PostView {
   author: Text,
   written_at: Moment,
   text: Text,
+  unread: Bool,
 }
 
 PostView is Json { writes_null = true }
@@ -61,7 +69,7 @@ data ThreadView is Json {
   more: Bool,
 }
 
-fn view_of(post: Post) -> PostView {
+fn view_of(post: Post, is_unread: Bool) -> PostView {
   PostView {
     id: post.id,
     reply_to: if post.subject is :reply_to(parent) { parent } else { none },
@@ -69,34 +77,78 @@ fn view_of(post: Post) -> PostView {
     author: post.author,
     written_at: post.written_at,
     text: post.text,
+    unread: is_unread,
   }
 }
 
-fn show_thread(_: SignedIn<Text>, request: Request, id: PostId, query: ThreadQuery) -> ThreadView {
+fn show_thread(
+  caller: SignedIn<Text>,
+  request: Request,
+  id: PostId,
+  query: ThreadQuery,
+) -> ThreadView {
+  reader = reader_for(caller)
   database.read(request, state => {
     title = error.found(state.board.threads.get(key(id))).title
     page = reading.page(state.board, id, query.after, query.limit)
-    posts = page.posts.map(post => view_of(post))
+    read_to = state.bookmarks.of(reader.id, id)
+    posts = page.posts.map(post => view_of(post, unread.is_unread(post, reader, read_to)))
     ThreadView { id, title, posts, bookmark: page.bookmark, more: page.has_more }
+  })
+}
+
+data ReadTo is Json { bookmark: Bookmark }
+
+// The member sends the bookmark of the page that they read, so a post that has arrived since then
+// stays unread.
+fn mark_read(caller: SignedIn<Text>, request: Request, id: PostId, read_to: ReadTo) -> Response {
+  database.write(request, caller, (state, tx) => {
+    if not state.board.threads.has(key(id)) { fail error.not_found() }
+    if not state.bookmarks.mark_read(state.board, tx.user_id, id, read_to.bookmark) {
+      fail error.conflict("that bookmark is past the posts on this board", code: "not_yet_shown")
+    }
+
+    http.empty(204)
   })
 }
 
 // ## Listing threads
 
-data ListQuery is http.Query { from: Text = "", limit: PageSize = 50 }
+data ListQuery is http.Query { from: Text = "", limit: PageSize = 50, unread: Bool = false }
 
-data Summary { id: PostId, title: Text, side: Side, author: Text, posts: Int }
+data Summary {
+  id: PostId,
+  title: Text,
+  side: Side,
+  author: Text,
+  posts: Int,
+  unread: Int,
+  read_to: Bookmark,
+}
+
 data ThreadList { threads: List<Summary>, next: Text? }
 ThreadList is Json { writes_null = true }
 
-fn list_threads(_: SignedIn<Text>, request: Request, query: ListQuery) -> ThreadList {
+fn list_threads(caller: SignedIn<Text>, request: Request, query: ListQuery) -> ThreadList {
+  reader = reader_for(caller)
   database.read(request, state => {
     rows = state.board.threads.all_by(it => it.latest).reversed()
     page = rows.page(query.from, query.limit, (thread_key, thread) => {
       opening = state.board.posts.get(thread_key) else panic("a thread has its first post")
       Post { id, author, .. } = opening.post
-      posts = reading.post_count(state.board, id)
-      Summary { id, title: thread.title, side: id.side, author, posts }
+      read_to = state.bookmarks.of(reader.id, id)
+      unread_count = unread.count(state.board, id, reader, read_to)
+      if query.unread and unread_count == 0 { return none }
+      posts = reading.count_after(state.board, id, Bookmark {})
+      Summary {
+        id,
+        title: thread.title,
+        side: id.side,
+        author,
+        posts,
+        unread: unread_count,
+        read_to,
+      }
     })
 
     ThreadList { threads: page.items, next: page.next }

@@ -1,0 +1,47 @@
+// What each member has read. That stays on their side.
+import server/store
+import ./board { Board }
+import ./post { Post, PostId, Side }
+import ./reading { Bookmark }
+
+pub data Reader { id: Text, name: Text, side: Side }
+
+// A member's bookmark in each thread, by their id and the thread's.
+pub type Bookmarks { pub readonly rows: store.Table<(Text, Text), Bookmark> = store.Table() }
+
+pub Bookmarks is store.Tables
+
+pub fn Bookmarks.new() -> Bookmarks { Bookmarks {} }
+
+pub fn Bookmarks.of(self, member_id: Str, thread: PostId) -> Bookmark {
+  @rows.get((member_id, thread.text())) else Bookmark {}
+}
+
+// Moves the bookmark forward, and never back. Returns false if it covers posts that haven't
+// appeared, since they'd then arrive already read.
+pub fn Bookmarks.mark_read(
+  edit self,
+  board: Board,
+  member_id: Str,
+  thread: PostId,
+  to: Bookmark,
+) -> Bool {
+  if not to.through.is_within(board.shown) { return false }
+  from = @of(member_id, thread)
+  @rows.put((member_id, thread.text()), Bookmark { through: from.through.joined(to.through) })
+  true
+}
+
+pub fn is_unread(post: Post, reader: Reader, bookmark: Bookmark) -> Bool {
+  is_own = post.id.side == reader.side and post.author == reader.name
+  not is_own and post.id.number > bookmark.through.of(post.id.side)
+}
+
+// Counts the thread's posts for which `is_unread` is true, without visiting them.
+pub fn count(board: Board, thread: PostId, reader: Reader, bookmark: Bookmark) -> Int {
+  side = reader.side.name
+  own = board.posts.all_by(it => it.by_author).under((thread.text(), side, reader.name))
+  own_after =
+    own.after((thread.text(), side, reader.name, bookmark.through.of(reader.side))).count()
+  reading.count_after(board, thread, bookmark) - own_after
+}
