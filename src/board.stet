@@ -1,6 +1,7 @@
 // The posts that readers can see.
 import server/store
 import ./post { Body, Count, Place, Post, PostId, Side, Subject, Title }
+import ./spans { Span }
 
 // A count for each side.
 pub data Counts { ship: Count = 0, shore: Count = 0 }
@@ -113,10 +114,10 @@ pub fn Board.show(edit self, take post: Post) {
 pub data Draft { subject: Subject, author: Text, written_at: Moment, text: Body }
 
 // Returns none if the draft answers a post that isn't on the board.
-pub fn Board.write(edit self, here: Side, draft: Draft) -> PostId? {
+pub fn Board.write(edit self, here: Side, draft: Draft, held: List<Span>) -> PostId? {
   Draft { subject, author, written_at, text } = draft
   if subject is :reply_to(parent) and not @has(parent) { return none }
   id = @next_id(here)
-  @show(Post { id, seen: @shown.of(here.other()), subject, author, written_at, text })
+  @show(Post { id, seen: @shown.of(here.other()), held, subject, author, written_at, text })
   id
 }

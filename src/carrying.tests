@@ -121,3 +121,55 @@ test "a late arrival is unread, though it sorts before what was read" {
     expect column(rest, "posts", "id") == "shore-1 ship-4"
   })
 }
+
+test "replies that passed each other are pointed out on both sides" {
+  with_ship(() => {
+    (ship, shore) = (log_in("radio"), start_shore())
+    (ice, krill) = (open_thread(ship, "Ice"), open_thread(ship, "Krill"))
+    _ = carry(ship, shore)
+    _ = (reply(ship, ice), reply(ship, krill), reply(shore, ice))
+    _ = carry(ship, shore)
+    _ = reply(shore, ice)  // The shore has ship-3 by now.
+    _ = carry(shore, ship)
+
+    for side in [ship, shore] {
+      thread = side.get("/threads/{ice}")
+      expect column(thread, "posts", "id") == "ship-1 ship-3 shore-1 shore-2"
+      expect column(thread, "posts", "crossed_with") == "[] [shore-1] [ship-3] []"
+      expect column(side.get("/threads/{krill}"), "posts", "crossed_with") == "[] []"
+    }
+  })
+}
+
+test "a reply that was being held back had been received, so it didn't cross" {
+  with_ship(() => {
+    (ship, shore) = (log_in("radio"), start_shore())
+    ice = open_thread(ship, "Ice")
+    _ = carry(ship, shore)
+    _ = reply(ship, ice)
+    slow = export_from(ship)
+    _ = reply(ship, ice)
+    _ = (carry(ship, shore), reply(shore, ice), import_into(shore, slow), carry(shore, ship))
+
+    for side in [ship, shore] {
+      thread = side.get("/threads/{ice}")
+      expect column(thread, "posts", "id") == "ship-1 ship-2 shore-1 ship-3"
+      expect column(thread, "posts", "crossed_with") == "[] [shore-1] [ship-2] []"
+    }
+  })
+}
+
+test "a long list of crossings is cut short, and says so" {
+  with_ship(() => {
+    (ship, shore) = (log_in("radio"), start_shore())
+    ice = open_thread(ship, "Ice")
+    _ = (carry(ship, shore), reply(shore, ice))
+    for _ in 0..49 { _ = reply(ship, ice) }
+    for is_cut in [false, true] {
+      _ = (reply(ship, ice), carry(ship, shore))
+      thread = shore.get("/threads/{ice}?limit=3")
+      expect thread.int_at("posts.2.crossed_with.size") == 50
+      expect thread.json_at("posts.2.more_crossed") == "{is_cut}"
+    }
+  })
+}

@@ -1,5 +1,6 @@
 // A post, as both sides know it. Nothing in one changes once it's written.
 import json { Json }
+import ./spans { Span }
 
 pub type Side = ship | shore
 
@@ -43,6 +44,7 @@ pub type Subject = title(Title) | reply_to(PostId)
 pub data Post {
   id: PostId,
   seen: Count,
+  held: List<Span>,  // the other side's posts that had arrived, but were being held back
   subject: Subject,
   author: Text,
   written_at: Moment,  // This is only shown. The two clocks may disagree, so nothing goes by it.

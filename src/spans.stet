@@ -12,6 +12,20 @@ pub fn has(spans: [Span], number: Int) -> Bool {
   spans.any(span => span.first <= number <= span.last)
 }
 
+// Returns the same numbers, with each run of neighbors as one span.
+pub fn of(numbers: [Number]) -> List<Span> {
+  var found = List<Span>()
+  for number in numbers {
+    if found.last() is some(run) and run.last + 1 == number {
+      found[found.size - 1] = Span { first: run.first, last: number }
+    } else {
+      found.push(Span { first: number, last: number })
+    }
+  }
+
+  found
+}
+
 // Returns the numbers above `after`, up to `through`, that aren't present. Those that are present
 // have to be in rising order, and in that range.
 pub fn gaps(present: [Number], after: Count, through: Count) -> List<Span> {

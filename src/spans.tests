@@ -9,6 +9,7 @@ test "the gaps are exactly the numbers that aren't present" (is_present: [Bool; 
     expect has(found, number) == absent.any(each => each == number)
   }
 
+  expect of(absent) == found
   while take_first(edit found) is some(number) { taken.push(number) }
   expect taken == absent
 }

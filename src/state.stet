@@ -1,9 +1,10 @@
 // The stored data, and the rules that every change to it has to follow.
 import server/saved_state { Tx }
 import server/store
-import ./board { Board, key }
+import ./board { Board, Draft, key }
 import ./link { Link }
-import ./post { Post, Side }
+import ./post { Post, PostId, Side }
+import ./spans
 import ./unread { Bookmarks }
 
 pub type State {
@@ -18,6 +19,11 @@ pub State is store.Tables
 pub const database = saved_state.Database<State>.new()
 
 pub fn State.here(self) -> Side { @side else panic("main sets the side before it serves") }
+
+// Returns none if the draft answers a post that isn't on the board.
+pub fn State.publish(edit self, draft: Draft) -> PostId? {
+  @board.write(@here(), draft, held: spans.of(@link.held.all().keys()))
+}
 
 pub State is saved_state.Stored {
   keeps_members = true

@@ -3,11 +3,15 @@ import error
 import json { Json }
 import server/http { Created, Reply, Request, Response, SignedIn }
 import server/verbs { Verbs }
-import ./board { Draft, key }
+import ./board { Board, Draft, key }
+import ./crossing
 import ./post { Body, Post, PostId, Side, Subject, Title }
 import ./reading { Bookmark, PageSize }
 import ./state { database }
 import ./unread { Reader }
+
+// After a long silence, every reply on one side has crossed with every reply on the other.
+const max_crossings_listed = 50
 
 pub fn add_routes(edit router: http.Router<Text>) {
   router.write("POST /threads", start_thread)
@@ -35,7 +39,7 @@ fn publish(caller: SignedIn<Text>, request: Request, subject: Subject, text: Bod
   database.write(request, caller, (state, tx) => {
     author = tx.members.get(tx.user_id) else panic("members are never removed")
     draft = Draft { subject, author: author.name, written_at: tx.now, text }
-    id = error.found(state.board.write(state.here(), draft))
+    id = error.found(state.publish(draft))
     Created(Posted { id, thread: state.board.entry(id).thread }).respond()
   })
 }
@@ -57,6 +61,8 @@ data PostView {
   written_at: Moment,
   text: Text,
   unread: Bool,
+  crossed_with: List<PostId>,
+  more_crossed: Bool,
 }
 
 PostView is Json { writes_null = true }
@@ -69,7 +75,8 @@ data ThreadView is Json {
   more: Bool,
 }
 
-fn view_of(post: Post, is_unread: Bool) -> PostView {
+fn view_of(board: Board, thread: PostId, post: Post, is_unread: Bool) -> PostView {
+  crossed = crossing.crossed_with(board, thread, post, max_crossings_listed + 1)
   PostView {
     id: post.id,
     reply_to: if post.subject is :reply_to(parent) { parent } else { none },
@@ -78,6 +85,8 @@ fn view_of(post: Post, is_unread: Bool) -> PostView {
     written_at: post.written_at,
     text: post.text,
     unread: is_unread,
+    crossed_with: crossed.first_items(max_crossings_listed),
+    more_crossed: crossed.size > max_crossings_listed,
   }
 }
 
@@ -92,7 +101,10 @@ fn show_thread(
     title = error.found(state.board.threads.get(key(id))).title
     page = reading.page(state.board, id, query.after, query.limit)
     read_to = state.bookmarks.of(reader.id, id)
-    posts = page.posts.map(post => view_of(post, unread.is_unread(post, reader, read_to)))
+    posts = page.posts.map(post => {
+      view_of(state.board, id, post, unread.is_unread(post, reader, read_to))
+    })
+
     ThreadView { id, title, posts, bookmark: page.bookmark, more: page.has_more }
   })
 }

@@ -9,7 +9,7 @@ pub fn new_side(side: Side) -> State { State { side } }
 
 pub fn write(edit state: State, subject: Subject, author: Str = "ann") -> PostId {
   draft = Draft { subject, author, written_at: Moment.epoch(), text: "Hello" }
-  state.board.write(state.here(), draft) else panic("the parent isn't on the board")
+  state.publish(draft) else panic("the parent isn't on the board")
 }
 
 pub fn pack(edit state: State, max_posts: Int = 1_000) -> Bundle {
