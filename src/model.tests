@@ -1,0 +1,199 @@
+// Random voyages, in which bundles are lost, repeated and imported in any order. After each step,
+// the sides are compared with a model that's written from the spec's words. It keeps whole sets of
+// ids, where the code keeps counts.
+import random
+import server/saved_state
+import ./bundle { Bundle }
+import ./crossing
+import ./post { Post, PostId, Side, Subject }
+import ./reading { Bookmark }
+import ./state { State }
+import ./unread { Reader }
+import ./voyage { new_side, pack, unpack, write }
+
+type Person = ann | bo
+type Few = Int where 1 <= it <= 3
+
+// A u8 picks one of the posts or bundles that there are so far, counting back from the latest.
+type Action = open(Person) | answer(Person, u8) | export(Few) | resend | take_in(u8) | read(u8, Few)
+
+data Written {
+  id: PostId,
+  author: Person,
+  parent: PostId?,
+  thread: PostId,
+  could_see: List<PostId>,
+  side_had: List<PostId>,
+}
+
+data Station {
+  state: State,
+  has: List<PostId> = [],
+  exported: List<Bundle> = [],
+  ann_read: List<PostId> = [],
+}
+
+data Model { posts: List<Written> = [] }
+
+fn Model.visible(self, has: [PostId]) -> List<Written> {
+  @posts.filter(post => has.has(post.id) and post.could_see.all(id => has.has(id)))
+}
+
+fn have_crossed(a: Written, b: Written) -> Bool {
+  a.id != b.id
+    and a.thread == b.thread
+    and a.parent is not none
+    and b.parent is not none
+    and not a.side_had.has(b.id)
+    and not b.side_had.has(a.id)
+}
+
+fn pick<T: Copy>(items: [T], back: u8) -> T? {
+  if items.is_empty() { none } else { items[items.size - 1 - back % items.size] }
+}
+
+fn Model.write(edit self, edit here: Station, author: Person, parent: Written?) {
+  subject: Subject = if parent is some(post) { :reply_to(post.id) } else { :title("Ice") }
+  could_see = @visible(here.has).map(post => post.id)
+  id = write(edit here.state, subject, author.name)
+  thread = parent?.thread else id
+  @posts.push(Written { id, author, parent: parent?.id, thread, could_see, side_had: here.has })
+  here.has.push(id)
+}
+
+fn take_in(edit here: Station, bundle: Bundle) {
+  _ = unpack(edit here.state, bundle)
+  for post in bundle.posts { _ = here.has.push_unique(post.id) }
+
+  // A second import shows nothing, and makes no difference to the next bundle.
+  var once = copy here.state, twice = copy here.state
+  expect unpack(edit twice, bundle) == 0
+  expect pack(edit twice) == pack(edit once)
+}
+
+fn Model.act(edit self, edit here: Station, there: Station, action: Action) {
+  match action {
+    :open(author) => @write(edit here, author, none)
+    :answer(author, back) => @write(edit here, author, pick(@visible(here.has), back))
+    :export(room) => here.exported.push(pack(edit here.state, room))
+    :resend => here.state.link.resend_unconfirmed()
+    :take_in(back) => take_in(edit here, pick(there.exported, back) else return)
+    :read(back, limit) => {
+      thread = pick(@visible(here.has), back)?.thread else return
+      page = reading.page(here.state.board, thread, here.state.bookmarks.of("ann", thread), limit)
+      expect here.state.bookmarks.mark_read(here.state.board, "ann", thread, page.bookmark)
+      here.ann_read.extend(page.posts.map(post => post.id))
+    }
+  }
+}
+
+// Reads it two posts at a time.
+fn whole_thread(state: State, thread: PostId) -> List<Post> {
+  var posts = List<Post>(), bookmark = Bookmark {}
+  loop {
+    page = reading.page(state.board, thread, bookmark, 2)
+    posts.extend(page.posts)
+    if not page.has_more { return posts }
+    bookmark = page.bookmark
+  }
+}
+
+fn Model.check(self, here: Station) {
+  visible = @visible(here.has)
+  expect here.state.board.posts.size() == visible.size
+  openings = visible.filter(post => post.parent is none)
+  expect here.state.board.threads.size() == openings.size
+  for opening in openings {
+    check_thread(here, opening.id, visible.filter(post => post.thread == opening.id))
+  }
+}
+
+fn check_thread(here: Station, thread: PostId, expected: [Written]) {
+  board = here.state.board
+  ann = Reader { id: "ann", name: "ann", side: here.state.here() }
+  bookmark = here.state.bookmarks.of("ann", thread)
+  shown = whole_thread(here.state, thread)
+  expect Set.of(shown.map(post => post.id)) == Set.of(expected.map(post => post.id))
+  expect shown.size == expected.size
+
+  var unread_count = 0
+  for at, post in shown {
+    written = expected.first_where(each => each.id == post.id) else panic("the ids match")
+    expect not shown[at..].any(later => written.could_see.has(later.id))
+
+    crossed = expected.filter(other => have_crossed(written, other)).map(other => other.id)
+    expect crossing.crossed_with(board, thread, post, 1_000) == crossed
+
+    is_own = written.author == :ann and post.id.side == ann.side
+    is_unread = not is_own and not here.ann_read.has(post.id)
+    expect unread.is_unread(post, ann, bookmark) == is_unread
+    if is_unread { unread_count += 1 }
+  }
+
+  expect unread.count(board, thread, ann, bookmark) == unread_count
+}
+
+fn Model.step(edit self, edit here: Station, there: Station, action: Action) {
+  before = copy here.state
+  @act(edit here, there, action)
+  var tx = saved_state.fake_tx("ann", Moment.epoch())
+  saved_state.run_rules(before, here.state, edit tx)
+  expect tx.broken_rule is none
+  @check(here)
+}
+
+fn threads_of(state: State) -> List<List<Post>> {
+  rows = state.board.threads.all_by(it => it.latest).keys()
+  rows.map(key => whole_thread(state, (state.board.posts.get(key) else panic("it's there")).thread))
+}
+
+fn sail(steps: [(Side, Action)]) {
+  var model = Model {}
+  var ship = Station { state: new_side(:ship) }
+  var shore = Station { state: new_side(:shore) }
+  for (side, action) in steps {
+    match side {
+      :ship => model.step(edit ship, shore, action)
+      :shore => model.step(edit shore, ship, action)
+    }
+  }
+
+  // One bundle tells of what's lost, one asks for it and one brings it. The second does the
+  // telling for the other direction, so four are enough for both.
+  for _ in 0..2 {
+    take_in(edit shore, pack(edit ship.state))
+    take_in(edit ship, pack(edit shore.state))
+  }
+
+  expect ship.has.size == model.posts.size and shore.has.size == model.posts.size
+  model.check(ship)
+  model.check(shore)
+  expect threads_of(ship.state) == threads_of(shore.state)
+}
+
+test "any voyage agrees with the model, and ends with identical threads" (
+  steps: List<(Side, Action)>,
+) {
+  sail(steps)
+}
+
+// Generated lists are mostly too short for a post to be held while a reply is written.
+test "so does a long and busy one" (seed: u64) {
+  set_time_limit(120s)
+  var rng = random.new(seed)
+  steps = List.filled_by(60, _ => {
+    (author, back) = (Person.all[rng.below(2)], u8(rng.below(4)))
+    action: Action = match rng.below(20) {
+      0 => :open(author)
+      1..=6 => :answer(author, back)
+      7..=11 => :export(1 + rng.below(3))
+      12..=16 => :take_in(back)
+      17 => :resend
+      else => :read(back, 1 + rng.below(3))
+    }
+
+    (Side.all[rng.below(2)], action)
+  })
+
+  sail(steps)
+}
