@@ -34,7 +34,7 @@ pub type Key = (Text, Int)
 pub fn key(id: PostId) -> Key { (id.side.name, id.number) }
 
 // A thread goes by the id of the post that opened it.
-pub data Entry { thread: PostId, post: Post }
+pub data Entry { thread: PostId, post: Post, fingerprint: Text }
 
 pub data EntryIndexes {
   in_thread: store.Index<(Text, Text, Int)>,        // by thread, side and number
@@ -76,6 +76,11 @@ pub fn Board.entry(self, id: PostId) -> Entry {
   @posts.get(key(id)) else panic("the board has every post up to its counts")
 }
 
+// Returns the fingerprint of a side's first posts, which have to be on the board.
+pub fn Board.fingerprint(self, side: Side, count: Count) -> Text {
+  if count == 0 { "" } else { @entry(PostId { side, number: count }).fingerprint }
+}
+
 pub fn Board.next_id(self, side: Side) -> PostId { PostId { side, number: @shown.of(side) + 1 } }
 
 // Returns whether the post is its side's next, and all its predecessors are on the board.
@@ -106,8 +111,9 @@ pub fn Board.show(edit self, take post: Post) {
     }
   }
 
+  fingerprint = post.fingerprint(@fingerprint(post.id.side, post.id.number - 1))
   @shown.set(post.id.side, post.id.number)
-  @posts.insert(key(post.id), Entry { thread, post })
+  @posts.insert(key(post.id), Entry { thread, post, fingerprint })
 }
 
 // What a member has written, before it has a place on the board.

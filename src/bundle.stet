@@ -4,9 +4,16 @@ import ./post { Count, Number, Post, Side }
 import ./spans { Span }
 
 // What the sender has of the receiver's posts. It knows of the first `heard_of`, shows the first
-// `shown`, and asks for those in between that it isn't holding.
-pub data Receipt { shown: Count, heard_of: Count, wanted: List<Span> }
-  where shown <= heard_of, wanted.all(span => shown < span.first and span.last <= heard_of)
+// `shown`, and asks for those in between that it isn't holding. `fingerprint` is that of the
+// ones that it shows, and `newest_imported` is the number of the receiver's latest bundle to
+// arrive.
+pub data Receipt {
+  shown: Count,
+  heard_of: Count,
+  wanted: List<Span>,
+  fingerprint: Text,
+  newest_imported: Count,
+} where shown <= heard_of, wanted.all(span => shown < span.first and span.last <= heard_of)
 
 // `sent` is how many posts the sender has exported so far, in this bundle or earlier ones. So even
 // an empty bundle tells the receiver about a lost one.

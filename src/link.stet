@@ -62,24 +62,45 @@ pub fn Link.make_bundle(edit self, board: Board, here: Side, room: Room = Room {
 
   @bundles_made += 1
   shown = board.shown.of(here.other())
-  receipt = Receipt { shown, heard_of: @heard_of, wanted: @gaps(board, here) }
+  receipt = Receipt {
+    shown,
+    heard_of: @heard_of,
+    wanted: @gaps(board, here),
+    fingerprint: board.fingerprint(here.other(), shown),
+    newest_imported: @newest_imported,
+  }
+
   Bundle { from: here, number: @bundles_made, sent: @sent, posts, receipt }
 }
 
 // ## Importing
 
-// `:diverged` means that the two sides disagree about what was posted.
+// A side that loses some of its own posts, as by going back to a backup, gives their numbers to new
+// ones. Merging after that would put replies under the wrong posts, so it's refused as `:diverged`.
 pub type Refusal = own_bundle | diverged
 
-fn refusal(board: Board, here: Side, bundle: Bundle) -> Refusal? {
+fn Link.refusal(self, board: Board, here: Side, bundle: Bundle) -> Refusal? {
   if bundle.from == here { return :own_bundle }
-  if bundle.receipt.heard_of > board.shown.of(here) { return :diverged }
+  Receipt { shown, heard_of, fingerprint, .. } = bundle.receipt
+  if heard_of > board.shown.of(here) or fingerprint != board.fingerprint(here, shown) {
+    return :diverged
+  }
+
+  if bundle.posts.any(post => @copy_of(board, post.id) is some(known) and known != post) {
+    return :diverged
+  }
+
   none
+}
+
+// Returns one of the other side's posts, if it has arrived.
+fn Link.copy_of(self, board: Board, id: PostId) -> Post? {
+  if board.has(id) { board.entry(id).post } else { @held.get(id.number) }
 }
 
 // Puts the bundle's new posts in the hold, for `release` to show, and returns how many there were.
 pub fn Link.receive(edit self, board: Board, here: Side, bundle: Bundle) -> Int {
-  if refusal(board, here, bundle) is some(reason) { fail reason }
+  if @refusal(board, here, bundle) is some(reason) { fail reason }
 
   // An older bundle's receipt is out of date, and a repeated one has been acted on.
   if bundle.number > @newest_imported {
@@ -87,6 +108,10 @@ pub fn Link.receive(edit self, board: Board, here: Side, bundle: Bundle) -> Int 
     @confirmed = bundle.receipt.shown
     @to_resend = bundle.receipt.wanted
   }
+
+  // These only move if this side has gone back to a backup from before some of its exports.
+  @sent = max(@sent, bundle.receipt.heard_of)
+  @bundles_made = max(@bundles_made, bundle.receipt.newest_imported)
 
   @heard_of = max(@heard_of, bundle.sent)
   var new_count = 0

@@ -84,3 +84,33 @@ test "a request that's overtaken by a newer bundle isn't answered" {
   _ = unpack(edit ship, request)
   expect numbers_in(pack(edit ship)) == [] and ship.link.confirmed == 1
 }
+
+test "a side that has lost its own posts is refused, and refuses in turn" {
+  var ship = new_side(:ship), shore = new_side(:shore), restored = new_side(:ship)
+  _ = write(edit ship, :title("Ice"))
+  _ = unpack(edit shore, pack(edit ship))
+  receipt = pack(edit shore)
+  expect unpack(edit restored, receipt) fails Refusal.diverged
+
+  _ = write(edit restored, :title("Krill"))
+  expect unpack(edit restored, receipt) fails Refusal.diverged
+  expect unpack(edit shore, pack(edit restored)) fails Refusal.diverged
+  expect shore.board.shown.ship == 1 and shore.link.held.size() == 0
+}
+
+test "a side that has lost only the other's posts gets them again" {
+  var ship = new_side(:ship), shore = new_side(:shore)
+  _ = (write(edit ship, :title("Ice")), write(edit shore, :title("Krill")))
+  var restored = copy ship
+  _ = pack(edit ship)  // This one never arrives, so the shore is still asking for it.
+  for _ in 0..3 {
+    _ = unpack(edit ship, pack(edit shore))
+    _ = pack(edit ship)
+    _ = unpack(edit shore, pack(edit ship))
+  }
+
+  expect shore.board.shown.ship == 0 and shore.link.confirmed == 1
+  expect unpack(edit restored, pack(edit shore)) == 0
+  expect unpack(edit shore, pack(edit restored)) == 1
+  expect unpack(edit restored, pack(edit shore)) == 1
+}

@@ -1,5 +1,7 @@
 // A post, as both sides know it. Nothing in one changes once it's written.
+import codec
 import json { Json }
+import sha256
 import ./spans { Span }
 
 pub type Side = ship | shore
@@ -64,4 +66,16 @@ pub type Place = (Int, Int)
 
 pub fn Post.place(self) -> Place {
   (@id.number - 1 + @seen, if @id.side is :ship { 0 } else { 1 })
+}
+
+// Returns a short hash of this post and its side's earlier ones, given theirs. Both sides compare
+// these, so what goes in mustn't change between releases.
+pub fn Post.fingerprint(self, earlier: Str) -> Text {
+  subject = match @subject {
+    :title(title) => "title {json.quote(title)}"
+    :reply_to(parent) => "reply {parent}"
+  }
+
+  head = "{earlier} {@id} {@seen} {@written_at.ms()} {subject} {json.quote(@author)} "
+  codec.hex(sha256.sha256(head + @text)[..8])
 }
