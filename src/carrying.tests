@@ -1,6 +1,6 @@
 // These tests run both servers, and carry bundles between them.
 import tasks
-import server/scenarios { anonymous }
+import server/scenarios { anonymous, power_loss, start }
 import ./crew {
   add_member, carry, column, export_from, import_into, log_in, mark_read, open_thread, reply,
   send_reply, start_shore, with_ship,
@@ -170,6 +170,59 @@ test "a long list of crossings is cut short, and says so" {
       thread = shore.get("/threads/{ice}?limit=3")
       expect thread.int_at("posts.2.crossed_with.size") == 50
       expect thread.json_at("posts.2.more_crossed") == "{is_cut}"
+    }
+  })
+}
+
+test "posts, imports and exports that overlap lose and repeat nothing" {
+  with_ship(() => {
+    (ship, shore) = (log_in("radio"), start_shore())
+    ice = open_thread(shore, "Ice")
+    _ = carry(shore, ship)
+    bundles = List.filled_by(2, _ => {
+      _ = reply(shore, ice)
+      export_from(shore)
+    })
+
+    replies = simulate(only: [], () => tasks.map_index(7, i => match i {
+      0..=2 => import_into(ship, bundles[i % 2])
+      3 | 4 => send_reply(ship, ice, "Yes")
+      else => ship.post("/bundles/export", "")
+    }))
+
+    expect replies[..3].sum(imported => imported.int_at("new")) == 2
+    expect replies[..3].sum(imported => imported.int_at("appeared")) == 2
+    for bundle in [replies[5].body, replies[6].body, export_from(ship)] {
+      expect import_into(shore, bundle).int_at("duplicates") == 0
+    }
+
+    thread = ship.get("/threads/{ice}")
+    expect thread.int_at("posts.size") == 5
+    for field in ["id", "crossed_with"] {
+      expect column(thread, "posts", field) == column(shore.get("/threads/{ice}"), "posts", field)
+    }
+  })
+}
+
+test "whatever fails during an exchange, the next ones make the boards identical" {
+  set_time_limit(120s)
+  with_ship(() => {
+    (ship, shore) = (log_in("radio"), start_shore())
+    ice = open_thread(shore, "Ice")
+    question = export_from(shore)
+    _ = reply(shore, ice)
+    _ = (carry(shore, ship), open_thread(ship, "Krill"))
+
+    (imported, _) = simulate(() => (import_into(ship, question), ship.post("/bundles/export", "")))
+    shown = ship.get("/link").int_at("shown")
+    expect shown == 2 or (shown == 0 and imported.end is not :status(200))
+
+    for _ in 0..2 { _ = (carry(ship, shore), carry(shore, ship)) }
+    power_loss()
+    start([])
+    for side in [ship, shore] {
+      expect column(side.get("/threads"), "threads", "title") == "Ice Krill"
+      expect column(side.get("/threads/{ice}"), "posts", "id") == "shore-1 shore-2"
     }
   })
 }

@@ -3,7 +3,7 @@ import json
 import server/scenarios { Reply, TestClient, anonymous, as_user, host, wait }
 import ./main
 
-const voyage_key = "the-key-of-this-voyage"
+pub const voyage_key = "the-key-of-this-voyage"
 const first_operator: [Str] = ["OPERATOR_NAME=radio", "OPERATOR_PASSWORD=radio-password"]
 
 pub fn with_ship(scene: fn()) {

@@ -1,5 +1,9 @@
 // These tests run the ship's real server on a simulated network, disk and clock.
+import codec
+import sha256
 import tasks
+import server/access_test { Customer }
+import server/request_search
 import server/scenarios { Reply, TestClient, anonymous, kill, start }
 import ./crew {
   add_member, column, credentials, log_in, mark_read, new_thread, open_thread, reply, send_reply,
@@ -167,4 +171,48 @@ test "each member has their own unread posts, which leave out what they wrote" w
     expect mark_read(ann, ice, "5.0") == 409 and mark_read(ann, ice, "0.1") == 409
     expect mark_read(ann, "ship-2", "1.0") == 404
   })
+}
+
+// A bundle from the shore in format 1, written out so that a change to the format is noticed.
+fn first_bundle() -> Text {
+  post = `{"id":"shore-1","seen":0,"held":[],"subject":{"title":"Weather"},"author":"bo",`
+    + `"written_at":"2027-03-01T08:00:00Z","text":"Gale"}`
+  receipt = `{"shown":0,"heard_of":0,"wanted":[],"fingerprint":"","newest_imported":0}`
+  content = `{"from":"shore","number":1,"sent":1,"posts":[` + post + `],"receipt":` + receipt + `}`
+  signature = codec.hex(sha256.hmac_bytes(crew.voyage_key, content))
+  `{"format":1,"signature":"` + signature + `","bundle":` + content + `}`
+}
+
+test "a bundle in format 1 is read, and its posts keep their fingerprint" with scenarios {
+  with_ship(() => {
+    radio = log_in("radio")
+    expect crew.import_into(radio, first_bundle()).int_at("appeared") == 1
+    expect radio.post("/bundles/export", "").text_at("bundle.receipt.fingerprint")
+      == "193de6d899ca25e9"
+  })
+}
+
+// Members share the whole board, so the next two tests have only roles to tell apart.
+fn set_up_member(name: Str) -> Customer {
+  radio = log_in("radio")
+  member = add_member(radio, name)
+  thread = open_thread(member, "{name}'s thread")
+  _ = (reply(member, thread), mark_read(member, thread, "1.0"))
+  _ = add_member(radio, "{name}-spare")
+  _ = radio.put("/members/{name}-spare/password", `{"password":"a second password"}`)
+  _ = (radio.delete("/members/{name}-spare"), crew.import_into(radio, first_bundle()))
+  Customer { people: [member], staff: [radio], staff_only: ["/members/*", "/bundles/*"] }
+}
+
+test "guests see nothing, and members can't do the operator's work" with scenarios {
+  set_time_limit(5m)
+  access_test.run(with_ship, set_up_member, [
+    :shared("/threads/*"),
+    :shared("/posts/*"),
+    :shared("/link"),
+  ])
+}
+
+test "no sequence of requests breaks a rule" (seed: request_search.Seed) with scenarios {
+  request_search.run(with_ship, seed, set_up_member)
 }

@@ -1,0 +1,54 @@
+// These tests break each rule in `State.rules` on purpose. The routes never do, so nothing else
+// would notice if a rule were weakened or removed.
+import ./board { Counts }
+
+import ./reading { Bookmark }
+import ./voyage { new_side, pack, unpack, write }
+
+const ice = PostId { side: :ship, number: 1 }
+
+// Returns the rule that refuses this edit by Ann, on a ship that shows ship-1 and holds shore-2.
+fn broken_by(make_edit: fn(edit State)) -> Text? {
+  var before = new_side(:ship), shore = new_side(:shore)
+  _ = write(edit before, :title("Ice"))
+  _ = (write(edit shore, :title("Krill")), pack(edit shore), write(edit shore, :title("Whales")))
+  _ = unpack(edit before, pack(edit shore))
+
+  var after = copy before, tx = saved_state.fake_tx("ann", Moment.epoch())
+  make_edit(edit after)
+  saved_state.run_rules(before, after, edit tx)
+  tx.broken_rule.map(rule => "{rule.text()}")
+}
+
+test "a copy never changes sides" {
+  expect broken_by(state => { state.side = :shore }) == "a copy never changes sides"
+}
+
+test "posts stay, on the board or in the hold" {
+  expect broken_by(state => { state.board = Board.new() }) == "a post is never changed or removed"
+  expect broken_by(state => { state.link = Link.new() })
+    == "a held post leaves the hold only for the board"
+}
+
+test "a post appears only with its predecessors" {
+  (id, rule) = (PostId { side: :ship, number: 2 }, "a post appears only with its predecessors")
+  expect broken_by(state => board.force(edit state.board, id, seen: 0)) is none
+  expect broken_by(state => board.force(edit state.board, id, seen: 1)) == rule
+  expect broken_by(state => board.force(edit state.board, PostId { ..id, number: 3 }, seen: 0))
+    == rule
+}
+
+fn mark(edit state: State, member_id: Str, ship_number: u8) {
+  // It's checked against a longer board than the real one.
+  var longer = copy state
+  _ = write(edit longer, :title("Krill"))
+  to = Bookmark { through: Counts { ship: ship_number } }
+  expect state.bookmarks.mark_read(longer.board, member_id, ice, to)
+}
+
+test "a bookmark is its member's, and covers only what has appeared" {
+  expect broken_by(state => mark(edit state, "ann", 1)) is none
+  expect broken_by(state => mark(edit state, "bo", 1)) == "a member moves only their own bookmarks"
+  expect broken_by(state => mark(edit state, "ann", 2))
+    == "a post can't be marked as read before it appears"
+}
