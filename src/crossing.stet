@@ -1,6 +1,7 @@
 // Replies that passed each other on the way.
 import ./board { Board }
-import ./post { Post, PostId }
+import ./post { Count, Post, PostId }
+import ./reading
 import ./spans
 
 // Returns whether `other` had reached the post's side when the post was written.
@@ -17,15 +18,17 @@ pub fn are_crossed(a: Post, b: Post) -> Bool {
 
 // Returns the first replies in the thread that crossed with this post, up to `limit`.
 pub fn crossed_with(board: Board, thread: PostId, post: Post, limit: Int) -> List<PostId> {
-  far_side = post.id.side.other().name
-  rows = board.posts.all_by(it => it.in_thread).under((thread.text(), far_side))
-  var found = List<PostId>()
-  for row in rows.after((thread.text(), far_side, post.seen)) {
-    other = row.value().post
+  var found = List<PostId>(), passed: Count = post.seen
+  while found.size < limit {
+    other = reading.next_after(board, thread, post.id.side.other(), passed) else break
 
-    // Once that side has seen this post, it has for all its later ones too.
-    if found.size == limit or other.seen >= post.id.number { break }
+    // Once that side has received this post, it has for all its later ones too.
+    if had_received(other, post.id) { break }
     if are_crossed(post, other) { found.push(other.id) }
+
+    // A long run of held posts is skipped in one step.
+    held = post.held.first_where(span => span.first <= other.id.number <= span.last)
+    passed = held?.last else other.id.number
   }
 
   found

@@ -11,7 +11,7 @@ import ./spans { Span }
 import ./state { database }
 
 // Other writers wait for each change, so a long hold is released in several.
-const release_batch = 2_000
+const release_batch = 1_000
 
 pub fn add_routes(edit router: http.Router<Text>) {
   router.read("GET /link", show_link)

@@ -213,6 +213,7 @@ test "guests see nothing, and members can't do the operator's work" with scenari
   ])
 }
 
+// The search can't sign a new bundle, so model.tests tries those.
 test "no sequence of requests breaks a rule" (seed: request_search.Seed) with scenarios {
-  request_search.run(with_ship, seed, set_up_member)
+  request_search.run(with_ship, seed, set_up_member, except: ["POST /bundles/import"])
 }

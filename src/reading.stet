@@ -42,6 +42,12 @@ fn posts_after(board: Board, thread: PostId, side: Side, number: Count, limit: I
   rows.after((thread.text(), side.name, number)).limit(limit).map(row => row.value().post)
 }
 
+// Returns the first post in the thread that a side wrote after this number.
+pub fn next_after(board: Board, thread: PostId, side: Side, number: Count) -> Post? {
+  var posts = posts_after(board, thread, side, number, 1)
+  posts.pop()
+}
+
 // Returns how many of the thread's posts the bookmark doesn't cover.
 pub fn count_after(board: Board, thread: PostId, after: Bookmark) -> Int {
   Side.all.sum(side => {

@@ -1,0 +1,156 @@
+#!/usr/bin/env python3
+"""Runs the built program at its largest sizes, with real sockets, files and kills.
+
+PROGRAM is the program's path and PORT a free port. The working folder is empty.
+"""
+import hashlib
+import hmac
+import http.client
+import json
+import os
+import subprocess
+import time
+
+KEY = "the-key-of-this-voyage"
+BACKLOG = int(os.environ.get("BACKLOG", 30_000))
+
+
+class Server:
+    def __init__(self, side, data, port_offset):
+        self.port = int(os.environ["PORT"]) + port_offset
+        self.env = dict(os.environ, SIDE=side, DATA=data, PORT=str(self.port), BUNDLE_KEY=KEY,
+                        OPERATOR_NAME="radio", OPERATOR_PASSWORD="radio-password")
+        self.token = None
+
+    def __enter__(self):
+        self.start()
+        self.token = self.post("/login", {"name": "radio", "password": "radio-password"})["token"]
+        return self
+
+    def __exit__(self, *_):
+        self.process.terminate()
+        assert self.process.wait(30) == 0, "the server didn't stop cleanly"
+
+    def start(self):
+        self.process = subprocess.Popen([os.environ["PROGRAM"]], env=self.env, stdout=subprocess.PIPE)
+        assert self.process.stdout.readline(), "the server didn't start"
+
+    def crash(self):
+        self.process.kill()
+        self.process.wait()
+        self.start()
+
+    def send(self, method, path, body=None):
+        headers = {"content-type": "application/json"}
+        if self.token:
+            headers["authorization"] = f"Bearer {self.token}"
+        connection = http.client.HTTPConnection("127.0.0.1", self.port, timeout=120)
+        connection.request(method, path, body, headers)
+        return connection
+
+    def call(self, method, path, body=None):
+        connection = self.send(method, path, body)
+        response = connection.getresponse()
+        content = response.read()
+        connection.close()
+        assert response.status < 300, (method, path, response.status, content[:300])
+        return content, response.headers
+
+    def get(self, path):
+        return json.loads(self.call("GET", path)[0])
+
+    def post(self, path, value):
+        return json.loads(self.call("POST", path, json.dumps(value))[0] or "null")
+
+    def export_all(self):
+        bundles = []
+        while True:
+            bundle, headers = self.call("POST", "/bundles/export")
+            bundles.append(bundle)
+            if headers["posts-left"] == "0":
+                return bundles
+
+    def take_in(self, bundle):
+        return json.loads(self.call("POST", "/bundles/import", bundle)[0])
+
+
+def timed(what, action):
+    began = time.monotonic()
+    result = action()
+    print(f"{what}: {time.monotonic() - began:.2f} s")
+    return result
+
+
+def longest_posts():
+    """Full pages of the longest posts, which all crossed, carried backward through a kill."""
+    text = "\x01" * 20_000  # JSON takes six bytes for each.
+    with Server("ship", "ship", 0) as ship, Server("shore", "shore", 1) as shore:
+        thread = ship.post("/threads", {"title": "\U0001F40B" * 200, "text": text})["id"]
+        shore.take_in(ship.export_all()[0])
+        for side in (ship, shore):
+            for _ in range(100):
+                side.post(f"/posts/{thread}/replies", {"text": text})
+
+        for sender, receiver in ((ship, shore), (shore, ship)):
+            first, *rest = sender.export_all()
+            assert rest and all(len(bundle) < 1_200_000 for bundle in [first] + rest)
+            for bundle in reversed(rest):
+                assert receiver.take_in(bundle)["appeared"] == 0
+            receiver.crash()
+            assert receiver.take_in(first)["appeared"] == 100
+
+        pages = [timed("the largest page", lambda: side.get(f"/threads/{thread}?limit=200"))
+                 for side in (ship, shore)]
+        for page in pages:
+            assert len(page["posts"]) == 200 and page["more"]
+            for post in page["posts"]:
+                del post["unread"]
+                assert post["text"] == text
+                assert len(post["crossed_with"]) == (50 if post["reply_to"] else 0)
+        assert pages[0] == pages[1]
+
+
+def shore_bundle(number, post_numbers):
+    """Odd posts open a thread each, and even ones all answer the first."""
+    posts = [{"id": f"shore-{n}", "seen": 0, "held": [], "author": "bo", "text": "Hello " * 50,
+              "subject": {"title": f"Day {n}"} if n % 2 else {"reply_to": "shore-1"},
+              "written_at": "2027-03-01T08:00:00Z"} for n in post_numbers]
+    receipt = {"shown": 0, "heard_of": 0, "wanted": [], "fingerprint": "", "newest_imported": 0}
+    content = json.dumps({"from": "shore", "number": number, "sent": post_numbers[-1],
+                          "posts": posts, "receipt": receipt})
+    signature = hmac.new(KEY.encode(), content.encode(), hashlib.sha256).hexdigest()
+    return f'{{"format":1,"signature":"{signature}","bundle":{content}}}'
+
+
+def long_backlog():
+    """One missing post holds back many full bundles, and a kill interrupts their release."""
+    with Server("ship", "backlog", 0) as ship:
+        ship.take_in(shore_bundle(1, [1]))
+        bundles = [shore_bundle(3 + i, range(first, first + 1000))
+                   for i, first in enumerate(range(3, 3 + BACKLOG, 1000))]
+        timed(f"holding {BACKLOG} posts", lambda: [ship.take_in(bundle) for bundle in bundles])
+        timed("200 replies beside them",
+              lambda: [ship.post("/posts/shore-1/replies", {"text": "Yes"}) for _ in range(200)])
+        link = ship.get("/link")
+        assert link["held"] == BACKLOG and link["missing"] == [{"first": 2, "last": 2}]
+
+        importing = ship.send("POST", "/bundles/import", shore_bundle(2, [2]))
+        deadline = time.monotonic() + 60
+        while ship.get("/link")["shown"] == 1:
+            assert time.monotonic() < deadline, "nothing was released"
+        timed("a restart that finishes the release", ship.crash)
+        importing.close()
+        link = ship.get("/link")
+        assert (link["shown"], link["held"], link["missing"]) == (BACKLOG + 2, 0, [])
+
+        # The ship had received all but shore-2 when it replied.
+        page = timed("a page of a long thread", lambda: ship.get("/threads/shore-1?limit=200"))
+        crossings = [post["crossed_with"] for post in page["posts"] if post["side"] == "ship"]
+        assert crossings and all(crossed == ["shore-2"] for crossed in crossings)
+
+        listed = timed("looking for unread threads", lambda: ship.get("/threads?unread=true&limit=200"))
+        assert (listed["threads"][0]["id"], listed["threads"][0]["unread"]) == ("shore-1", BACKLOG // 2 + 2)
+
+
+longest_posts()
+long_backlog()
