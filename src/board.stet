@@ -67,6 +67,42 @@ pub type Board {
 
 pub Board is store.Tables
 
+pub spec fn Board.post_at(self, id: PostId) -> Post? { @posts.row((id.side.name, id.number))?.post }
+
+// The counts say which posts are on the board, and each has all its predecessors there.
+pub spec fn Board.is_whole(self) -> Bool {
+  every id: PostId {
+    if @post_at(id) is some(post) {
+      post.id == id and id.number <= @shown.of(id.side) and post.seen <= @shown.of(id.side.other())
+    } else {
+      id.number > @shown.of(id.side)
+    }
+  }
+}
+
+// Every post comes later than each of its predecessors.
+pub spec fn Board.is_ordered(self) -> Bool {
+  every id: PostId, earlier_id: PostId {
+    if @post_at(id) is some(post)
+        and @post_at(earlier_id) is some(earlier)
+        and post.follows(earlier_id) {
+      if id.side == earlier_id.side { earlier.seen <= post.seen } else { earlier.seen < id.number }
+    }
+  }
+}
+
+// These say what the two rules above mean to a reader.
+pub proof fn predecessors_come_first(board: Board, id: PostId, earlier_id: PostId) {
+  require board.is_whole(), board.is_ordered()
+  claim if board.post_at(id) is some(post) and post.follows(earlier_id) {
+    board.post_at(earlier_id) is some(earlier) and earlier.place() < post.place()
+  }
+}
+
+pub proof fn a_reply_follows_what_it_answers(post: Post) {
+  claim if post.subject is :reply_to(parent) { post.follows(parent) }
+}
+
 pub fn Board.new() -> Board { Board {} }
 
 pub fn Board.has(self, id: PostId) -> Bool { id.number <= @shown.of(id.side) }
@@ -94,6 +130,8 @@ pub fn Board.is_ready_for(self, post: Post) -> Bool {
 
 pub fn Board.show(edit self, take post: Post) {
   require @is_ready_for(post)
+  claim if (old self).is_whole() { @is_whole() }
+  claim if (old self).is_whole() and (old self).is_ordered() { @is_ordered() }
 
   thread = match post.subject {
     :title(title) => {

@@ -9,7 +9,20 @@ fn had_received(post: Post, other: PostId) -> Bool {
   other.side == post.id.side or other.number <= post.seen or spans.has(post.held, other.number)
 }
 
+spec fn arrived_before(id: PostId, post: Post) -> Bool {
+  post.follows(id) or spans.covers(post.held, id.number)
+}
+
+spec fn passed_unseen(a: Post, b: Post) -> Bool {
+  a.id.side != b.id.side and not arrived_before(a.id, b) and not arrived_before(b.id, a)
+}
+
 pub fn are_crossed(a: Post, b: Post) -> Bool {
+  claim result == (a.subject is :reply_to(_) and b.subject is :reply_to(_) and passed_unseen(a, b))
+
+  // A reply is never said to have crossed with the post that it answers.
+  claim if a.subject == :reply_to(b.id) or b.subject == :reply_to(a.id) { not result }
+
   a.subject is :reply_to(_)
     and b.subject is :reply_to(_)
     and not had_received(a, b.id)

@@ -126,7 +126,7 @@ pub fn Link.receive(edit self, board: Board, here: Side, bundle: Bundle) -> Int 
 
 // Returns the held post that can be shown now, if there is one.
 pub fn Link.next_ready(self, board: Board, here: Side) -> Post? {
-  post = try @held.get(board.shown.of(here.other()) + 1)
+  post = try @held.get(board.next_id(here.other()).number)
   if board.is_ready_for(post) { post } else { none }
 }
 

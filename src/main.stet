@@ -31,9 +31,9 @@ fn sign_in(request: http.SignInRequest) -> auth.SignIn<Text> {
 
 // Data that was started as the other side would give out ids that are already in use.
 fn claim_side(side: Side) {
-  if database.state().side is none {
-    database.change(rules.no_caller(), (state, _) => { state.side = side })
-  }
+  database.change(rules.no_caller(), (state, _) => {
+    if state.side is none { state.side = side }
+  })
 
   if database.state().side != side {
     fail settings.invalid("SIDE", "this data folder belongs to the other side")

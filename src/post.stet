@@ -60,6 +60,11 @@ fn answers_a_predecessor(id: PostId, seen: Count, subject: Subject) -> Bool {
   if parent.side == id.side { parent.number < id.number } else { parent.number <= seen }
 }
 
+// Whether the post's author could see that other post.
+pub spec fn Post.follows(self, other: PostId) -> Bool {
+  if other.side == @id.side { other.number < @id.number } else { other.number <= @seen }
+}
+
 // Threads are shown in this order. A post has more predecessors than any one of them has, so it
 // comes after them all, and both sides work that out from the post alone.
 pub type Place = (Int, Int)

@@ -8,14 +8,24 @@ pub Span is Json
 
 pub fn Span.size(self) -> Int { @last - @first + 1 }
 
+pub spec fn covers(spans: [Span], number: Int) -> Bool {
+  any span in spans { span.first <= number <= span.last }
+}
+
 pub fn has(spans: [Span], number: Int) -> Bool {
+  claim result == covers(spans, number)
+
   spans.any(span => span.first <= number <= span.last)
 }
 
 // Returns the same numbers, with each run of neighbors as one span.
 pub fn of(numbers: [Number]) -> List<Span> {
+  claim every n: Number { covers(result, n) == numbers.has(n) }
+
   var found = List<Span>()
-  for number in numbers {
+  for at, number in numbers {
+    invariant every n: Number { covers(found, n) == numbers[..at].has(n) }
+
     if found.last() is some(run) and run.last + 1 == number {
       found[found.size - 1] = Span { first: run.first, last: number }
     } else {
@@ -26,11 +36,30 @@ pub fn of(numbers: [Number]) -> List<Span> {
   found
 }
 
+spec fn rises_within(numbers: [Number], after: Int, through: Int) -> Bool {
+  every i in 0..numbers.size {
+    after < numbers[i] <= through and every j in 0..i { numbers[j] < numbers[i] }
+  }
+}
+
 // Returns the numbers above `after`, up to `through`, that aren't present. Those that are present
 // have to be in rising order, and in that range.
 pub fn gaps(present: [Number], after: Count, through: Count) -> List<Span> {
+  claim if rises_within(present, after, through) {
+    every n: Number {
+      covers(result, n) == (after < n <= through and not present.has(n))
+    }
+  }
+
   var found = List<Span>(), previous: Count = after
-  for number in present {
+  for at, number in present {
+    invariant previous == if at == 0 { after } else { present[at - 1] }
+    invariant if rises_within(present, after, through) {
+      every n: Number {
+        covers(found, n) == (after < n <= previous and not present.has(n))
+      }
+    }
+
     if number > previous + 1 { found.push(Span { first: previous + 1, last: number - 1 }) }
     previous = number
   }

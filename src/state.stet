@@ -3,7 +3,7 @@ import server/saved_state { Tx }
 import server/store
 import ./board { Board, Draft, key }
 import ./link { Link }
-import ./post { Post, PostId, Side }
+import ./post { Number, Post, PostId, Side }
 import ./spans
 import ./unread { Bookmarks }
 
@@ -20,8 +20,31 @@ pub const database = saved_state.Database<State>.new()
 
 pub fn State.here(self) -> Side { @side else panic("main sets the side before it serves") }
 
+pub spec fn State.is_valid(self) -> Bool { @board.is_whole() and @board.is_ordered() }
+
+pub proof fn a_new_state_is_valid() { claim State {}.is_valid() }
+
 // Returns none if the draft answers a post that isn't on the board.
 pub fn State.publish(edit self, draft: Draft) -> PostId? {
+  // Only a reply to something that isn't on the board is refused.
+  claim if (old self).is_valid() {
+    (result is none)
+      == (draft.subject is :reply_to(parent) and (old @board).post_at(parent) is none)
+  }
+
+  // The post's predecessors are exactly what was on the board, and it records what was being held.
+  claim if (old self).is_valid() and result is some(id) {
+    @board.post_at(id) is some(post)
+      and post.text == draft.text
+      and post.subject == draft.subject
+      and (every other: PostId {
+        post.follows(other) == ((old @board).post_at(other) is not none)
+      })
+      and (every n: Number {
+        spans.covers(post.held, n) == (@link.held.row(n) is not none)
+      })
+  }
+
   @board.write(@here(), draft, held: spans.of(@link.held.all().keys()))
 }
 
@@ -32,10 +55,13 @@ pub State is saved_state.Stored {
     // A new field won't compile until it's listed here.
     State { side, board, link, bookmarks } = after
 
-    tx.guard_rule("a copy never changes sides", before.side is none or side == before.side)
+    kept_side =
+      tx.keeps_rule("a copy never changes sides", before.side is none or side == before.side)
+    proved require kept_side
 
     posts_stay = board.posts.all_old_rows(before.board.posts, _ => false)
-    tx.guard_rule("a post is never changed or removed", posts_stay)
+    kept_posts_stay = tx.keeps_rule("a post is never changed or removed", posts_stay)
+    proved require kept_posts_stay
 
     in_order = board.posts.all_changes(before.board.posts, (_, _, added) => {
       if added is some(entry) { has_predecessors(board, entry.post) } else { true }
@@ -53,7 +79,8 @@ pub State is saved_state.Stored {
       before.bookmarks.rows,
       ((member_id, _), _, _) => member_id == tx.user_id,
     )
-    tx.guard_rule("a member moves only their own bookmarks", only_own)
+    kept_only_own = tx.keeps_rule("a member moves only their own bookmarks", only_own)
+    proved require kept_only_own
 
     none_ahead = bookmarks.rows.all_new_values(
       before.bookmarks.rows,
@@ -61,6 +88,10 @@ pub State is saved_state.Stored {
       through => through.is_within(board.shown),
     )
     tx.guard_rule("a post can't be marked as read before it appears", none_ahead)
+
+    if not tx.skips_proof {
+      proved require if before.is_valid() { after.is_valid() }
+    }
   }
 }
 
