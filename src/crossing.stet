@@ -31,9 +31,22 @@ pub fn are_crossed(a: Post, b: Post) -> Bool {
 
 // Returns the first replies in the thread that crossed with this post, up to `limit`.
 pub fn crossed_with(board: Board, thread: PostId, post: Post, limit: Int) -> List<PostId> {
+  claim if board.is_whole() {
+    every id in result {
+      board.post_at(id) is some(other) and passed_unseen(post, other)
+    }
+  }
+
   var found = List<PostId>(), passed: Count = post.seen
   while found.size < limit {
-    other = reading.next_after(board, thread, post.id.side.other(), passed) else break
+    invariant if board.is_whole() {
+      every id in found {
+        board.post_at(id) is some(other) and passed_unseen(post, other)
+      }
+    }
+
+    next = reading.posts_after(board, thread, post.id.side.other(), passed, limit: 1)
+    other = next.first() else break
 
     // Once that side has received this post, it has for all its later ones too.
     if had_received(other, post.id) { break }

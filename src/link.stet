@@ -22,6 +22,16 @@ pub Link is store.Tables
 
 pub fn Link.new() -> Link { Link {} }
 
+// The hold has only the other side's posts, which are known of and aren't on the board.
+pub spec fn Link.fits(self, board: Board, here: Side) -> Bool {
+  board.shown.of(here.other()) <= @heard_of and every number: Number {
+    if @held.row(number) is some(post) {
+      post.id == PostId { side: here.other(), number }
+        and board.shown.of(here.other()) < number <= @heard_of
+    }
+  }
+}
+
 // ## Exporting
 
 // A bundle is closed once its posts reach either of these, so that the other side can import it in
@@ -35,6 +45,13 @@ pub fn Link.due_count(self, board: Board, here: Side) -> Int {
 
 // Returns the other side's posts that are known to exist, and haven't arrived.
 pub fn Link.gaps(self, board: Board, here: Side) -> List<Span> {
+  claim if @fits(board, here) {
+    every n: Number {
+      spans.covers(result, n)
+        == (board.shown.of(here.other()) < n <= @heard_of and @held.row(n) is none)
+    }
+  }
+
   spans.gaps(@held.all().keys(), board.shown.of(here.other()), @heard_of)
 }
 
@@ -98,8 +115,26 @@ fn Link.copy_of(self, board: Board, id: PostId) -> Post? {
   if board.has(id) { board.entry(id).post } else { @held.get(id.number) }
 }
 
+// Whether the bundle has nothing left to tell this side.
+pub spec fn Link.has_taken_in(self, board: Board, bundle: Bundle) -> Bool {
+  bundle.number <= @newest_imported
+    and bundle.sent <= @heard_of
+    and bundle.receipt.heard_of <= @sent
+    and bundle.receipt.newest_imported <= @bundles_made
+    and every post in bundle.posts {
+      board.post_at(post.id) is not none or @held.row(post.id.number) is not none
+    }
+}
+
 // Puts the bundle's new posts in the hold, for `release` to show, and returns how many there were.
 pub fn Link.receive(edit self, board: Board, here: Side, bundle: Bundle) -> Int {
+  claim if fails { identical(self, old self) }
+  claim if (old self).fits(board, here) { @fits(board, here) }
+  claim if succeeds and board.is_whole() { @has_taken_in(board, bundle) }
+
+  // So a bundle that's imported again changes nothing.
+  claim if board.is_whole() and (old self).has_taken_in(board, bundle) { identical(self, old self) }
+
   if @refusal(board, here, bundle) is some(reason) { fail reason }
 
   // An older bundle's receipt is out of date, and a repeated one has been acted on.
@@ -132,6 +167,8 @@ pub fn Link.next_ready(self, board: Board, here: Side) -> Post? {
 
 // Moves up to `limit` posts from the hold to the board, and returns how many it moved.
 pub fn Link.release(edit self, edit board: Board, here: Side, limit: Int) -> Int {
+  claim if (old self).fits(old board, here) { @fits(board, here) }
+
   var moved = 0
   while moved < limit {
     post = @next_ready(board, here) else break

@@ -37,15 +37,21 @@ pub fn page(board: Board, thread: PostId, after: Bookmark, limit: PageSize) -> P
   Page { posts, bookmark, has_more }
 }
 
-fn posts_after(board: Board, thread: PostId, side: Side, number: Count, limit: Int) -> List<Post> {
-  rows = board.posts.all_by(it => it.in_thread).under((thread.text(), side.name))
-  rows.after((thread.text(), side.name, number)).limit(limit).map(row => row.value().post)
-}
+// Returns the thread's first posts that a side wrote after this number.
+pub fn posts_after(
+  board: Board,
+  thread: PostId,
+  side: Side,
+  number: Count,
+  limit: Int,
+) -> List<Post> {
+  claim if board.is_whole() {
+    every post in result { board.post_at(post.id) == post }
+  }
 
-// Returns the first post in the thread that a side wrote after this number.
-pub fn next_after(board: Board, thread: PostId, side: Side, number: Count) -> Post? {
-  var posts = posts_after(board, thread, side, number, 1)
-  posts.pop()
+  rows = board.posts.all_by(it => it.in_thread).under((thread.text(), side.name))
+  keys = rows.after((thread.text(), side.name, number)).limit(limit).keys()
+  keys.map(((_, found)) => board.entry(PostId { side, number: found }).post)
 }
 
 // Returns how many of the thread's posts the bookmark doesn't cover.

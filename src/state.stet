@@ -2,6 +2,7 @@
 import server/saved_state { Tx }
 import server/store
 import ./board { Board, Draft, key }
+import ./bundle { Bundle }
 import ./link { Link }
 import ./post { Number, Post, PostId, Side }
 import ./spans
@@ -20,7 +21,11 @@ pub const database = saved_state.Database<State>.new()
 
 pub fn State.here(self) -> Side { @side else panic("main sets the side before it serves") }
 
-pub spec fn State.is_valid(self) -> Bool { @board.is_whole() and @board.is_ordered() }
+pub spec fn State.is_valid(self) -> Bool {
+  @board.is_whole() and @board.is_ordered() and @bookmarks.are_within(@board) and every side: Side {
+    if @side is none or @side == side { @link.fits(@board, side) }
+  }
+}
 
 pub proof fn a_new_state_is_valid() { claim State {}.is_valid() }
 
@@ -91,6 +96,15 @@ pub State is saved_state.Stored {
 
     if not tx.skips_proof {
       proved require if before.is_valid() { after.is_valid() }
+
+      // However much happens in between, a bundle that's been imported has nothing left to tell.
+      proved require every bundle: Bundle {
+        if before.is_valid()
+            and before.side == bundle.from.other()
+            and before.link.has_taken_in(before.board, bundle) {
+          link.has_taken_in(board, bundle)
+        }
+      }
     }
   }
 }

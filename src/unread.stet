@@ -13,6 +13,15 @@ pub Bookmarks is store.Tables
 
 pub fn Bookmarks.new() -> Bookmarks { Bookmarks {} }
 
+// No bookmark covers a post that has yet to appear.
+pub spec fn Bookmarks.are_within(self, board: Board) -> Bool {
+  every row_key: (Text, Text) {
+    if @rows.row(row_key) is some(bookmark) {
+      bookmark.through.ship <= board.shown.ship and bookmark.through.shore <= board.shown.shore
+    }
+  }
+}
+
 pub fn Bookmarks.of(self, member_id: Str, thread: PostId) -> Bookmark {
   @rows.get((member_id, thread.text())) else Bookmark {}
 }
@@ -35,6 +44,18 @@ pub fn Bookmarks.mark_read(
 pub fn is_unread(post: Post, reader: Reader, bookmark: Bookmark) -> Bool {
   is_own = post.id.side == reader.side and post.author == reader.name
   not is_own and post.id.number > bookmark.through.of(post.id.side)
+}
+
+pub proof fn a_late_arrival_is_unread(
+  bookmarks: Bookmarks,
+  board: Board,
+  reader: Reader,
+  thread: PostId,
+  late: Post,
+) {
+  require board.is_whole(), bookmarks.are_within(board)
+  require late.id.side != reader.side, board.post_at(late.id) is none
+  claim is_unread(late, reader, bookmarks.of(reader.id, thread))
 }
 
 // Counts the thread's posts for which `is_unread` is true, without visiting them.
