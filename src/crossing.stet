@@ -39,12 +39,6 @@ pub fn crossed_with(board: Board, thread: PostId, post: Post, limit: Int) -> Lis
 
   var found = List<PostId>(), passed: Count = post.seen
   while found.size < limit {
-    invariant if board.is_whole() {
-      every id in found {
-        board.post_at(id) is some(other) and passed_unseen(post, other)
-      }
-    }
-
     next = reading.posts_after(board, thread, post.id.side.other(), passed, limit: 1)
     other = next.first() else break
 

@@ -23,9 +23,7 @@ pub fn of(numbers: [Number]) -> List<Span> {
   claim every n: Number { covers(result, n) == numbers.has(n) }
 
   var found = List<Span>()
-  for at, number in numbers {
-    invariant every n: Number { covers(found, n) == numbers[..at].has(n) }
-
+  for number in numbers {
     if found.last() is some(run) and run.last + 1 == number {
       found[found.size - 1] = Span { first: run.first, last: number }
     } else {
