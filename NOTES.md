@@ -4,6 +4,11 @@
 - **Has a side "received" a post that it's still holding back?** Here it has, since the spec says
   "received" of crossing and "could see" of holding back. So a reply that's written while the other
   reply waits in the hold isn't marked as crossed with it, though its author couldn't read it.
+- **What should happen when a side loses posts that it had exported,** as by going back to a backup?
+  It would give their numbers to new posts. Imports are refused as `diverged` once a bundle shows
+  that, and nothing repairs it but the lost data or a new board. If the bundle with the reused
+  numbers is itself lost, the other side can show later posts before the split is noticed. A side
+  that has lost only the other side's posts gets them again by itself.
 
 ## What must always hold
 1. I never see a post before everything that its author could see when writing it.
@@ -13,3 +18,20 @@
 5. A post that arrives late is unread for me, even if it sorts before posts that I've read.
 6. A post that the board accepted is never lost or changed. If its bundle is lost, it's asked for
    and sent again.
+
+## Other rules
+- An author "could see" every post on their side's board, in any thread, read or not. So one missing
+  post holds back all the later ones from its side.
+- A held post can't be read or answered. Only its count shows, at `GET /link`.
+- Posts are ordered by how many posts their author could see, with the ship's first in a tie, and
+  threads by their last post in that order. Clocks play no part, so `written_at` may be out of order.
+- Only replies in the same thread can cross. A post lists its first 50 crossings, and has
+  `more_crossed` if there are others.
+- Your own posts are never unread. Reading a thread doesn't mark it, and a bookmark never moves back.
+- A post that arrives while you're paging through a thread comes on your next page, even if it sorts
+  earlier.
+- Posts can't be edited or deleted.
+- Accounts and bookmarks stay on their side. The same name on the two sides is two people.
+- Nobody signs themselves up, so members have no quota. A name is never freed. An operator can set a
+  member's password, and so could post as them, but can't shut themselves out.
+- Bundles are signed, and not encrypted.
