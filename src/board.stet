@@ -162,6 +162,8 @@ pub fn Board.write(edit self, here: Side, draft: Draft, held: List<Span>) -> Pos
   Draft { subject, author, written_at, text } = draft
   if subject is :reply_to(parent) and not @has(parent) { return none }
   id = @next_id(here)
+
+  // allow(slow-guard): The test of readiness looks up one row.
   @show(Post { id, seen: @shown.of(here.other()), held, subject, author, written_at, text })
   id
 }

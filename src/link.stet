@@ -173,6 +173,8 @@ pub fn Link.release(edit self, edit board: Board, here: Side, limit: Int) -> Int
   while moved < limit {
     post = @next_ready(board, here) else break
     @held.remove(post.id.number)
+
+    // allow(slow-guard): The test of readiness looks up one row.
     board.show(post)
     moved += 1
   }
