@@ -192,6 +192,25 @@ test "a bundle in format 1 is read, and its posts keep their fingerprint" with s
   })
 }
 
+test "two imports of one bundle show its post once, and a racing reply never finds it half in"
+    with scenarios {
+  with_ship(() => {
+    radio = log_in("radio")
+    ice = open_thread(radio, "Ice")
+    (first, second, _) = simulate(
+      only: [],
+      () => tasks.all(
+        () => crew.import_into(radio, first_bundle()),
+        () => crew.import_into(radio, first_bundle()),
+        () => send_reply(radio, ice, "Yes"),
+      ),
+    )
+
+    expect first.int_at("appeared") + second.int_at("appeared") == 1
+    expect radio.post("/bundles/export", "").json_at("bundle.posts.1.held") == "[]"
+  })
+}
+
 // Members share the whole board, so the next two tests have only roles to tell apart.
 fn set_up_member(name: Str) -> Customer {
   radio = log_in("radio")
