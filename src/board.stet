@@ -69,6 +69,12 @@ pub Board is store.Tables
 
 pub spec fn Board.post_at(self, id: PostId) -> Post? { @posts.row((id.side.name, id.number))?.post }
 
+// Whether the board has a side's first posts, and they have this fingerprint.
+pub spec fn Board.has_fingerprint(self, side: Side, count: Count, fingerprint: Str) -> Bool {
+  if count == 0 { return fingerprint == "" }
+  @posts.row((side.name, count)) is some(entry) and entry.fingerprint == fingerprint
+}
+
 // The counts say which posts are on the board, and each has all its predecessors there.
 pub spec fn Board.is_whole(self) -> Bool {
   every id: PostId {

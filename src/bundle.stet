@@ -23,3 +23,26 @@ pub data Bundle { from: Side, number: Number, sent: Count, posts: List<Post>, re
   )
 
 pub Bundle is Json
+
+pub spec fn Bundle.has_one_post_per_number(self) -> Bool {
+  every a in @posts, b in @posts {
+    if a.id.number == b.id.number { a == b }
+  }
+}
+
+pub fn Bundle.is_consistent(self) -> Bool {
+  claim result == @has_one_post_per_number()
+
+  var positions = Map<Int, Int>()
+  for at, post in @posts {
+    invariant every number, i in positions { 0 <= i < at and @posts[i].id.number == number }
+    invariant every i in 0..at {
+      positions.get(@posts[i].id.number) is some(j) and @posts[j] == @posts[i]
+    }
+
+    if positions.get(post.id.number) is some(earlier) and @posts[earlier] != post { return false }
+    positions[post.id.number] = at
+  }
+
+  true
+}

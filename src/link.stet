@@ -32,6 +32,11 @@ pub spec fn Link.fits(self, board: Board, here: Side) -> Bool {
   }
 }
 
+// This side's copy of one of the other side's posts, whether it's shown or held.
+pub spec fn Link.arrived(self, board: Board, id: PostId) -> Post? {
+  board.post_at(id) else @held.row(id.number)
+}
+
 // ## Exporting
 
 // A bundle is closed once its posts reach either of these, so that the other side can import it in
@@ -97,7 +102,12 @@ pub fn Link.make_bundle(edit self, board: Board, here: Side, room: Room = Room {
 pub type Refusal = own_bundle | diverged
 
 fn Link.refusal(self, board: Board, here: Side, bundle: Bundle) -> Refusal? {
+  claim if board.is_whole() {
+    (result is none) == (bundle.from != here and @agrees_with(board, here, bundle))
+  }
+
   if bundle.from == here { return :own_bundle }
+  if not bundle.is_consistent() { return :diverged }
   Receipt { shown, heard_of, fingerprint, .. } = bundle.receipt
   if heard_of > board.shown.of(here) or fingerprint != board.fingerprint(here, shown) {
     return :diverged
@@ -121,8 +131,17 @@ pub spec fn Link.has_taken_in(self, board: Board, bundle: Bundle) -> Bool {
     and bundle.sent <= @heard_of
     and bundle.receipt.heard_of <= @sent
     and bundle.receipt.newest_imported <= @bundles_made
+    and every post in bundle.posts { @arrived(board, post.id) == post }
+}
+
+// Whether the bundle tells the same story as this side: it has heard of no post that this side
+// hasn't written, shows the same ones, and gives no number to a second post.
+pub spec fn Link.agrees_with(self, board: Board, here: Side, bundle: Bundle) -> Bool {
+  bundle.receipt.heard_of <= board.shown.of(here)
+    and board.has_fingerprint(here, bundle.receipt.shown, bundle.receipt.fingerprint)
+    and bundle.has_one_post_per_number()
     and every post in bundle.posts {
-      board.post_at(post.id) is not none or @held.row(post.id.number) is not none
+      if @arrived(board, post.id) is some(known) { known == post }
     }
 }
 
@@ -132,7 +151,27 @@ pub fn Link.receive(edit self, board: Board, here: Side, bundle: Bundle) -> Int 
   claim if (old self).fits(board, here) { @fits(board, here) }
   claim if succeeds and board.is_whole() { @has_taken_in(board, bundle) }
 
-  // So a bundle that's imported again changes nothing.
+  // Any bundle from the other side is accepted, however early or late, unless it disagrees.
+  claim if board.is_whole() {
+    succeeds == (bundle.from != here and (old self).agrees_with(board, here, bundle))
+  }
+
+  // Nothing that's held is lost or replaced, and only the bundle's posts are added.
+  claim every n: Number {
+    if (old @held).row(n) is some(post) {
+      @held.row(n) == post
+    } else if @held.row(n) is some(post) {
+      bundle.posts.has(post)
+    }
+  }
+
+  // What the newest bundle asks for becomes due, and an older one has no say in that.
+  claim if succeeds {
+    @to_resend
+      == if bundle.number > old @newest_imported { bundle.receipt.wanted } else { old @to_resend }
+  }
+
+  // A bundle that's imported again changes nothing.
   claim if board.is_whole() and (old self).has_taken_in(board, bundle) { identical(self, old self) }
 
   if @refusal(board, here, bundle) is some(reason) { fail reason }
@@ -150,7 +189,13 @@ pub fn Link.receive(edit self, board: Board, here: Side, bundle: Bundle) -> Int 
 
   @heard_of = max(@heard_of, bundle.sent)
   var new_count = 0
-  for post in bundle.posts {
+  for at, post in bundle.posts {
+    invariant if board.is_whole() {
+      every i, each in bundle.posts {
+        if @arrived(board, each.id) is some(known) { known == each } else { i >= at }
+      }
+    }
+
     if board.has(post.id) or @held.has(post.id.number) { continue }
     @held.insert(post.id.number, post)
     new_count += 1

@@ -114,3 +114,27 @@ test "a side that has lost only the other's posts gets them again" {
   expect unpack(edit shore, pack(edit restored)) == 1
   expect unpack(edit restored, pack(edit shore)) == 1
 }
+
+test "a bundle that gives one number to two posts is refused, and neither is kept" {
+  var ship = new_side(:ship), shore = new_side(:shore)
+  _ = (write(edit ship, :title("Ice")), write(edit ship, :title("Krill")))
+  bundle = pack(edit ship)
+  twin = Post { ..bundle.posts[0], text: "Goodbye" }
+  expect unpack(edit shore, Bundle {
+    ..bundle,
+    posts: bundle.posts + [twin],
+  }) fails Refusal.diverged
+
+  expect shore.board.shown.ship == 0 and shore.link.held.size() == 0
+  expect unpack(edit shore, Bundle { ..bundle, posts: bundle.posts + bundle.posts }) == 2
+}
+
+test "another post with the number of one that's held is refused" {
+  var ship = new_side(:ship), shore = new_side(:shore)
+  _ = (write(edit ship, :title("Ice")), pack(edit ship))
+  var restored = copy ship
+  _ = (write(edit ship, :title("Krill")), write(edit restored, :title("Whales")))
+  expect unpack(edit shore, pack(edit ship)) == 0
+  expect unpack(edit shore, pack(edit restored)) fails Refusal.diverged
+  expect shore.link.held.get(2)?.subject == :title("Krill")
+}
