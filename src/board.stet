@@ -125,8 +125,21 @@ pub fn Board.fingerprint(self, side: Side, count: Count) -> Text {
 
 pub fn Board.next_id(self, side: Side) -> PostId { PostId { side, number: @shown.of(side) + 1 } }
 
+pub spec fn Board.has_predecessors_of(self, post: Post) -> Bool {
+  post.id.number - 1 <= @shown.of(post.id.side) and post.seen <= @shown.of(post.id.side.other())
+}
+
+// Whether the post says that it saw less than the one before it. That takes a reused number.
+pub spec fn Board.contradicts(self, post: Post) -> Bool {
+  post.id.number > 1
+    and @posts.row((post.id.side.name, post.id.number - 1)) is some(before)
+    and before.post.seen > post.seen
+}
+
 // Returns whether the post is its side's next, and all its predecessors are on the board.
 pub fn Board.is_ready_for(self, post: Post) -> Bool {
+  claim result == (not @has(post.id) and @has_predecessors_of(post) and not @contradicts(post))
+
   PostId { side, number } = post.id
   if number != @shown.of(side) + 1 or post.seen > @shown.of(side.other()) { return false }
 
@@ -136,6 +149,10 @@ pub fn Board.is_ready_for(self, post: Post) -> Bool {
 
 pub fn Board.show(edit self, take post: Post) {
   require @is_ready_for(post)
+  claim every id: PostId {
+    @post_at(id) == if id == (old post).id { some(old post) } else { (old self).post_at(id) }
+  }
+
   claim if (old self).is_whole() { @is_whole() }
   claim if (old self).is_whole() and (old self).is_ordered() { @is_ordered() }
 

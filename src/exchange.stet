@@ -66,6 +66,8 @@ fn export_bundle(caller: Staff<Text>, query: ExportQuery) -> Response {
 data Imported is Json { new: Int, duplicates: Int, appeared: Int, held: Int }
 
 fn import_bundle(caller: Staff<Text>, file: http.Body) -> Imported {
+  claim if succeeds { release_rest returned _ }
+
   bundle = seal.open(file.bytes)
   (new, appeared) = database.change(caller, (state, _) => {
     here = state.here()
@@ -98,6 +100,8 @@ fn explain(refusal: Refusal) -> error.Error {
 // Shows every held post that's ready, and returns how many there were. Main calls this too, in case
 // the server stopped partway through an import.
 pub fn release_rest() -> Int {
+  claim if succeeds { last has_ready_post returned false }
+
   var moved = 0
   while has_ready_post() {
     moved += database.change(rules.no_caller(), (state, _) => {

@@ -204,8 +204,35 @@ pub fn Link.receive(edit self, board: Board, here: Side, bundle: Bundle) -> Int 
   new_count
 }
 
+// Whether every held post has a reason to wait.
+pub spec fn Link.is_settled(self, board: Board) -> Bool {
+  every number: Number {
+    if @held.row(number) is some(post) {
+      not board.has_predecessors_of(post) or board.contradicts(post)
+    }
+  }
+}
+
+// This says what being settled means to a reader.
+pub proof fn a_held_post_lacks_a_predecessor(link: Link, board: Board, post: Post) {
+  require board.is_whole(), link.is_settled(board)
+  require link.held.row(post.id.number) == post, not board.contradicts(post)
+  claim any id: PostId { post.follows(id) and board.post_at(id) is none }
+
+  PostId { side, number } = post.id
+  missing = if post.seen > board.shown.of(side.other()) {
+    PostId { side: side.other(), number: post.seen }
+  } else {
+    PostId { side, number: number - 1 }
+  }
+
+  prove post.follows(missing) and board.post_at(missing) is none
+}
+
 // Returns the held post that can be shown now, if there is one.
 pub fn Link.next_ready(self, board: Board, here: Side) -> Post? {
+  claim if @fits(board, here) { (result is none) == @is_settled(board) }
+
   post = try @held.get(board.next_id(here.other()).number)
   if board.is_ready_for(post) { post } else { none }
 }
@@ -213,6 +240,23 @@ pub fn Link.next_ready(self, board: Board, here: Side) -> Post? {
 // Moves up to `limit` posts from the hold to the board, and returns how many it moved.
 pub fn Link.release(edit self, edit board: Board, here: Side, limit: Int) -> Int {
   claim if (old self).fits(old board, here) { @fits(board, here) }
+
+  // Only the limit stops it while there's a post that could be shown.
+  claim if (old self).fits(old board, here) and result < limit { @is_settled(board) }
+
+  // It shows that many of the other side's posts, and touches none of this side's.
+  claim if (old self).fits(old board, here) {
+    result >= 0
+      and board.shown.of(here.other()) == (old board).shown.of(here.other()) + result
+      and board.shown.of(here) == (old board).shown.of(here)
+      and every id: PostId {
+        if id.side == here {
+          board.post_at(id) == (old board).post_at(id)
+        } else {
+          @arrived(board, id) == (old self).arrived(old board, id)
+        }
+      }
+  }
 
   var moved = 0
   while moved < limit {

@@ -138,3 +138,15 @@ test "another post with the number of one that's held is refused" {
   expect unpack(edit shore, pack(edit restored)) fails Refusal.diverged
   expect shore.link.held.get(2)?.subject == :title("Krill")
 }
+
+test "a release stops at its limit, and the next goes on up to the first gap" {
+  var ship = new_side(:ship), shore = new_side(:shore)
+  for _ in 0..5 { _ = write(edit ship, :title("Ice")) }
+  (first, _, last) = (pack(edit ship, 3), pack(edit ship, 1), pack(edit ship))
+  for bundle in [last, first] { _ = shore.link.receive(shore.board, :shore, bundle) }
+  for moved in [2, 1, 0] {
+    expect shore.link.release(edit shore.board, :shore, 2) == moved
+  }
+
+  expect shore.board.shown.ship == 3 and shore.link.held.all().keys() == [5]
+}

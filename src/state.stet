@@ -96,6 +96,7 @@ pub State is saved_state.Stored {
 
     if not tx.skips_proof {
       proved require if before.is_valid() { after.is_valid() }
+      proved require if before.is_valid() { none_dropped }
 
       // However much happens in between, a bundle that's been imported has nothing left to tell.
       proved require every bundle: Bundle {
