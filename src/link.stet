@@ -22,14 +22,17 @@ pub Link is store.Tables
 
 pub fn Link.new() -> Link { Link {} }
 
-// The hold has only the other side's posts, which are known of and aren't on the board.
+// The hold has only the other side's posts, which are known of and aren't on the board. And
+// no more posts count as sent than have been written.
 pub spec fn Link.fits(self, board: Board, here: Side) -> Bool {
-  board.shown.of(here.other()) <= @heard_of and every number: Number {
-    if @held.row(number) is some(post) {
-      post.id == PostId { side: here.other(), number }
-        and board.shown.of(here.other()) < number <= @heard_of
+  @sent <= board.shown.of(here)
+    and board.shown.of(here.other()) <= @heard_of
+    and every number: Number {
+      if @held.row(number) is some(post) {
+        post.id == PostId { side: here.other(), number }
+          and board.shown.of(here.other()) < number <= @heard_of
+      }
     }
-  }
 }
 
 // This side's copy of one of the other side's posts, whether it's shown or held.
@@ -42,6 +45,17 @@ pub spec fn Link.arrived(self, board: Board, id: PostId) -> Post? {
 // A bundle is closed once its posts reach either of these, so that the other side can import it in
 // one change.
 pub data Room { posts: Int = 1_000, bytes: Int = 1_000_000 } where posts > 0, bytes > 0
+
+spec fn Room.is_filled_by(self, posts: [Post]) -> Bool {
+  posts.size >= @posts or posts.sum(post => json.encode(post).size) >= @bytes
+}
+
+// The numbers of the posts that are waiting for a bundle: those asked for, and then the new ones.
+pub spec fn Link.due(self, written: Count) -> [Int] {
+  spans.listed(@to_resend) + range_list(@sent + 1, written + 1)
+}
+
+pub spec fn numbers_of(posts: [Post]) -> [Int] { posts.map(post => Int(post.id.number)) }
 
 // Returns how many posts are waiting for a bundle.
 pub fn Link.due_count(self, board: Board, here: Side) -> Int {
@@ -62,11 +76,22 @@ pub fn Link.gaps(self, board: Board, here: Side) -> List<Span> {
 
 // Makes every post due again that the other side hasn't confirmed, without waiting to be asked.
 pub fn Link.resend_unconfirmed(edit self) {
+  claim every n in @confirmed + 1..=@sent { spans.covers(@to_resend, n) }
+
   if @confirmed < @sent { @to_resend = [Span { first: @confirmed + 1, last: @sent }] }
 }
 
 // Posts that were asked for go first, since the other side can't show later ones without them.
 fn Link.take_due(edit self, written: Count) -> Number? {
+  claim if old @sent <= written {
+    @sent <= written
+      and if result is some(number) {
+        (old self).due(written) == [Int(number)] + @due(written)
+      } else {
+        (old self).due(written) == [] and @due(written) == []
+      }
+  }
+
   if spans.take_first(edit @to_resend) is some(number) { return number }
   if @sent == written { return none }
   @sent += 1
@@ -74,9 +99,41 @@ fn Link.take_due(edit self, written: Count) -> Number? {
 }
 
 pub fn Link.make_bundle(edit self, board: Board, here: Side, room: Room = Room {}) -> Bundle {
+  claim result.from == here and result.sent == @sent and result.number > old @bundles_made
+
+  // It asks for exactly the posts that are known of and haven't arrived.
+  claim if board.is_whole() and (old self).fits(board, here) {
+    every id: PostId {
+      if id.side != here {
+        spans.covers(result.receipt.wanted, id.number)
+          == (id.number <= @heard_of and @arrived(board, id) is none)
+      }
+    }
+  }
+
+  // It confirms just what's on the board.
+  claim result.receipt.shown == board.shown.of(here.other())
+    and board.has_fingerprint(here.other(), result.receipt.shown, result.receipt.fingerprint)
+
+  // It carries the first posts that were due, and the rest stay due only if it's full.
+  claim if board.is_whole() {
+    every post in result.posts { board.post_at(post.id) == post }
+  }
+
+  claim if board.is_whole() and old @sent <= board.shown.of(here) {
+    (old self).due(board.shown.of(here)) == numbers_of(result.posts) + @due(board.shown.of(here))
+      and (@due(board.shown.of(here)) == [] or room.is_filled_by(result.posts))
+  }
+
+  written = board.shown.of(here)
   var posts = List<Post>(), bytes = 0
   while posts.size < room.posts and bytes < room.bytes {
-    number = @take_due(board.shown.of(here)) else break
+    invariant bytes == posts.sum(post => json.encode(post).size)
+    invariant if board.is_whole() and old @sent <= written {
+      @sent <= written and (old self).due(written) == numbers_of(posts) + @due(written)
+    }
+
+    number = @take_due(written) else break
     post = board.entry(PostId { side: here, number }).post
     bytes += json.encode(post).size
     posts.push(post)

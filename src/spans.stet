@@ -66,8 +66,26 @@ pub fn gaps(present: [Number], after: Count, through: Count) -> List<Span> {
   found
 }
 
+// The spans' numbers, one by one.
+pub spec fn listed(spans: [Span]) -> [Int] {
+  claim every n: Int { result.has(n) == covers(spans, n) }
+
+  span = spans.first() else return []
+  prove every n in span.first..=span.last {
+    range_list(span.first, span.last + 1)[n - span.first] == n
+  }
+
+  range_list(span.first, span.last + 1) + listed(spans[1..])
+}
+
 // Removes the first number, and returns it.
 pub fn take_first(edit spans: List<Span>) -> Number? {
+  claim if result is some(number) {
+    listed(old spans) == [Int(number)] + listed(spans)
+  } else {
+    (old spans).is_empty() and spans.is_empty()
+  }
+
   Span { first, last } = try spans.first()
   if first == last { _ = spans.remove(0) } else { spans[0] = Span { first: first + 1, last } }
   first
