@@ -36,15 +36,21 @@ pub fn key(id: PostId) -> Key { (id.side.name, id.number) }
 // A thread goes by the id of the post that opened it.
 pub data Entry { thread: PostId, post: Post, fingerprint: Text }
 
+// A strand is one side's posts in one thread. It goes by a single number because the prover can
+// follow a range of index keys that have two parts, but not three.
+pub fn strand_of(thread: PostId, side: Side) -> Int {
+  thread.number * 4 + Int(thread.side) * 2 + Int(side)
+}
+
 pub data EntryIndexes {
-  in_thread: store.Index<(Text, Text, Int)>,        // by thread, side and number
+  in_strand: store.Index<(Int, Int)>,               // by strand and number
   by_author: store.Index<(Text, Text, Text, Int)>,  // by thread, side, author and number
 }
 
 pub EntryIndexes is store.Indexes<Key, Entry> {
   fn add_keys(edit self, id: Key, entry: Entry) {
     (side, number) = id
-    @in_thread.add((entry.thread.text(), side, number))
+    @in_strand.add((strand_of(entry.thread, entry.post.id.side), number))
     @by_author.add((entry.thread.text(), side, entry.post.author, number))
   }
 }
@@ -69,6 +75,10 @@ pub Board is store.Tables
 
 pub spec fn Board.post_at(self, id: PostId) -> Post? { @posts.row((id.side.name, id.number))?.post }
 
+pub spec fn Board.thread_of(self, id: PostId) -> PostId? {
+  @posts.row((id.side.name, id.number))?.thread
+}
+
 // Whether the board has a side's first posts, and they have this fingerprint.
 pub spec fn Board.has_fingerprint(self, side: Side, count: Count, fingerprint: Str) -> Bool {
   if count == 0 { return fingerprint == "" }
@@ -84,6 +94,11 @@ pub spec fn Board.is_whole(self) -> Bool {
       id.number > @shown.of(id.side)
     }
   }
+    and every row_key: Key {
+      if @posts.row(row_key) is some(entry) {
+        row_key == (entry.post.id.side.name, entry.post.id.number)
+      }
+    }
 }
 
 // Every post comes later than each of its predecessors.

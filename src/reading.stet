@@ -1,5 +1,5 @@
 // Reading a thread, a page at a time.
-import ./board { Board, Counts }
+import ./board { Board, Counts, Key, strand_of }
 import ./post { Count, Post, PostId, Side }
 
 // How far someone has got in a thread. It has a number for each side, because a late arrival can
@@ -46,18 +46,58 @@ pub fn posts_after(
   limit: Int,
 ) -> List<Post> {
   claim if board.is_whole() {
-    every post in result { board.post_at(post.id) == post }
+    every post in result {
+      board.post_at(post.id) == post
+        and board.thread_of(post.id) == thread
+        and post.id.side == side
+        and post.id.number > number
+    }
   }
 
-  rows = board.posts.all_by(it => it.in_thread).under((thread.text(), side.name))
-  keys = rows.after((thread.text(), side.name, number)).limit(limit).keys()
+  claim if board.is_whole() {
+    every i in 0..result.size, j in 0..i { result[j].id.number <= result[i].id.number }
+  }
+
+  // Only the limit leaves a post out, and then it's a later one.
+  claim result.size <= max(limit, 0)
+  claim if board.is_whole() {
+    every id: PostId {
+      if board.thread_of(id) == thread and id.side == side and id.number > number {
+        (any post in result { post.id == id })
+          or (result.size >= limit and every post in result { post.id.number < id.number })
+      }
+    }
+  }
+
+  keys = keys_after(board, strand_of(thread, side), number, limit)
   keys.map(((_, found)) => board.entry(PostId { side, number: found }).post)
+}
+
+spec fn comes_after(board: Board, key: Key, strand: Int, number: Int) -> Bool {
+  board.posts.row(key) is some(entry)
+    and strand_of(entry.thread, entry.post.id.side) == strand
+    and key.1 > number
+}
+
+fn keys_after(board: Board, strand: Int, number: Int, limit: Int) -> List<Key> {
+  claim every key in result { comes_after(board, key, strand, number) }
+  claim every i in 0..result.size, j in 0..i { result[j].1 <= result[i].1 }
+
+  claim result.size <= max(limit, 0)
+  claim every key: Key {
+    if comes_after(board, key, strand, number) {
+      result.has(key) or (result.size >= limit and every found in result { found.1 <= key.1 })
+    }
+  }
+
+  board.posts.all_by(it => it.in_strand).after((strand, number)).under(strand).limit(limit).keys()
 }
 
 // Returns how many of the thread's posts the bookmark doesn't cover.
 pub fn count_after(board: Board, thread: PostId, after: Bookmark) -> Int {
   Side.all.sum(side => {
-    rows = board.posts.all_by(it => it.in_thread).under((thread.text(), side.name))
-    rows.after((thread.text(), side.name, after.through.of(side))).count()
+    strand = strand_of(thread, side)
+    rows = board.posts.all_by(it => it.in_strand).under(strand)
+    rows.after((strand, after.through.of(side))).count()
   })
 }
