@@ -112,7 +112,21 @@ pub spec fn Board.is_ordered(self) -> Bool {
   }
 }
 
-// These say what the two rules above mean to a reader.
+// What a side had received when it wrote one post, it still had when it wrote its later ones.
+pub spec fn Board.never_forgets(self, side: Side) -> Bool {
+  every id: PostId, later_id: PostId, received: PostId {
+    if id.side == side
+        and later_id.side == side
+        and id.number <= later_id.number
+        and @post_at(id) is some(post)
+        and @post_at(later_id) is some(later)
+        and post.came_after(received) {
+      later.came_after(received)
+    }
+  }
+}
+
+// These say what `is_whole` and `is_ordered` mean to a reader.
 pub proof fn predecessors_come_first(board: Board, id: PostId, earlier_id: PostId) {
   require board.is_whole(), board.is_ordered()
   claim if board.post_at(id) is some(post) and post.follows(earlier_id) {

@@ -9,12 +9,8 @@ fn had_received(post: Post, other: PostId) -> Bool {
   other.side == post.id.side or other.number <= post.seen or spans.has(post.held, other.number)
 }
 
-spec fn arrived_before(id: PostId, post: Post) -> Bool {
-  post.follows(id) or spans.covers(post.held, id.number)
-}
-
 spec fn passed_unseen(a: Post, b: Post) -> Bool {
-  a.id.side != b.id.side and not arrived_before(a.id, b) and not arrived_before(b.id, a)
+  a.id.side != b.id.side and not b.came_after(a.id) and not a.came_after(b.id)
 }
 
 pub fn are_crossed(a: Post, b: Post) -> Bool {
@@ -29,16 +25,50 @@ pub fn are_crossed(a: Post, b: Post) -> Bool {
     and not had_received(b, a.id)
 }
 
+// Whether `id` is a reply in the thread that crossed with this reply.
+pub spec fn is_crossing(board: Board, thread: PostId, post: Post, id: PostId) -> Bool {
+  board.post_at(id) is some(other)
+    and board.thread_of(id) == thread
+    and post.subject is :reply_to(_)
+    and other.subject is :reply_to(_)
+    and passed_unseen(post, other)
+}
+
 // Returns the first replies in the thread that crossed with this post, up to `limit`.
 pub fn crossed_with(board: Board, thread: PostId, post: Post, limit: Int) -> List<PostId> {
   claim if board.is_whole() {
-    every id in result {
-      board.post_at(id) is some(other) and passed_unseen(post, other)
+    every i, id in result {
+      is_crossing(board, thread, post, id) and every j in 0..i { result[j].number < id.number }
+    }
+  }
+
+  // Only the limit leaves a crossing out, and then it's a later one.
+  claim result.size <= max(limit, 0)
+  claim if board.is_whole() and board.never_forgets(post.id.side.other()) {
+    every id: PostId {
+      if is_crossing(board, thread, post, id) {
+        result.has(id)
+          or (result.size >= limit and every listed in result { listed.number < id.number })
+      }
     }
   }
 
   var found = List<PostId>(), passed: Count = post.seen
   while found.size < limit {
+    invariant if board.is_whole() {
+      every i, id in found {
+        id.number <= passed
+          and is_crossing(board, thread, post, id)
+          and every j in 0..i { found[j].number < id.number }
+      }
+    }
+
+    invariant if board.is_whole() {
+      every id: PostId {
+        if is_crossing(board, thread, post, id) and id.number <= passed { found.has(id) }
+      }
+    }
+
     next = reading.posts_after(board, thread, post.id.side.other(), passed, limit: 1)
     other = next.first() else break
 

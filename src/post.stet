@@ -65,6 +65,11 @@ pub spec fn Post.follows(self, other: PostId) -> Bool {
   if other.side == @id.side { other.number < @id.number } else { other.number <= @seen }
 }
 
+// Whether that other post had reached this one's side, shown or held, when this one was written.
+pub spec fn Post.came_after(self, other: PostId) -> Bool {
+  @follows(other) or (other.side != @id.side and spans.covers(@held, other.number))
+}
+
 // Threads are shown in this order. A post has more predecessors than any one of them has, so it
 // comes after them all, and both sides work that out from the post alone.
 pub type Place = (Int, Int)

@@ -23,7 +23,19 @@ pub fn State.here(self) -> Side { @side else panic("main sets the side before it
 
 pub spec fn State.is_valid(self) -> Bool {
   @board.is_whole() and @board.is_ordered() and @bookmarks.are_within(@board) and every side: Side {
-    if @side is none or @side == side { @link.fits(@board, side) }
+    if @side is none or @side == side { @link.fits(@board, side) and @remembers(side) }
+  }
+}
+
+// This side still has whatever its posts say that it had received.
+spec fn State.remembers(self, here: Side) -> Bool {
+  @board.never_forgets(here) and every id: PostId, received: PostId {
+    if id.side == here
+        and received.side != here
+        and @board.post_at(id) is some(post)
+        and post.came_after(received) {
+      @link.arrived(@board, received) is not none
+    }
   }
 }
 
