@@ -79,10 +79,12 @@ pub spec fn Board.thread_of(self, id: PostId) -> PostId? {
   @posts.row((id.side.name, id.number))?.thread
 }
 
-// Whether the board has a side's first posts, and they have this fingerprint.
-pub spec fn Board.has_fingerprint(self, side: Side, count: Count, fingerprint: Str) -> Bool {
-  if count == 0 { return fingerprint == "" }
-  @posts.row((side.name, count)) is some(entry) and entry.fingerprint == fingerprint
+pub spec fn Board.thread_at(self, opening: PostId) -> Thread? {
+  @threads.row((opening.side.name, opening.number))
+}
+
+pub spec fn Board.fingerprint_at(self, side: Side, count: Count) -> Text {
+  if count > 0 and @posts.row((side.name, count)) is some(entry) { entry.fingerprint } else { "" }
 }
 
 // The counts say which posts are on the board, and each has all its predecessors there.
@@ -124,6 +126,52 @@ pub spec fn Board.never_forgets(self, side: Side) -> Bool {
       later.came_after(received)
     }
   }
+}
+
+// A reply is in the thread of what it answers, and any other post opens a thread with its title.
+pub spec fn Board.is_threaded(self) -> Bool {
+  every id: PostId {
+    if @post_at(id) is some(post) {
+      match post.subject {
+        :title(title) => @thread_of(id) == id and @thread_at(id)?.title == title
+        :reply_to(parent) => @thread_of(id) == @thread_of(parent) and @thread_at(id) is none
+      }
+    } else {
+      @thread_at(id) is none
+    }
+  }
+}
+
+// Each thread is listed at the place of its last post.
+pub spec fn Board.is_listed(self) -> Bool {
+  (every id: PostId {
+    if @post_at(id) is some(post) and @thread_of(id) is some(opening) {
+      @thread_at(opening) is some(thread) and post.place() <= thread.latest
+    }
+  })
+    and every opening: PostId {
+      if @thread_at(opening) is some(thread) {
+        any id: PostId {
+          @thread_of(id) == opening and @post_at(id) is some(post) and post.place() == thread.latest
+        }
+      }
+    }
+}
+
+// Each post's fingerprint is made from the post and the fingerprint before it.
+pub spec fn Board.is_fingerprinted(self) -> Bool {
+  every id: PostId {
+    if @post_at(id) is some(post) {
+      earlier = @fingerprint_at(id.side, id.number - 1)
+      post.fingerprint(earlier) returns _
+        and @fingerprint_at(id.side, id.number) == post.fingerprint(earlier)
+    }
+  }
+}
+
+// All else that the board stores follows from its posts, whatever order they were shown in.
+pub spec fn Board.is_derived(self) -> Bool {
+  @is_threaded() and @is_listed() and @is_fingerprinted()
 }
 
 // These say what `is_whole` and `is_ordered` mean to a reader.
@@ -184,6 +232,12 @@ pub fn Board.show(edit self, take post: Post) {
 
   claim if (old self).is_whole() { @is_whole() }
   claim if (old self).is_whole() and (old self).is_ordered() { @is_ordered() }
+  claim if (old self).is_whole() and (old self).is_threaded() { @is_threaded() }
+  claim if (old self).is_whole() and (old self).is_threaded() and (old self).is_listed() {
+    @is_listed()
+  }
+
+  claim if (old self).is_whole() and (old self).is_fingerprinted() { @is_fingerprinted() }
 
   thread = match post.subject {
     :title(title) => {
@@ -211,6 +265,10 @@ pub data Draft { subject: Subject, author: Text, written_at: Moment, text: Body 
 
 // Returns none if the draft answers a post that isn't on the board.
 pub fn Board.write(edit self, here: Side, draft: Draft, held: List<Span>) -> PostId? {
+  claim every other: PostId {
+    if result != other { @post_at(other) == (old self).post_at(other) }
+  }
+
   Draft { subject, author, written_at, text } = draft
   if subject is :reply_to(parent) and not @has(parent) { return none }
   id = @next_id(here)

@@ -113,7 +113,7 @@ pub fn Link.make_bundle(edit self, board: Board, here: Side, room: Room = Room {
 
   // It confirms just what's on the board.
   claim result.receipt.shown == board.shown.of(here.other())
-    and board.has_fingerprint(here.other(), result.receipt.shown, result.receipt.fingerprint)
+    and result.receipt.fingerprint == board.fingerprint_at(here.other(), result.receipt.shown)
 
   // It carries the first posts that were due, and the rest stay due only if it's full.
   claim if board.is_whole() {
@@ -195,7 +195,7 @@ pub spec fn Link.has_taken_in(self, board: Board, bundle: Bundle) -> Bool {
 // hasn't written, shows the same ones, and gives no number to a second post.
 pub spec fn Link.agrees_with(self, board: Board, here: Side, bundle: Bundle) -> Bool {
   bundle.receipt.heard_of <= board.shown.of(here)
-    and board.has_fingerprint(here, bundle.receipt.shown, bundle.receipt.fingerprint)
+    and bundle.receipt.fingerprint == board.fingerprint_at(here, bundle.receipt.shown)
     and bundle.has_one_post_per_number()
     and every post in bundle.posts {
       if @arrived(board, post.id) is some(known) { known == post }
@@ -297,6 +297,12 @@ pub fn Link.next_ready(self, board: Board, here: Side) -> Post? {
 // Moves up to `limit` posts from the hold to the board, and returns how many it moved.
 pub fn Link.release(edit self, edit board: Board, here: Side, limit: Int) -> Int {
   claim if (old self).fits(old board, here) { @fits(board, here) }
+
+  claim if (old board).is_whole() {
+    board.is_whole()
+      and (if (old board).is_ordered() { board.is_ordered() })
+      and (if (old board).is_derived() { board.is_derived() })
+  }
 
   // Only the limit stops it while there's a post that could be shown.
   claim if (old self).fits(old board, here) and result < limit { @is_settled(board) }

@@ -22,9 +22,13 @@ pub const database = saved_state.Database<State>.new()
 pub fn State.here(self) -> Side { @side else panic("main sets the side before it serves") }
 
 pub spec fn State.is_valid(self) -> Bool {
-  @board.is_whole() and @board.is_ordered() and @bookmarks.are_within(@board) and every side: Side {
-    if @side is none or @side == side { @link.fits(@board, side) and @remembers(side) }
-  }
+  @board.is_whole()
+    and @board.is_ordered()
+    and @board.is_derived()
+    and @bookmarks.are_within(@board)
+    and every side: Side {
+      if @side is none or @side == side { @link.fits(@board, side) and @remembers(side) }
+    }
 }
 
 // This side still has whatever its posts say that it had received.
@@ -43,6 +47,8 @@ pub proof fn a_new_state_is_valid() { claim State {}.is_valid() }
 
 // Returns none if the draft answers a post that isn't on the board.
 pub fn State.publish(edit self, draft: Draft) -> PostId? {
+  claim if (old self).is_valid() and @side is some(here) { @remembers(here) }
+
   // Only a reply to something that isn't on the board is refused.
   claim if (old self).is_valid() {
     (result is none)
@@ -62,7 +68,9 @@ pub fn State.publish(edit self, draft: Draft) -> PostId? {
       })
   }
 
-  @board.write(@here(), draft, held: spans.of(@link.held.all().keys()))
+  held = spans.of(@link.held.all().keys())
+  prove every n: Number { spans.covers(held, n) == (@link.held.row(n) is not none) }
+  @board.write(@here(), draft, held)
 }
 
 pub State is saved_state.Stored {
