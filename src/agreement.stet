@@ -1,0 +1,61 @@
+// Proofs that compare two boards. Nothing here is built into the program.
+import ./board { Board }
+import ./post { Count, PostId, Side }
+
+// Whether readers of the two boards get the same posts in the same threads, and the threads have
+// the same titles and places in the list. A post's own place is worked out from the post alone.
+pub spec fn look_alike(a: Board, b: Board) -> Bool {
+  every id: PostId {
+    a.post_at(id) == b.post_at(id)
+      and a.thread_of(id) == b.thread_of(id)
+      and a.thread_at(id) == b.thread_at(id)
+  }
+}
+
+pub spec fn have_same_posts(a: Board, b: Board) -> Bool {
+  every id: PostId { a.post_at(id) == b.post_at(id) }
+}
+
+pub proof fn same_posts_look_alike(a: Board, b: Board) {
+  require a.is_whole(), a.is_ordered(), a.is_derived(), b.is_derived(), have_same_posts(a, b)
+  claim look_alike(a, b)
+
+  prove every id: PostId { a.thread_of(id) == b.thread_of(id) } by { same_thread(a, b, id) }
+  prove every id: PostId { a.thread_at(id) == b.thread_at(id) } by { same_listing(a, b, id) }
+}
+
+proof fn same_thread(a: Board, b: Board, id: PostId) {
+  require a.is_whole(), a.is_ordered(), a.is_threaded(), b.is_threaded(), have_same_posts(a, b)
+  claim a.thread_of(id) == b.thread_of(id)
+  decreases id.number + (a.post_at(id)?.seen else 0)
+
+  if a.post_at(id)?.subject is some(:reply_to(parent)) {
+    board.predecessors_come_first(a, id, parent)
+    same_thread(a, b, parent)
+  }
+}
+
+proof fn same_listing(a: Board, b: Board, opening: PostId) {
+  require a.is_threaded(), a.is_listed(), b.is_threaded(), b.is_listed(), have_same_posts(a, b)
+  require every id: PostId { a.thread_of(id) == b.thread_of(id) }
+  claim a.thread_at(opening) == b.thread_at(opening)
+
+  prove a.post_at(opening) == b.post_at(opening)
+}
+
+pub proof fn same_posts_have_one_fingerprint(a: Board, b: Board, side: Side, count: Count) {
+  require a.is_fingerprinted(), b.is_fingerprinted()
+  require every id: PostId {
+    if id.side == side and id.number <= count {
+      a.post_at(id) is some(post) and b.post_at(id) == post
+    }
+  }
+
+  claim a.fingerprint_at(side, count) == b.fingerprint_at(side, count)
+
+  if count > 0 {
+    same_posts_have_one_fingerprint(a, b, side, count - 1)
+    id = PostId { side, number: count }
+    prove a.post_at(id) is some(post) and b.post_at(id) == post
+  }
+}
