@@ -7,3 +7,7 @@ limits src/main.stet
   // `including` lets an operator link a subfolder to another disk, which they name in MORE_DATA.
   may edit ($DATA or data) including $MORE_DATA
   nobody may use saved_state.Tx.skip_proof
+
+  // Posts reach the board only through State's methods, which are what the proofs are about.
+  only src/state may use src/board.Board.write, src/link.Link.receive, src/link.Link.make_bundle
+  only src/link may use src/board.Board.show

@@ -8,7 +8,7 @@ import ./link { Refusal }
 import ./post { Side }
 import ./seal
 import ./spans { Span }
-import ./state { database }
+import ./state { State, database }
 
 // Other writers wait for each change, so a long hold is released in several.
 const release_batch = 1_000
@@ -54,10 +54,8 @@ data ExportQuery is http.Query { resend: Bool = false }
 // If the response is lost, that's just a lost bundle, so this needs no idempotency key.
 fn export_bundle(caller: Staff<Text>, query: ExportQuery) -> Response {
   (bundle, due) = database.change(caller, (state, _) => {
-    here = state.here()
-    if query.resend { state.link.resend_unconfirmed() }
-    made = state.link.make_bundle(state.board, here)
-    (made, state.link.due_count(state.board, here))
+    made = state.export(query.resend)
+    (made, state.link.due_count(state.board, state.here()))
   })
 
   http.json(200, seal.seal(bundle)).header("posts-left", "{due}")
@@ -70,12 +68,8 @@ fn import_bundle(caller: Staff<Text>, file: http.Body) -> Imported {
 
   bundle = seal.open(file.bytes)
   (new, appeared) = database.change(caller, (state, _) => {
-    here = state.here()
-    new_count = state.link.receive(state.board, here, bundle) catch refusal {
-      fail explain(refusal)
-    }
-
-    (new_count, state.link.release(edit state.board, here, release_batch))
+    new_count = state.receive(bundle) catch refusal { fail explain(refusal) }
+    (new_count, state.release(release_batch))
   })
 
   later = release_rest()
@@ -100,19 +94,12 @@ fn explain(refusal: Refusal) -> error.Error {
 // Shows every held post that's ready, and returns how many there were. Main calls this too, in case
 // the server stopped partway through an import.
 pub fn release_rest() -> Int {
-  claim if succeeds { last has_ready_post returned false }
+  claim if succeeds { last State.has_ready_post returned false }
 
   var moved = 0
-  while has_ready_post() {
-    moved += database.change(rules.no_caller(), (state, _) => {
-      state.link.release(edit state.board, state.here(), release_batch)
-    })
+  while database.state().has_ready_post() {
+    moved += database.change(rules.no_caller(), (state, _) => state.release(release_batch))
   }
 
   moved
-}
-
-fn has_ready_post() -> Bool {
-  state = database.state()
-  state.link.next_ready(state.board, state.here()) is not none
 }

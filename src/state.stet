@@ -3,7 +3,7 @@ import server/saved_state { Tx }
 import server/store
 import ./board { Board, Draft, key }
 import ./bundle { Bundle }
-import ./link { Link }
+import ./link { Link, Room }
 import ./post { Number, Post, PostId, Side }
 import ./spans
 import ./unread { Bookmarks }
@@ -71,6 +71,34 @@ pub fn State.publish(edit self, draft: Draft) -> PostId? {
   held = spans.of(@link.held.all().keys())
   prove every n: Number { spans.covers(held, n) == (@link.held.row(n) is not none) }
   @board.write(@here(), draft, held)
+}
+
+// With `resend`, the bundle starts again from the first post that isn't confirmed.
+pub fn State.export(edit self, resend: Bool, room: Room = Room {}) -> Bundle {
+  claim if (old self).is_valid() { @is_valid() }
+
+  if resend { @link.resend_unconfirmed() }
+  @link.make_bundle(@board, @here(), room)
+}
+
+// Puts the bundle's new posts in the hold, and returns how many there were.
+pub fn State.receive(edit self, bundle: Bundle) -> Int {
+  claim if (old self).is_valid() { @is_valid() }
+
+  @link.receive(@board, @here(), bundle)
+}
+
+// Shows up to `limit` held posts, and returns how many it showed.
+pub fn State.release(edit self, limit: Int) -> Int {
+  claim if (old self).is_valid() { @is_valid() }
+
+  @link.release(edit @board, @here(), limit)
+}
+
+pub fn State.has_ready_post(self) -> Bool {
+  claim if @is_valid() { result == not @link.is_settled(@board) }
+
+  @link.next_ready(@board, @here()) is not none
 }
 
 pub State is saved_state.Stored {

@@ -13,14 +13,13 @@ pub fn write(edit state: State, subject: Subject, author: Str = "ann") -> PostId
 }
 
 pub fn pack(edit state: State, max_posts: Int = 1_000) -> Bundle {
-  state.link.make_bundle(state.board, state.here(), Room { posts: max_posts })
+  state.export(resend: false, room: Room { posts: max_posts })
 }
 
 // Returns how many posts appeared.
 pub fn unpack(edit state: State, bundle: Bundle) -> Int {
-  here = state.here()
-  _ = state.link.receive(state.board, here, bundle)
-  state.link.release(edit state.board, here, 1_000)
+  _ = state.receive(bundle)
+  state.release(1_000)
 }
 
 pub fn numbers_in(bundle: Bundle) -> List<Int> { bundle.posts.map(post => Int(post.id.number)) }
