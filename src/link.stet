@@ -99,7 +99,9 @@ fn Link.take_due(edit self, written: Count) -> Number? {
 }
 
 pub fn Link.make_bundle(edit self, board: Board, here: Side, room: Room = Room {}) -> Bundle {
-  claim result.from == here and result.sent == @sent and result.number > old @bundles_made
+  claim result.from == here and result.receipt.heard_of == @heard_of
+  claim result.sent == @sent and @sent >= old @sent
+  claim result.number == @bundles_made and @bundles_made > old @bundles_made
 
   // It asks for exactly the posts that are known of and haven't arrived.
   claim if board.is_whole() and (old self).fits(board, here) {

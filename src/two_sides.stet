@@ -1,0 +1,175 @@
+// Proofs about ship and shore together, over every voyage in which neither loses data. They make
+// the same calls as the routes do. Nothing here is built into the program.
+import ./agreement { look_alike }
+import ./board { Draft }
+import ./bundle { Bundle }
+import ./link { Room }
+import ./post { Post, PostId, Side }
+import ./state { State }
+
+// Whether all that `here` has of the other side's posts, shown or held, is what was written there.
+spec fn has_true_copies(here: State, there: State, from: Side) -> Bool {
+  here.link.heard_of <= there.link.sent
+    and here.link.newest_imported <= there.link.bundles_made
+    and every id: PostId {
+      if id.side == from and here.link.arrived(here.board, id) is some(post) {
+        there.board.post_at(id) == post
+      }
+    }
+}
+
+spec fn are_in_step(here: State, there: State) -> Bool {
+  here.side is some(side)
+    and there.side == side.other()
+    and here.is_valid()
+    and there.is_valid()
+    and has_true_copies(here, there, side.other())
+    and has_true_copies(there, here, side)
+}
+
+// This is true of a bundle when it's exported, and stays true however old the bundle gets.
+spec fn could_have_sent(state: State, bundle: Bundle) -> Bool {
+  (to, receipt) = (bundle.from.other(), bundle.receipt)
+  state.side == bundle.from
+    and bundle.number <= state.link.bundles_made
+    and bundle.sent <= state.link.sent
+    and receipt.heard_of <= state.link.heard_of
+    and receipt.shown <= state.board.shown.of(to)
+    and receipt.fingerprint == state.board.fingerprint_at(to, receipt.shown)
+    and every post in bundle.posts { state.board.post_at(post.id) == post }
+}
+
+spec fn only_grew(before: State, after: State) -> Bool {
+  after.side == before.side
+    and before.link.bundles_made <= after.link.bundles_made
+    and before.link.sent <= after.link.sent
+    and before.link.heard_of <= after.link.heard_of
+    and before.board.shown.is_within(after.board.shown)
+    and every id: PostId {
+      if before.board.post_at(id) is some(post) { after.board.post_at(id) == post }
+    }
+}
+
+spec fn has_received(state: State, id: PostId) -> Bool {
+  state.side != id.side and state.link.arrived(state.board, id) is not none
+}
+
+spec fn received_just(before: State, after: State, posts: [Post]) -> Bool {
+  every id: PostId {
+    has_received(after, id) == (has_received(before, id) or any post in posts { post.id == id })
+  }
+}
+
+proof fn a_bundle_stays_true(before: State, after: State, bundle: Bundle) {
+  require before.is_valid(),
+    after.is_valid(),
+    only_grew(before, after),
+    could_have_sent(before, bundle)
+  claim could_have_sent(after, bundle)
+
+  agreement.same_posts_have_one_fingerprint(
+    before.board,
+    after.board,
+    bundle.from.other(),
+    bundle.receipt.shown,
+  )
+}
+
+fn publish(edit here: State, there: State, draft: Draft) {
+  proved require are_in_step(here, there)
+  claim are_in_step(here, there), only_grew(old here, here)
+  claim received_just(old here, here, [])
+
+  _ = here.publish(draft)
+}
+
+fn export(edit here: State, there: State, resend: Bool, room: Room) -> Bundle {
+  proved require are_in_step(here, there)
+  claim are_in_step(here, there), only_grew(old here, here)
+  claim could_have_sent(here, result)
+  claim received_just(old here, here, [])
+
+  here.export(resend, room)
+}
+
+fn receive(edit here: State, there: State, bundle: Bundle) {
+  proved require are_in_step(here, there), could_have_sent(there, bundle)
+  claim succeeds
+  claim are_in_step(here, there), only_grew(old here, here)
+  claim received_just(old here, here, bundle.posts)
+
+  proof agreement.same_posts_have_one_fingerprint(
+    there.board,
+    here.board,
+    bundle.from.other(),
+    bundle.receipt.shown,
+  )
+  _ = here.receive(bundle)
+}
+
+fn release(edit here: State, there: State, limit: Int) {
+  proved require are_in_step(here, there)
+  claim are_in_step(here, there), only_grew(old here, here)
+  claim received_just(old here, here, [])
+
+  _ = here.release(limit)
+}
+
+// A side, with every bundle that it has exported, and every post that has been carried to it.
+pub data Station { state: State, exported: List<Bundle> = [], carried_in: List<Post> = [] }
+
+// `receive` takes any of the other side's bundles so far, so they may be lost, repeated or come in
+// any order. An import is a `receive` and some `release`s, with anything else in between.
+pub type Event = publish(Draft) | export(Bool, Room) | receive(Int) | release(Int)
+
+pub spec fn Station.was_brought(self, id: PostId) -> Bool {
+  any post in @carried_in { post.id == id }
+}
+
+spec fn Station.has_true_records(self) -> Bool {
+  (every bundle in @exported { could_have_sent(@state, bundle) })
+    and every id: PostId { has_received(@state, id) == @was_brought(id) }
+}
+
+pub spec fn are_sailing(here: Station, there: Station) -> Bool {
+  are_in_step(here.state, there.state) and here.has_true_records() and there.has_true_records()
+}
+
+fn act(edit here: Station, there: Station, event: Event) {
+  proved require are_sailing(here, there)
+  claim succeeds and are_sailing(here, there)
+
+  spec before = here.state
+  spec earlier = here.exported
+  match event {
+    :publish(draft) => publish(edit here.state, there.state, draft)
+    :export(resend, room) => here.exported.push(export(edit here.state, there.state, resend, room))
+    :release(limit) => release(edit here.state, there.state, limit)
+    :receive(index) => if there.exported.get(index) is some(bundle) {
+      receive(edit here.state, there.state, bundle)
+      here.carried_in.extend(bundle.posts)
+    }
+  }
+
+  prove every bundle in earlier { could_have_sent(here.state, bundle) } by {
+    a_bundle_stays_true(before, here.state, bundle)
+  }
+}
+
+// Returns the ship and the shore after these events. No import on the way is refused.
+pub fn sail(events: [(Side, Event)]) -> (Station, Station) {
+  claim succeeds and are_sailing(result.0, result.1) and are_sailing(result.1, result.0)
+
+  var ship = Station { state: State { side: :ship } }
+  var shore = Station { state: State { side: :shore } }
+  for (side, event) in events {
+    invariant are_sailing(ship, shore) and are_sailing(shore, ship)
+
+    match side {
+      :ship => act(edit ship, shore, event)
+      :shore => act(edit shore, ship, event)
+    }
+  }
+
+  (ship, shore)
+}
