@@ -4,7 +4,7 @@ import ./agreement { look_alike }
 import ./board { Draft }
 import ./bundle { Bundle }
 import ./link { Room }
-import ./post { Post, PostId, Side }
+import ./post { Number, Post, PostId, Side }
 import ./state { State }
 
 // Whether all that `here` has of the other side's posts, shown or held, is what was written there.
@@ -172,4 +172,116 @@ pub fn sail(events: [(Side, Event)]) -> (Station, Station) {
   }
 
   (ship, shore)
+}
+
+// ## What that means to a reader
+// `sail` shows that the `are_sailing` which these require is true at every point of every voyage.
+
+// This is true whenever an import has finished.
+pub spec fn Station.is_settled(self) -> Bool { @state.link.is_settled(@state.board) }
+
+// Each post comes after the very posts that its author saw, and not just ones with their numbers.
+pub proof fn predecessors_are_what_the_author_saw(
+  here: Station,
+  there: Station,
+  id: PostId,
+  earlier_id: PostId,
+) {
+  require are_sailing(here, there), there.state.side == id.side
+  claim if here.state.board.post_at(id) is some(post) and post.follows(earlier_id) {
+    there.state.board.post_at(id) == post
+      and here.state.board.post_at(earlier_id) is some(earlier)
+      and there.state.board.post_at(earlier_id) == earlier
+  }
+}
+
+// What's shown depends only on which posts have been brought, and not on the order or how often.
+pub proof fn the_order_of_imports_is_ignored(here: Station, there: Station, id: PostId) {
+  require are_sailing(here, there), here.is_settled(), there.state.side == id.side
+  claim if every number: Number {
+    number > id.number or here.was_brought(PostId { ..id, number })
+  } {
+    here.state.board.post_at(id) is some(post) and there.state.board.post_at(id) == post
+  } else {
+    here.state.board.post_at(id) is none
+  }
+
+  shown = here.state.board.shown.of(id.side)
+  if shown < id.number {
+    next = PostId { ..id, number: shown + 1 }
+    the_next_post_is_not_held(here.state, there.state, next)
+    prove not here.was_brought(next)
+  } else {
+    prove every number: Number {
+      if number <= id.number { has_received(here.state, PostId { ..id, number }) }
+    }
+  }
+}
+
+proof fn the_next_post_is_not_held(here: State, there: State, next: PostId) {
+  require are_in_step(here, there), here.link.is_settled(here.board), there.side == next.side
+  require next.number == here.board.shown.of(next.side) + 1
+  claim not has_received(here, next)
+
+  prove here.board.post_at(next) is none
+
+  post = here.link.held.row(next.number) else return
+  prove there.board.post_at(next) == post and here.board.has_predecessors_of(post)
+  if next.number > 1 {
+    last = PostId { ..next, number: next.number - 1 }
+    prove here.board.post_at(last) is some(before)
+      and there.board.post_at(last) == before
+      and before.seen <= post.seen
+  }
+}
+
+// Whether every post that the other side has written has been in some bundle imported here.
+pub spec fn Station.was_brought_all_from(self, there: Station) -> Bool {
+  every id: PostId {
+    if there.state.side == id.side and there.state.board.post_at(id) is not none {
+      @was_brought(id)
+    }
+  }
+}
+
+pub proof fn fully_exchanged_boards_look_alike(ship: Station, shore: Station) {
+  require are_sailing(ship, shore), are_sailing(shore, ship)
+  require ship.was_brought_all_from(shore), ship.is_settled()
+  require shore.was_brought_all_from(ship), shore.is_settled()
+  claim look_alike(ship.state.board, shore.state.board)
+
+  prove every id: PostId {
+    ship.state.board.post_at(id) == shore.state.board.post_at(id)
+  } by {
+    if shore.state.side == id.side {
+      shows_all_from(ship, shore, id)
+    } else {
+      shows_all_from(shore, ship, id)
+    }
+  }
+
+  agreement.same_posts_look_alike(ship.state.board, shore.state.board)
+}
+
+proof fn shows_all_from(here: Station, there: Station, id: PostId) {
+  require are_sailing(here, there), here.is_settled(), there.state.side == id.side
+  require here.was_brought_all_from(there)
+  claim here.state.board.post_at(id) == there.state.board.post_at(id)
+
+  the_order_of_imports_is_ignored(here, there, id)
+}
+
+// `crossing.crossed_with` needs this of both sides' posts, to leave no crossing out.
+pub proof fn neither_side_forgets(here: Station, there: Station, side: Side) {
+  require are_sailing(here, there)
+  claim here.state.board.never_forgets(side)
+
+  if there.state.side == side {
+    prove there.state.board.never_forgets(side)
+    prove every id: PostId {
+      if id.side == side and here.state.board.post_at(id) is some(post) {
+        there.state.board.post_at(id) == post
+      }
+    }
+  }
 }
