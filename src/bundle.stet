@@ -46,3 +46,7 @@ pub fn Bundle.is_consistent(self) -> Bool {
 
   true
 }
+
+pub proof fn a_bundle_reads_back(bundle: Bundle) {
+  claim json.try_decode<Bundle>(json.encode(bundle)) == bundle
+}

@@ -7,6 +7,8 @@ import ./post { Count, Post, PostId, Side }
 // written as "12.7", with the ship's number first.
 pub data Bookmark { through: Counts = Counts {} }
 
+pub spec fn Bookmark.covers(self, id: PostId) -> Bool { id.number <= @through.of(id.side) }
+
 pub Bookmark is Shown {
   fn text(self) -> Text { "{@through.ship}.{@through.shore}" }
 }
@@ -28,6 +30,35 @@ pub data Page { posts: List<Post> = [], bookmark: Bookmark, has_more: Bool = fal
 
 // Returns the thread's first posts that the bookmark doesn't cover.
 pub fn page(board: Board, thread: PostId, after: Bookmark, limit: PageSize) -> Page {
+  claim if board.is_whole() {
+    every i, post in result.posts {
+      board.post_at(post.id) == post
+        and board.thread_of(post.id) == thread
+        and not after.covers(post.id)
+        and every j in 0..i { result.posts[j].place() <= post.place() }
+    }
+  }
+
+  // The next bookmark passes over just this page, so no post is skipped or marked as read unseen.
+  claim if board.is_whole() and board.is_ordered() {
+    every id: PostId {
+      if board.thread_of(id) == thread {
+        result.bookmark.covers(id)
+          == (after.covers(id) or any post in result.posts { post.id == id })
+      }
+    }
+  }
+
+  // The page is full, or else it reaches the end of the thread.
+  claim if result.has_more { result.posts.size == limit }
+  claim if board.is_whole() and not result.has_more {
+    every id: PostId {
+      if board.thread_of(id) == thread and not after.covers(id) {
+        any post in result.posts { post.id == id }
+      }
+    }
+  }
+
   ship = posts_after(board, thread, :ship, after.through.ship, limit + 1)
   shore = posts_after(board, thread, :shore, after.through.shore, limit + 1)
   var posts = (ship + shore).sorted_by(post => post.place()), bookmark = after
