@@ -46,13 +46,19 @@ pub spec fn Link.arrived(self, board: Board, id: PostId) -> Post? {
 // one change.
 pub data Room { posts: Int = 1_000, bytes: Int = 1_000_000 } where posts > 0, bytes > 0
 
-spec fn Room.is_filled_by(self, posts: [Post]) -> Bool {
+pub spec fn Room.is_filled_by(self, posts: [Post]) -> Bool {
   posts.size >= @posts or posts.sum(post => json.encode(post).size) >= @bytes
 }
 
 // The numbers of the posts that are waiting for a bundle: those asked for, and then the new ones.
 pub spec fn Link.due(self, written: Count) -> [Int] {
-  spans.listed(@to_resend) + range_list(@sent + 1, written + 1)
+  claim every n: Int {
+    result.has(n) == (spans.covers(@to_resend, n) or @sent < n <= written)
+  }
+
+  new = range_list(@sent + 1, written + 1)
+  prove every n in @sent + 1..=written { new[n - @sent - 1] == n }
+  spans.listed(@to_resend) + new
 }
 
 pub spec fn numbers_of(posts: [Post]) -> [Int] { posts.map(post => Int(post.id.number)) }

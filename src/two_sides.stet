@@ -5,6 +5,7 @@ import ./board { Draft }
 import ./bundle { Bundle }
 import ./link { Room }
 import ./post { Number, Post, PostId, Side }
+import ./spans
 import ./state { State }
 
 // Whether all that `here` has of the other side's posts, shown or held, is what was written there.
@@ -284,4 +285,68 @@ pub proof fn neither_side_forgets(here: Station, there: Station, side: Side) {
       }
     }
   }
+}
+
+// ## Lost bundles
+
+spec fn due_from(state: State, side: Side) -> [Int] { state.link.due(state.board.shown.of(side)) }
+
+// Whether each post that was written there has either arrived here, or is due to be sent.
+spec fn nothing_is_stranded(here: State, there: State, from: Side) -> Bool {
+  every id: PostId {
+    if id.side == from and there.board.post_at(id) is not none {
+      has_received(here, id) or due_from(there, from).has(id.number)
+    }
+  }
+}
+
+// Whatever was lost before, one bundle tells of it, one asks for it, and one brings it. If that one
+// is full, the rest are due for the next.
+pub fn recover(edit here: State, edit there: State, from: Side, room: Room) -> Bundle {
+  proved require are_in_step(here, there), there.side == from
+  claim succeeds
+  claim nothing_is_stranded(here, there, from)
+  claim if succeeds {
+    due_from(there, from) == [] or room.is_filled_by(result.posts)
+  }
+
+  news = export(edit there, here, false, room)
+  receive(edit here, there, news)
+  prove here.link.heard_of == there.link.sent
+
+  ask(edit here, edit there, from, room)
+  bring(edit here, edit there, from, room)
+}
+
+fn ask(edit here: State, edit there: State, from: Side, room: Room) {
+  proved require are_in_step(here, there), there.side == from, here.link.heard_of == there.link.sent
+  claim succeeds, are_in_step(here, there), there.side == from
+  claim nothing_is_stranded(here, there, from)
+
+  request = export(edit here, there, false, room)
+  prove request.number > there.link.newest_imported
+  receive(edit there, here, request)
+  prove there.link.to_resend == request.receipt.wanted and here.link.heard_of == there.link.sent
+  prove every id: PostId {
+    if id.side == from and there.board.post_at(id) is not none and not has_received(here, id) {
+      spans.covers(there.link.to_resend, id.number)
+        or there.link.sent < id.number <= there.board.shown.of(from)
+    }
+  }
+}
+
+fn bring(edit here: State, edit there: State, from: Side, room: Room) -> Bundle {
+  proved require are_in_step(here, there),
+    there.side == from,
+    nothing_is_stranded(here, there, from)
+  claim succeeds, nothing_is_stranded(here, there, from)
+  claim if succeeds {
+    due_from(there, from) == [] or room.is_filled_by(result.posts)
+  }
+
+  spec was_due = due_from(there, from)
+  bundle = export(edit there, here, false, room)
+  prove was_due == link.numbers_of(bundle.posts) + due_from(there, from)
+  receive(edit here, there, bundle)
+  bundle
 }
