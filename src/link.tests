@@ -150,3 +150,25 @@ test "a release stops at its limit, and the next goes on up to the first gap" {
 
   expect shore.board.shown.ship == 3 and shore.link.held.all().keys() == [5]
 }
+
+// This is where the proof about predecessors stops. NOTES.md has it as an open question.
+test "a reused number whose bundle is lost is only noticed in the next bundle back" {
+  var ship = new_side(:ship), shore = new_side(:shore), restored = new_side(:ship)
+  ice = write(edit ship, :title("Ice"))
+  _ = unpack(edit shore, pack(edit ship))
+  krill = write(edit restored, :title("Krill"))
+  _ = (pack(edit restored), write(edit restored, :reply_to(krill)))
+
+  _ = unpack(edit shore, pack(edit restored))
+  expect thread_ids(shore, ice) == "ship-1 ship-2"  // The reply about krill is under Ice.
+  expect unpack(edit restored, pack(edit shore)) fails Refusal.diverged
+}
+
+test "a post that saw less than the one before it stays held, since it would sort too early" {
+  var ship = new_side(:ship), shore = new_side(:shore), restored = new_side(:ship)
+  _ = (write(edit shore, :title("Weather")), unpack(edit ship, pack(edit shore)))
+  _ = (write(edit ship, :title("Ice")), unpack(edit shore, pack(edit ship)))
+  _ = (write(edit restored, :title("Krill")), pack(edit restored))
+  _ = write(edit restored, :title("Whales"))
+  expect unpack(edit shore, pack(edit restored)) == 0 and shore.link.held.size() == 1
+}

@@ -174,11 +174,16 @@ test "each member has their own unread posts, which leave out what they wrote" w
 }
 
 // A bundle from the shore in format 1, written out so that a change to the format is noticed.
-fn first_bundle() -> Text {
+fn first_bundle() -> Text { signed(first_content()) }
+
+fn first_content() -> Text {
   post = `{"id":"shore-1","seen":0,"held":[],"subject":{"title":"Weather"},"author":"bo",`
     + `"written_at":"2027-03-01T08:00:00Z","text":"Gale"}`
   receipt = `{"shown":0,"heard_of":0,"wanted":[],"fingerprint":"","newest_imported":0}`
-  content = `{"from":"shore","number":1,"sent":1,"posts":[` + post + `],"receipt":` + receipt + `}`
+  `{"from":"shore","number":1,"sent":1,"posts":[` + post + `],"receipt":` + receipt + `}`
+}
+
+fn signed(content: Str) -> Text {
   signature = codec.hex(sha256.hmac_bytes(crew.voyage_key, content))
   `{"format":1,"signature":"` + signature + `","bundle":` + content + `}`
 }
@@ -189,6 +194,29 @@ test "a bundle in format 1 is read, and its posts keep their fingerprint" with s
     expect crew.import_into(radio, first_bundle()).int_at("appeared") == 1
     expect radio.post("/bundles/export", "").text_at("bundle.receipt.fingerprint")
       == "193de6d899ca25e9"
+  })
+}
+
+test "a signed bundle that can't be true, or disagrees with this side, changes nothing"
+    with scenarios {
+  with_ship(() => {
+    radio = log_in("radio")
+    _ = crew.import_into(radio, first_bundle())
+    before = ["/link", "/threads/shore-1"].map(path => radio.get(path).body)
+    for (part, changed, status, code) in [
+      ("shore-1", "ship-1", 400, "not_a_bundle"),
+      (`"sent":1`, `"sent":0`, 400, "not_a_bundle"),
+      (`"seen":0`, `"seen":1`, 400, "not_a_bundle"),
+      (`"title":"Weather"`, `"reply_to":"shore-1"`, 400, "not_a_bundle"),
+      (`"wanted":[]`, `"wanted":[{"first":1,"last":1}]`, 400, "not_a_bundle"),
+      (`"heard_of":0`, `"heard_of":1`, 409, "diverged"),
+      ("Gale", "Calm", 409, "diverged"),
+    ] {
+      refused = crew.import_into(radio, signed(first_content().replace(part, changed)))
+      expect refused.status() == status and refused.text_at("error") == code
+    }
+
+    expect ["/link", "/threads/shore-1"].map(path => radio.get(path).body) == before
   })
 }
 

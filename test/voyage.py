@@ -152,5 +152,22 @@ def long_backlog():
         assert (listed["threads"][0]["id"], listed["threads"][0]["unread"]) == ("shore-1", BACKLOG // 2 + 2)
 
 
+def long_release():
+    """An import doesn't answer until all that it frees has appeared, however many changes that takes."""
+    with Server("ship", "release", 0) as ship:
+        for i, first in enumerate(range(2, 3002, 1000)):
+            ship.take_in(shore_bundle(2 + i, range(first, first + 1000)))
+        assert ship.take_in(shore_bundle(1, [1])) == {"new": 1, "duplicates": 0, "appeared": 3001, "held": 0}
+
+
+def short_key():
+    """The server doesn't start with a key that's short enough to guess."""
+    env = dict(Server("ship", "short-key", 0).env, BUNDLE_KEY="k" * 15)
+    ended = subprocess.run([os.environ["PROGRAM"]], env=env, capture_output=True, timeout=30)
+    assert ended.returncode == 2 and b"BUNDLE_KEY" in ended.stderr, ended
+
+
+short_key()
 longest_posts()
+long_release()
 long_backlog()
