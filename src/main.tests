@@ -5,6 +5,7 @@ import tasks
 import server/access_test { Customer }
 import server/request_search
 import server/scenarios { Reply, TestClient, anonymous, kill, start }
+import server/two_worlds
 import ./crew {
   add_member, column, credentials, log_in, mark_read, new_thread, open_thread, reply, send_reply,
   with_ship,
@@ -170,6 +171,23 @@ test "each member has their own unread posts, which leave out what they wrote" w
 
     expect mark_read(ann, ice, "5.0") == 409 and mark_read(ann, ice, "0.1") == 409
     expect mark_read(ann, "ship-2", "1.0") == 404
+  })
+}
+
+test "nobody else can tell what Ann has read, even from a bundle" with scenarios {
+  two_worlds.run(with_ship, worlds => {
+    radio = log_in("radio")
+    (ann, bo) = (add_member(radio, "ann"), add_member(radio, "bo"))
+    ice = open_thread(radio, "Ice")
+    _ = worlds.secretly(
+      owner: ann,
+      outsiders: [bo, radio, anonymous()],
+      () => ann.post("/threads/{ice}/read", `{"bookmark":"1.0"}`),
+    )
+
+    _ = (crew.import_into(radio, first_bundle()), crew.export_from(radio))
+    _ = (bo.get("/threads?unread=true"), bo.get("/threads/{ice}"))
+    expect mark_read(bo, ice, "2.0") == 409 and mark_read(bo, ice, "0.0") == 204
   })
 }
 

@@ -35,6 +35,12 @@ pub fn Bookmarks.mark_read(
   thread: PostId,
   to: Bookmark,
 ) -> Bool {
+  claim result == (to.through.ship <= board.shown.ship and to.through.shore <= board.shown.shore)
+  claim every id: PostId {
+    @of(member_id, thread).covers(id)
+      == ((old self).of(member_id, thread).covers(id) or (result and to.covers(id)))
+  }
+
   if not to.through.is_within(board.shown) { return false }
   from = @of(member_id, thread)
   @rows.put((member_id, thread.text()), Bookmark { through: from.through.joined(to.through) })
