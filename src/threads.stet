@@ -76,6 +76,20 @@ data ThreadView is Json {
 }
 
 fn view_of(board: Board, thread: PostId, post: Post, is_unread: Bool) -> PostView {
+  // A reader is told only of real crossings, and of them all unless the post says there are more.
+  claim if board.is_whole() {
+    every id in result.crossed_with { crossing.is_crossing(board, thread, post, id) }
+  }
+
+  claim if result.more_crossed { result.crossed_with.size == max_crossings_listed }
+  claim if board.is_whole()
+      and board.never_forgets(post.id.side.other())
+      and not result.more_crossed {
+    every id: PostId {
+      if crossing.is_crossing(board, thread, post, id) { result.crossed_with.has(id) }
+    }
+  }
+
   crossed = crossing.crossed_with(board, thread, post, max_crossings_listed + 1)
   PostView {
     id: post.id,
