@@ -21,7 +21,6 @@ pub proof fn same_posts_look_alike(a: Board, b: Board) {
   claim look_alike(a, b)
 
   prove every id: PostId { a.thread_of(id) == b.thread_of(id) } by { same_thread(a, b, id) }
-  prove every id: PostId { a.thread_at(id) == b.thread_at(id) } by { same_listing(a, b, id) }
 }
 
 proof fn same_thread(a: Board, b: Board, id: PostId) {
@@ -29,18 +28,7 @@ proof fn same_thread(a: Board, b: Board, id: PostId) {
   claim a.thread_of(id) == b.thread_of(id)
   decreases id.number + (a.post_at(id)?.seen else 0)
 
-  if a.post_at(id)?.subject is some(:reply_to(parent)) {
-    board.predecessors_come_first(a, id, parent)
-    same_thread(a, b, parent)
-  }
-}
-
-proof fn same_listing(a: Board, b: Board, opening: PostId) {
-  require a.is_threaded(), a.is_listed(), b.is_threaded(), b.is_listed(), have_same_posts(a, b)
-  require every id: PostId { a.thread_of(id) == b.thread_of(id) }
-  claim a.thread_at(opening) == b.thread_at(opening)
-
-  prove a.post_at(opening) == b.post_at(opening)
+  if a.post_at(id)?.subject is some(:reply_to(parent)) { same_thread(a, b, parent) }
 }
 
 pub proof fn same_posts_have_one_fingerprint(a: Board, b: Board, side: Side, count: Count) {
@@ -53,9 +41,5 @@ pub proof fn same_posts_have_one_fingerprint(a: Board, b: Board, side: Side, cou
 
   claim a.fingerprint_at(side, count) == b.fingerprint_at(side, count)
 
-  if count > 0 {
-    same_posts_have_one_fingerprint(a, b, side, count - 1)
-    id = PostId { side, number: count }
-    prove a.post_at(id) is some(post) and b.post_at(id) == post
-  }
+  if count > 0 { same_posts_have_one_fingerprint(a, b, side, count - 1) }
 }

@@ -5,7 +5,6 @@ import ./board { Draft }
 import ./bundle { Bundle }
 import ./link { Room }
 import ./post { Number, Post, PostId, Side }
-import ./spans
 import ./state { State }
 
 // Whether all that `here` has of the other side's posts, shown or held, is what was written there.
@@ -76,6 +75,8 @@ proof fn a_bundle_stays_true(before: State, after: State, bundle: Bundle) {
   )
 }
 
+// ## Each change keeps the sides in step
+
 fn publish(edit here: State, there: State, draft: Draft) {
   proved require are_in_step(here, there)
   claim are_in_step(here, there), only_grew(old here, here)
@@ -115,6 +116,8 @@ fn release(edit here: State, there: State, limit: Int) {
 
   _ = here.release(limit)
 }
+
+// ## So does any voyage
 
 // A side, with every bundle that it has exported, and every post that has been carried to it.
 pub data Station { state: State, exported: List<Bundle> = [], carried_in: List<Post> = [] }
@@ -211,14 +214,10 @@ pub proof fn the_order_of_imports_is_ignored(here: Station, there: Station, id: 
   if shown < id.number {
     next = PostId { ..id, number: shown + 1 }
     the_next_post_is_not_held(here.state, there.state, next)
-    prove not here.was_brought(next)
-  } else {
-    prove every number: Number {
-      if number <= id.number { has_received(here.state, PostId { ..id, number }) }
-    }
   }
 }
 
+// Had it arrived, it would have been shown, since all that its author saw is on this board.
 proof fn the_next_post_is_not_held(here: State, there: State, next: PostId) {
   require are_in_step(here, there), here.link.is_settled(here.board), there.side == next.side
   require next.number == here.board.shown.of(next.side) + 1
@@ -227,7 +226,6 @@ proof fn the_next_post_is_not_held(here: State, there: State, next: PostId) {
   prove here.board.post_at(next) is none
 
   post = here.link.held.row(next.number) else return
-  prove there.board.post_at(next) == post and here.board.has_predecessors_of(post)
   if next.number > 1 {
     last = PostId { ..next, number: next.number - 1 }
     prove here.board.post_at(last) is some(before)
@@ -254,6 +252,7 @@ pub proof fn fully_exchanged_boards_look_alike(ship: Station, shore: Station) {
   prove every id: PostId {
     ship.state.board.post_at(id) == shore.state.board.post_at(id)
   } by {
+    // Whichever side wrote the post, the other shows it too.
     if shore.state.side == id.side {
       shows_all_from(ship, shore, id)
     } else {
@@ -276,15 +275,6 @@ proof fn shows_all_from(here: Station, there: Station, id: PostId) {
 pub proof fn neither_side_forgets(here: Station, there: Station, side: Side) {
   require are_sailing(here, there)
   claim here.state.board.never_forgets(side)
-
-  if there.state.side == side {
-    prove there.state.board.never_forgets(side)
-    prove every id: PostId {
-      if id.side == side and here.state.board.post_at(id) is some(post) {
-        there.state.board.post_at(id) == post
-      }
-    }
-  }
 }
 
 // ## Lost bundles
@@ -324,15 +314,11 @@ fn ask(edit here: State, edit there: State, from: Side, room: Room) {
   claim nothing_is_stranded(here, there, from)
 
   request = export(edit here, there, false, room)
+
+  // A fresh bundle is the newest, so its request is acted on.
   prove request.number > there.link.newest_imported
   receive(edit there, here, request)
   prove there.link.to_resend == request.receipt.wanted and here.link.heard_of == there.link.sent
-  prove every id: PostId {
-    if id.side == from and there.board.post_at(id) is not none and not has_received(here, id) {
-      spans.covers(there.link.to_resend, id.number)
-        or there.link.sent < id.number <= there.board.shown.of(from)
-    }
-  }
 }
 
 fn bring(edit here: State, edit there: State, from: Side, room: Room) -> Bundle {
