@@ -7,6 +7,8 @@ import ./spans { Span }
 pub type Side = ship | shore
 
 pub fn Side.other(self) -> Side {
+  claim result != self
+
   match self {
     :ship => :shore
     :shore => :ship
