@@ -31,7 +31,10 @@
 - A post that arrives while you're paging through a thread comes on your next page, even if it sorts
   earlier.
 - Posts can't be edited or deleted.
-- Accounts and bookmarks stay on their side. The same name on the two sides is two people.
+- Accounts and bookmarks stay on their side, and nobody else can tell what you've read. The same name
+  on the two sides is two people.
 - Nobody signs themselves up, so members have no quota. A name is never freed. An operator can set a
   member's password, and so could post as them, but can't shut themselves out.
+- A bundle that gives one number to two different posts is refused as `diverged`.
+- A post that says it saw less than the one before it stays held. That takes a reused number.
 - Bundles are signed, and not encrypted.

@@ -71,26 +71,67 @@ noticed. An import is refused with 400 if the file is damaged or has another key
 it's this side's own or the sides have `diverged` (NOTES.md).
 
 ## What's proved, and what's only tested
-These are proved, taking the store's word for its tables:
+The proofs take the store's word for its tables. They cover calls that return, on data that this
+program made from an empty folder. That nothing panics or loops forever is only tested.
+
+### Proved of each side, whatever bundles it's given
 - A new post records exactly what was on its side's board, and what was being held back.
-- No post is on the board without all that it records having seen, and each of those sorts before
-  it. That includes the post that it answers.
-- A post on the board is never changed or removed.
+- No post is on the board without a post for each number that it records having seen, and each of
+  those sorts before it. That includes the number of the post that it answers.
+- A post on the board is never changed or removed, and a held post leaves the hold only for the
+  board.
+- An import doesn't succeed until every held post that can be shown has been. One that's still held
+  lacks a predecessor, or says that it saw less than the post before it.
+- A bundle that has been read is refused only if it's this side's own, gives one number to two
+  posts, or disagrees with this side about what was posted. A refusal changes nothing. Otherwise the
+  very posts that it carried are shown or held from then on.
 - Once a bundle is imported, importing it again, however much later, adds no post and doesn't change
-  what's to be sent or asked for. A bundle that's refused changes nothing either.
-- The gaps that are worked out for a bundle are exactly the posts that are known of and haven't
-  arrived.
-- Two posts are found to have crossed only if, by what each records, neither side had received the
-  other.
-- No bookmark covers a post from the other side before it appears, and a member moves only their own.
+  what's to be sent or asked for.
+- A bundle asks for exactly the posts that are known of and haven't arrived. It carries what the
+  other side's newest bundle asked for and then the new posts, and leaves some for the next only if
+  it's full. Its JSON reads back as it was written.
+- A reply's `crossed_with` has only replies in its thread of which, by what each records, neither
+  side had received the other.
+- A page has only its thread's posts, in order, and its bookmark passes over no post that it left
+  out. Without `more`, it reaches the end of the thread.
+- No bookmark covers a post from the other side before it appears. A member moves only their own,
+  and marking a thread never moves its bookmark back.
 
-Every change is also checked as it's saved, so that a held post leaves the hold only for the board.
+### Proved of the two sides together, while neither loses data
+src/two_sides.stet covers any run of posts, exports and imports, with bundles lost, repeated or out
+of order.
+- No bundle from the other side is refused as `diverged`.
+- A post's predecessors are the very posts that its author could see.
+- After an import, what a side shows depends only on which posts have been brought to it, and not on
+  their order or how often they came.
+- Once each side has imported all of the other's posts, they have the same posts in the same
+  threads, with the same titles and the same places to sort by.
+- Whatever was lost, one bundle tells of it, one asks for it and the third brings it, or as much as
+  fits.
+- Every crossing is listed, unless the post has 50 and says `more_crossed`.
 
-The rest is only tested:
-- That fully exchanged boards show identical threads, that held posts do appear, that every crossing
-  is found, and that pages and unread counts are right. Random voyages with lost, repeated and
-  reordered bundles compare those with a plain model.
-- That a bundle reads back as it was written, and that a damaged, forged or diverged one is refused.
+### Where the proofs stop
+**They stop where a post's number has been reused.** A side that goes back to a backup from before
+some of its exported posts gives their numbers to new ones. The first list still holds then, but it
+goes by numbers. If the bundle with the reused numbers is lost, the other side can show a reply
+without what its author saw, and under the wrong post. A test in src/link.tests shows that, and
+NOTES.md has it as an open question.
+
+They also stop short of HTTP: that each route passes the right values and sends the answer is only
+tested.
+
+### Checked as it runs
+Each change is checked against `State.rules` before it's saved: a copy keeps its side, posts stay on
+the board or in the hold, a post appears only with its predecessors, and a bookmark is its member's
+and covers only what has appeared.
+
+### Only tested
+- That posts are in order from one page to the next and never come twice, that the list of threads
+  is in order, and that the counts of posts and unread ones are right. Random voyages compare those
+  with a plain model.
+- That a side which loses only the other's posts gets them again. Those voyages include that.
+- That a damaged or forged bundle is refused, and that a fingerprint reveals a reused number.
+- That nobody else can tell what a member has read, from a response or from a bundle.
 - Sign-in and roles, and requests that overlap or meet a crash, a power loss or a full disk.
-- test/voyage.py runs the built program with the longest posts, and kills it while it releases
-  30,000 held ones.
+- test/voyage.py runs the built program with the longest posts, checks the size of its bundles, and
+  kills it while it releases 30,000 held posts.
