@@ -3,6 +3,7 @@ import error
 import json { Json }
 import server/http { Response, SignedIn, Staff }
 import server/rules
+import server/saved_state
 import server/verbs { Verbs }
 import ./link { Refusal }
 import ./post { Side }
@@ -64,6 +65,8 @@ fn export_bundle(caller: Staff<Text>, query: ExportQuery) -> Response {
 data Imported is Json { new: Int, duplicates: Int, appeared: Int, held: Int }
 
 fn import_bundle(caller: Staff<Text>, file: http.Body) -> Imported {
+  // It releases the hold after it has saved the bundle, and before it answers.
+  claim before release_rest() { saved_state.Database.change returned _ }
   claim if succeeds { release_rest returned _ }
 
   bundle = seal.open(file.bytes)
