@@ -151,16 +151,17 @@ test "a release stops at its limit, and the next goes on up to the first gap" {
   expect shore.board.shown.ship == 3 and shore.link.held.all().keys() == [5]
 }
 
-// This is where the proof about predecessors stops. NOTES.md has it as an open question.
-test "a reused number whose bundle is lost is only noticed in the next bundle back" {
+test "a reply to a reused number is refused, whether that number's bundle was refused or lost" {
   var ship = new_side(:ship), shore = new_side(:shore), restored = new_side(:ship)
   ice = write(edit ship, :title("Ice"))
   _ = unpack(edit shore, pack(edit ship))
   krill = write(edit restored, :title("Krill"))
-  _ = (pack(edit restored), write(edit restored, :reply_to(krill)))
+  (reused, is_lost) = (pack(edit restored), each(false, true))
+  if not is_lost { expect unpack(edit shore, reused) fails Refusal.diverged }
 
-  _ = unpack(edit shore, pack(edit restored))
-  expect thread_ids(shore, ice) == "ship-1 ship-2"  // The reply about krill is under Ice.
+  _ = write(edit restored, :reply_to(krill))
+  expect unpack(edit shore, pack(edit restored)) fails Refusal.diverged
+  expect thread_ids(shore, ice) == "ship-1"
   expect unpack(edit restored, pack(edit shore)) fails Refusal.diverged
 }
 
