@@ -6,9 +6,8 @@
   reply waits in the hold isn't marked as crossed with it, though its author couldn't read it.
 - **What should happen when a side loses posts that it had exported,** as by going back to a backup?
   It would give their numbers to new posts. Imports are refused as `diverged` once a bundle shows
-  that, and nothing repairs it but the lost data or a new board. If the bundle with the reused
-  numbers is itself lost, the other side can show later posts before the split is noticed. A side
-  that has lost only the other side's posts gets them again by itself.
+  that, and nothing repairs it but the lost data or a new board. A side that has lost only the
+  other side's posts gets them again by itself.
 
 ## What must always hold
 1. I never see a post before everything that its author could see when writing it.
@@ -35,6 +34,8 @@
   on the two sides is two people.
 - Nobody signs themselves up, so members have no quota. A name is never freed. An operator can set a
   member's password, and so could post as them, but can't shut themselves out.
-- A bundle that gives one number to two different posts is refused as `diverged`.
-- A post that says it saw less than the one before it stays held. That takes a reused number.
+- A bundle that gives one number to two different posts is refused as `diverged`. So is one whose
+  posts don't lead on from, or up to, the posts next to them that have already arrived.
+- That second check needs the `checkpoints` in a bundle, which older releases neither write nor
+  read. Without it, a post that says it saw less than the one before it stays held.
 - Bundles are signed, and not encrypted.

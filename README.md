@@ -113,9 +113,9 @@ of order.
 ### Where the proofs stop
 **They stop where a post's number has been reused.** A side that goes back to a backup from before
 some of its exported posts gives their numbers to new ones. The first list still holds then, but it
-goes by numbers. If the bundle with the reused numbers is lost, the other side can show a reply
-without what its author saw, and under the wrong post. A test in src/link.tests shows that, and
-NOTES.md has it as an open question.
+goes by numbers. It's only tested that a post still never appears without the very posts that its
+author saw, and that boards which can't agree end in a refused import. Both sides need a release
+whose bundles have `checkpoints` for that. Nothing repairs such a split (NOTES.md).
 
 They also stop short of HTTP: that each route passes the right values and sends the answer is only
 tested.
@@ -130,7 +130,7 @@ and covers only what has appeared.
   is in order, and that the counts of posts and unread ones are right. Random voyages compare those
   with a plain model.
 - That a side which loses only the other's posts gets them again. Those voyages include that.
-- That a damaged or forged bundle is refused, and that a fingerprint reveals a reused number.
+- That a damaged or forged bundle is refused.
 - That nobody else can tell what a member has read, from a response or from a bundle.
 - Sign-in and roles, and requests that overlap or meet a crash, a power loss or a full disk.
 - test/voyage.py runs the built program with the longest posts, checks the size of its bundles, and

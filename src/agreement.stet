@@ -39,7 +39,9 @@ pub proof fn same_posts_have_one_fingerprint(a: Board, b: Board, side: Side, cou
     }
   }
 
-  claim a.fingerprint_at(side, count) == b.fingerprint_at(side, count)
+  claim every n: Count {
+    if n <= count { a.fingerprint_at(side, n) == b.fingerprint_at(side, n) }
+  }
 
   if count > 0 { same_posts_have_one_fingerprint(a, b, side, count - 1) }
 }

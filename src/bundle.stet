@@ -15,9 +15,20 @@ pub data Receipt {
   newest_imported: Count,
 } where shown <= heard_of, wanted.all(span => shown < span.first and span.last <= heard_of)
 
+// The fingerprint of the sender's first `count` posts.
+pub data Checkpoint { count: Number, fingerprint: Text }
+
 // `sent` is how many posts the sender has exported so far, in this bundle or earlier ones. So even
-// an empty bundle tells the receiver about a lost one.
-pub data Bundle { from: Side, number: Number, sent: Count, posts: List<Post>, receipt: Receipt }
+// an empty bundle tells the receiver about a lost one. There's a checkpoint before and after each
+// post, unless the sender's release is too old to have them.
+pub data Bundle {
+  from: Side,
+  number: Number,
+  sent: Count,
+  posts: List<Post>,
+  receipt: Receipt,
+  checkpoints: List<Checkpoint> = [],
+}
   where posts.all(
     post => post.id.side == from and post.id.number <= sent and post.seen <= receipt.shown
   )

@@ -2,13 +2,15 @@
 import json
 import server/store
 import ./board { Board }
-import ./bundle { Bundle, Receipt }
+import ./bundle { Bundle, Checkpoint, Receipt }
 import ./post { Count, Number, Post, PostId, Side }
 import ./spans { Span }
 
 pub type Link {
   // The other side's posts that have arrived before their predecessors, by number.
   pub readonly held: store.Table<Number, Post> = store.Table(),
+  // The fingerprints in its bundles' checkpoints, by count, until the board reaches that count.
+  pub readonly checkpoints: store.Table<Number, Text> = store.Table(),
   pub readonly heard_of: Count = 0,  // how many posts the other side is known to have exported
   pub readonly newest_imported: Count = 0,  // the highest number of a bundle that's been imported
 
@@ -38,6 +40,15 @@ pub spec fn Link.fits(self, board: Board, here: Side) -> Bool {
 // This side's copy of one of the other side's posts, whether it's shown or held.
 pub spec fn Link.arrived(self, board: Board, id: PostId) -> Post? {
   board.post_at(id) else @held.row(id.number)
+}
+
+// The fingerprint of the other side's first posts, if they're shown or a bundle has given it.
+pub spec fn Link.known_fingerprint(self, board: Board, side: Side, count: Number) -> Text? {
+  if count <= board.shown.of(side) {
+    board.fingerprint_at(side, count)
+  } else {
+    @checkpoints.row(count)
+  }
 }
 
 // ## Exporting
@@ -104,6 +115,29 @@ fn Link.take_due(edit self, written: Count) -> Number? {
   @sent
 }
 
+// A post and the next one share a checkpoint, whichever bundles they go in. So the other side can
+// tell whether one really was written after the other, and not after another with its number.
+fn checkpoints_around(posts: [Post], board: Board, here: Side) -> List<Checkpoint> {
+  claim every checkpoint in result {
+    checkpoint.fingerprint == board.fingerprint_at(here, checkpoint.count)
+      and any post in posts { checkpoint.count <= post.id.number }
+  }
+
+  claim every post in posts, count: Number {
+    if count == post.id.number or count == post.id.number - 1 {
+      any checkpoint in result { checkpoint.count == count }
+    }
+  }
+
+  var counts = Set<Number>()
+  for post in posts {
+    if post.id.number > 1 { counts.add(post.id.number - 1) }
+    counts.add(post.id.number)
+  }
+
+  counts.keys().map(count => Checkpoint { count, fingerprint: board.fingerprint(here, count) })
+}
+
 pub fn Link.make_bundle(edit self, board: Board, here: Side, room: Room = Room {}) -> Bundle {
   claim result.from == here and result.receipt.heard_of == @heard_of
   claim result.sent == @sent and @sent >= old @sent
@@ -157,7 +191,8 @@ pub fn Link.make_bundle(edit self, board: Board, here: Side, room: Room = Room {
     newest_imported: @newest_imported,
   }
 
-  Bundle { from: here, number: @bundles_made, sent: @sent, posts, receipt }
+  checkpoints = checkpoints_around(posts, board, here)
+  Bundle { from: here, number: @bundles_made, sent: @sent, posts, receipt, checkpoints }
 }
 
 // ## Importing
@@ -182,7 +217,17 @@ fn Link.refusal(self, board: Board, here: Side, bundle: Bundle) -> Refusal? {
     return :diverged
   }
 
+  if bundle.checkpoints.any(checkpoint => @differs_at(board, bundle.from, checkpoint)) {
+    return :diverged
+  }
+
   none
+}
+
+fn Link.differs_at(self, board: Board, side: Side, checkpoint: Checkpoint) -> Bool {
+  Checkpoint { count, fingerprint } = checkpoint
+  if count <= board.shown.of(side) { return board.fingerprint(side, count) != fingerprint }
+  @checkpoints.get(count) is some(known) and known != fingerprint
 }
 
 // Returns one of the other side's posts, if it has arrived.
@@ -197,16 +242,24 @@ pub spec fn Link.has_taken_in(self, board: Board, bundle: Bundle) -> Bool {
     and bundle.receipt.heard_of <= @sent
     and bundle.receipt.newest_imported <= @bundles_made
     and every post in bundle.posts { @arrived(board, post.id) == post }
+    and every checkpoint in bundle.checkpoints {
+      @known_fingerprint(board, bundle.from, checkpoint.count) is not none
+    }
 }
 
 // Whether the bundle tells the same story as this side: it has heard of no post that this side
-// hasn't written, shows the same ones, and gives no number to a second post.
+// hasn't written, shows the same ones, and gives no number to a second post or fingerprint.
 pub spec fn Link.agrees_with(self, board: Board, here: Side, bundle: Bundle) -> Bool {
   bundle.receipt.heard_of <= board.shown.of(here)
     and bundle.receipt.fingerprint == board.fingerprint_at(here, bundle.receipt.shown)
     and bundle.has_one_post_per_number()
     and every post in bundle.posts {
       if @arrived(board, post.id) is some(known) { known == post }
+    }
+    and every checkpoint in bundle.checkpoints {
+      if @known_fingerprint(board, bundle.from, checkpoint.count) is some(known) {
+        known == checkpoint.fingerprint
+      }
     }
 }
 
@@ -227,6 +280,15 @@ pub fn Link.receive(edit self, board: Board, here: Side, bundle: Bundle) -> Int 
       @held.row(n) == post
     } else if @held.row(n) is some(post) {
       bundle.posts.has(post)
+    }
+  }
+
+  // The same goes for checkpoints.
+  claim every count: Number {
+    if (old @checkpoints).row(count) is some(fingerprint) {
+      @checkpoints.row(count) == fingerprint
+    } else if @checkpoints.row(count) is some(fingerprint) {
+      any given in bundle.checkpoints { given.count == count and given.fingerprint == fingerprint }
     }
   }
 
@@ -251,6 +313,13 @@ pub fn Link.receive(edit self, board: Board, here: Side, bundle: Bundle) -> Int 
   // These only move if this side has gone back to a backup from before some of its exports.
   @sent = max(@sent, bundle.receipt.heard_of)
   @bundles_made = max(@bundles_made, bundle.receipt.newest_imported)
+
+  for checkpoint in bundle.checkpoints {
+    Checkpoint { count, fingerprint } = checkpoint
+    if count > board.shown.of(bundle.from) and not @checkpoints.has(count) {
+      @checkpoints.insert(count, fingerprint)
+    }
+  }
 
   @heard_of = max(@heard_of, bundle.sent)
   var new_count = 0
@@ -323,16 +392,26 @@ pub fn Link.release(edit self, edit board: Board, here: Side, limit: Int) -> Int
       and every id: PostId {
         if id.side == here {
           board.post_at(id) == (old board).post_at(id)
+            and board.fingerprint_at(here, id.number) == (old board).fingerprint_at(here, id.number)
         } else {
           @arrived(board, id) == (old self).arrived(old board, id)
         }
       }
   }
 
+  // A checkpoint is dropped only when the board has that fingerprint itself.
+  claim if (old self).fits(old board, here) {
+    every count: Number {
+      @checkpoints.row(count) == (old @checkpoints).row(count)
+        or (@checkpoints.row(count) is none and count <= board.shown.of(here.other()))
+    }
+  }
+
   var moved = 0
   while moved < limit {
     post = @next_ready(board, here) else break
     @held.remove(post.id.number)
+    @checkpoints.remove(post.id.number)
 
     // allow(slow-guard): The test of readiness looks up one row.
     board.show(post)

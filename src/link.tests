@@ -165,11 +165,27 @@ test "a reply to a reused number is refused, whether that number's bundle was re
   expect unpack(edit restored, pack(edit shore)) fails Refusal.diverged
 }
 
+test "a held reply isn't released by another post with its parent's number" {
+  var ship = new_side(:ship), shore = new_side(:shore), restored = new_side(:ship)
+  ice = write(edit ship, :title("Ice"))
+  slow = pack(edit ship)
+  _ = (write(edit ship, :reply_to(ice)), write(edit restored, :title("Krill")))
+
+  expect unpack(edit shore, pack(edit ship)) == 0
+  expect unpack(edit shore, pack(edit restored)) fails Refusal.diverged
+  expect unpack(edit shore, slow) == 2 and shore.link.checkpoints.size() == 0
+}
+
 test "a post that saw less than the one before it stays held, since it would sort too early" {
   var ship = new_side(:ship), shore = new_side(:shore), restored = new_side(:ship)
   _ = (write(edit shore, :title("Weather")), unpack(edit ship, pack(edit shore)))
   _ = (write(edit ship, :title("Ice")), unpack(edit shore, pack(edit ship)))
   _ = (write(edit restored, :title("Krill")), pack(edit restored))
   _ = write(edit restored, :title("Whales"))
-  expect unpack(edit shore, pack(edit restored)) == 0 and shore.link.held.size() == 1
+  bundle = pack(edit restored)
+  expect unpack(edit shore, bundle) fails Refusal.diverged
+
+  // Only an older release's bundle gets it as far as the hold.
+  unchecked = Bundle { ..bundle, checkpoints: [] }
+  expect unpack(edit shore, unchecked) == 0 and shore.link.held.size() == 1
 }

@@ -215,6 +215,21 @@ test "a bundle in format 1 is read, and its posts keep their fingerprint" with s
   })
 }
 
+fn with_checkpoint(fingerprint: Str) -> Text {
+  checkpoints = `"checkpoints":[{"count":1,"fingerprint":"` + fingerprint + `"}],`
+  signed(first_content().replace(`"receipt"`, checkpoints + `"receipt"`))
+}
+
+test "a bundle in format 1 may have checkpoints, which have to match" with scenarios {
+  with_ship(() => {
+    radio = log_in("radio")
+    _ = crew.import_into(radio, first_bundle())
+    expect crew.import_into(radio, with_checkpoint("193de6d899ca25e9")).int_at("duplicates") == 1
+    expect crew.import_into(radio, with_checkpoint("0123456789abcdef")).text_at("error")
+      == "diverged"
+  })
+}
+
 test "a signed bundle that can't be true, or disagrees with this side, changes nothing"
     with scenarios {
   with_ship(() => {

@@ -28,6 +28,11 @@ fn is_accepted(edit state: State, bundle: Bundle) -> Bool {
   true
 }
 
+// It may have heard of one that was lost on the way, and then in a restore.
+fn awaits_a_post(state: State) -> Bool {
+  state.link.heard_of > state.board.shown.of(state.here().other())
+}
+
 fn pick_recent<T: Copy>(items: [T], edit rng: random.Rng) -> T? { rng.choice(items.last_items(6)) }
 
 fn Authors.step(edit self, edit here: Station, there: Station, edit rng: random.Rng) {
@@ -66,5 +71,6 @@ test "after any restores, a post has what its author saw, and a split never goes
 
   authors.check(ship.state)
   authors.check(shore.state)
-  expect is_reported == (posts_on(ship.state) != posts_on(shore.state))
+  are_split = posts_on(ship.state) != posts_on(shore.state)
+  expect is_reported == (are_split or awaits_a_post(ship.state) or awaits_a_post(shore.state))
 }

@@ -7,6 +7,10 @@ import ./link { Room }
 import ./post { Number, Post, PostId, Side }
 import ./state { State }
 
+spec fn has_fingerprint(state: State, side: Side, count: Number, fingerprint: Str) -> Bool {
+  count <= state.board.shown.of(side) and state.board.fingerprint_at(side, count) == fingerprint
+}
+
 // Whether all that `here` has of the other side's posts, shown or held, is what was written there.
 spec fn has_true_copies(here: State, there: State, from: Side) -> Bool {
   here.link.heard_of <= there.link.sent
@@ -14,6 +18,11 @@ spec fn has_true_copies(here: State, there: State, from: Side) -> Bool {
     and every id: PostId {
       if id.side == from and here.link.arrived(here.board, id) is some(post) {
         there.board.post_at(id) == post
+      }
+    }
+    and every count: Number {
+      if here.link.checkpoints.row(count) is some(known) {
+        has_fingerprint(there, from, count, known)
       }
     }
 }
@@ -37,6 +46,9 @@ spec fn could_have_sent(state: State, bundle: Bundle) -> Bool {
     and receipt.shown <= state.board.shown.of(to)
     and receipt.fingerprint == state.board.fingerprint_at(to, receipt.shown)
     and every post in bundle.posts { state.board.post_at(post.id) == post }
+    and every checkpoint in bundle.checkpoints {
+      has_fingerprint(state, bundle.from, checkpoint.count, checkpoint.fingerprint)
+    }
 }
 
 spec fn only_grew(before: State, after: State) -> Bool {
@@ -73,6 +85,8 @@ proof fn a_bundle_stays_true(before: State, after: State, bundle: Bundle) {
     bundle.from.other(),
     bundle.receipt.shown,
   )
+  written = before.board.shown.of(bundle.from)
+  agreement.same_posts_have_one_fingerprint(before.board, after.board, bundle.from, written)
 }
 
 // ## Each change keeps the sides in step
@@ -106,6 +120,8 @@ fn receive(edit here: State, there: State, bundle: Bundle) {
     bundle.from.other(),
     bundle.receipt.shown,
   )
+  spec shown = here.board.shown.of(bundle.from)
+  proof agreement.same_posts_have_one_fingerprint(here.board, there.board, bundle.from, shown)
   _ = here.receive(bundle)
 }
 
