@@ -4,7 +4,9 @@ import sha256
 import tasks
 import server/access_test { Customer }
 import server/request_search
-import server/scenarios { Reply, TestClient, anonymous, kill, start }
+import server/scenarios {
+  Reply, TestClient, anonymous, kill, power_loss, set_disk_fault, start, wait,
+}
 import server/two_worlds
 import ./crew {
   add_member, column, credentials, log_in, mark_read, new_thread, open_thread, reply, send_reply,
@@ -194,11 +196,22 @@ test "nobody else can tell what Ann has read, even from a bundle" with scenarios
 // A bundle from the shore in format 1, written out so that a change to the format is noticed.
 fn first_bundle() -> Text { signed(first_content()) }
 
-fn first_content() -> Text {
-  post = `{"id":"shore-1","seen":0,"held":[],"subject":{"title":"Weather"},"author":"bo",`
-    + `"written_at":"2027-03-01T08:00:00Z","text":"Gale"}`
+fn first_content(post_count: Int = 1) -> Text {
+  posts = List.filled_by(post_count, i => {
+    `{"id":"shore-`
+      + "{i + 1}"
+      + `","seen":0,"held":[],"subject":{"title":"Weather"},`
+      + `"author":"bo","written_at":"2027-03-01T08:00:00Z","text":"Gale"}`
+  })
+
   receipt = `{"shown":0,"heard_of":0,"wanted":[],"fingerprint":"","newest_imported":0}`
-  `{"from":"shore","number":1,"sent":1,"posts":[` + post + `],"receipt":` + receipt + `}`
+  `{"from":"shore","number":1,"sent":`
+    + "{post_count}"
+    + `,"posts":[`
+    + posts.join(",")
+    + `],"receipt":`
+    + receipt
+    + `}`
 }
 
 fn signed(content: Str) -> Text {
@@ -269,6 +282,27 @@ test "two imports of one bundle show its post once, and a racing reply never fin
 
     expect first.int_at("appeared") + second.int_at("appeared") == 1
     expect radio.post("/bundles/export", "").json_at("bundle.posts.1.held") == "[]"
+  })
+}
+
+// It takes two changes to show all of this bundle's posts.
+fn long_bundle() -> Text { signed(first_content(post_count: 1_001)) }
+
+test "the board starts on a disk that filled up during an import, and the next import finishes it"
+    with scenarios {
+  with_ship(() => {
+    radio = log_in("radio")
+    set_disk_fault(:error_after(1))
+    expect crew.import_into(radio, long_bundle()).end is not :status(200)
+    power_loss()
+    set_disk_fault(:full)
+    start([])
+    expect radio.get("/link").int_at("held") == 1
+    expect radio.get("/threads").text_at("threads.0.id") == "shore-1000"
+
+    set_disk_fault(:ok)
+    wait(1m)
+    expect crew.import_into(radio, first_bundle()).int_at("appeared") == 1
   })
 }
 
