@@ -5,7 +5,7 @@ import tasks
 import server/access_test { Customer }
 import server/request_search
 import server/scenarios {
-  Reply, TestClient, anonymous, kill, power_loss, set_disk_fault, start, wait,
+  Reply, TestClient, anonymous, kill, power_loss, send_sigterm, set_disk_fault, start, wait,
 }
 import server/two_worlds
 import ./crew {
@@ -303,6 +303,25 @@ test "the board starts on a disk that filled up during an import, and the next i
     set_disk_fault(:ok)
     wait(1m)
     expect crew.import_into(radio, first_bundle()).int_at("appeared") == 1
+  })
+}
+
+test "however it stopped, the board can be read after a start on a full disk" with scenarios {
+  set_time_limit(120s)
+  with_ship(() => {
+    radio = log_in("radio")
+    ice = open_thread(radio, "Ice")
+    set_disk_fault(each(:ok, :full, :error, :error_after(1)))
+    _ = crew.import_into(radio, long_bundle())
+    match each(0..3) {
+      0 => send_sigterm()
+      1 => kill()
+      else => power_loss()
+    }
+
+    set_disk_fault(:full, optional: true)
+    start(["OPERATOR_NAME={each("radio", "relief")}"])
+    expect radio.get("/threads/{ice}").text_at("title") == "Ice"
   })
 }
 
