@@ -21,6 +21,8 @@
 ## Other rules
 - An author "could see" every post on their side's board, in any thread, read or not. So one missing
   post holds back all the later ones from its side.
+- The board starts and can be read on a full disk. If an import was cut short, the rest of its posts
+  appear at the next start or import that has room to save them.
 - A held post can't be read or answered. Only its count shows, at `GET /link`.
 - Posts are ordered by how many posts their author could see, with the ship's first in a tie, and
   threads by their last post in that order. Clocks play no part, so `written_at` may be out of order.

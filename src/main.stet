@@ -31,9 +31,12 @@ fn sign_in(request: http.SignInRequest) -> auth.SignIn<Text> {
 
 // Data that was started as the other side would give out ids that are already in use.
 fn claim_side(side: Side) {
-  database.change(rules.no_caller(), (state, _) => {
-    if state.side is none { state.side = side }
-  })
+  // On a full disk, even a change that edits nothing may be refused.
+  if database.state().side is none {
+    database.change(rules.no_caller(), (state, _) => {
+      if state.side is none { state.side = side }
+    })
+  }
 
   if database.state().side != side {
     fail settings.invalid("SIDE", "this data folder belongs to the other side")
@@ -55,7 +58,10 @@ fn main() {
   seal.check_key()
   with saved_state.Store = database.open() {
     claim_side(side)
-    _ = exchange.release_rest()
+    _ = exchange.release_rest() catch e {
+      Log.line("some held posts won't appear until the next import or start: {e}")
+    }
+
     members.add_admin_from_env("OPERATOR_NAME", "OPERATOR_PASSWORD", database, operator_role)
     cores.each(config.core_count(port), _ => {
       http.serve(
