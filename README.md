@@ -122,8 +122,8 @@ tested.
 
 ### Checked as it runs
 Each change is checked against `State.rules` before it's saved: a copy keeps its side, posts stay on
-the board or in the hold, a post appears only with its predecessors, and a bookmark is its member's
-and covers only what has appeared.
+the board or in the hold, a post appears only with its predecessors, a bundle's checkpoint stays
+until the board reaches it, and a bookmark is its member's and covers only what has appeared.
 
 ### Only tested
 - That posts are in order from one page to the next and never come twice, that the list of threads

@@ -6,6 +6,9 @@ fn thread_ids(state: State, thread: PostId) -> Text {
   reading.page(state.board, thread, Bookmark {}, 200).posts.map(post => "{post.id}").join(" ")
 }
 
+// Drops a checkpoint too early, as a bug might.
+pub fn forget_checkpoint(edit link: Link, count: Number) { link.checkpoints.remove(count) }
+
 test "a post waits for its side's earlier posts, even those in another thread" {
   var ship = new_side(:ship), shore = new_side(:shore)
   _ = write(edit ship, :title("Ice"))

@@ -128,6 +128,12 @@ pub State is saved_state.Stored {
 
     tx.guard_rule("a held post leaves the hold only for the board", none_dropped)
 
+    checkpoints_stay = link.checkpoints.all_changes(before.link.checkpoints, (count, was, _) => {
+      was is none or count <= board.shown.of(after.here().other())
+    })
+
+    tx.guard_rule("a checkpoint stays until the board reaches it", checkpoints_stay)
+
     only_own = bookmarks.rows.all_changes(
       before.bookmarks.rows,
       ((member_id, _), _, _) => member_id == tx.user_id,

@@ -30,6 +30,11 @@ test "posts stay, on the board or in the hold" {
     == "a held post leaves the hold only for the board"
 }
 
+test "a checkpoint stays until the board reaches it" {
+  expect broken_by(state => link.forget_checkpoint(edit state.link, 1))
+    == "a checkpoint stays until the board reaches it"
+}
+
 test "a post appears only with its predecessors" {
   (id, rule) = (PostId { side: :ship, number: 2 }, "a post appears only with its predecessors")
   expect broken_by(state => board.force(edit state.board, id, seen: 0)) is none
