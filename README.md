@@ -75,7 +75,8 @@ The proofs take the store's word for its tables. They cover calls that return, o
 program made from an empty folder. That nothing panics or loops forever is only tested.
 
 ### Proved of each side, whatever bundles it's given
-- A new post records exactly what was on its side's board, and what was being held back.
+- A new post has the author and the words that it was given. It records exactly what was on its
+  side's board, and what was being held back.
 - No post is on the board without a post for each number that it records having seen, and each of
   those sorts before it. That includes the number of the post that it answers.
 - A post on the board is never changed or removed, and a held post leaves the hold only for the

@@ -58,6 +58,7 @@ pub fn State.publish(edit self, draft: Draft) -> PostId? {
   // The post's predecessors are exactly what was on the board, and it records what was being held.
   claim if (old self).is_valid() and result is some(id) {
     @board.post_at(id) is some(post)
+      and post.author == draft.author
       and post.text == draft.text
       and post.subject == draft.subject
       and (every other: PostId {
