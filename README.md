@@ -60,11 +60,11 @@ A page has 50 items, or up to 200 with `limit`.
 | Operator | |
 |-|-|
 | `POST /bundles/export` | Returns the next bundle: what the other side asked for, then new posts, and a request for this side's gaps. It's full at 1,000 posts or about 1 MB, so export again while the `posts-left` header isn't 0 |
-| `POST /bundles/export?resend=true` | Also sends again all that isn't confirmed. Use it when you know that a bundle was lost, to save a round trip |
+| `POST /bundles/export?resend=true` | Also sends again all that isn't confirmed. Use it when you know that a bundle was lost, to save a round trip. It starts over each time, so fetch any `posts-left` without it |
 | `POST /bundles/import` | Takes a bundle's exact bytes. Returns how many posts were `new` or `duplicates`, how many `appeared`, and how many are still `held` |
 | `POST /members` `{name, password}` | Adds a member on this side |
-| `DELETE /members/:name` | Shuts a member out. Their posts stay |
-| `PUT /members/:name/password` `{password}` | Replaces their password, and lets them back in |
+| `DELETE /members/:name` | Shuts out a member who isn't an operator. Their posts stay |
+| `PUT /members/:name/password` `{password}` | Replaces such a member's password, and lets them back in |
 
 Carry a bundle each way at every link, even with no new posts, since that's how a lost one is
 noticed. An import is refused with 400 if the file is damaged or has another key, and with 409 if
@@ -128,11 +128,12 @@ until the board reaches it, and a bookmark is its member's and covers only what 
 
 ### Only tested
 - That posts are in order from one page to the next and never come twice, that the list of threads
-  is in order, and that the counts of posts and unread ones are right. Random voyages compare those
-  with a plain model.
+  is in order, that a post stops being unread once it's marked, and that the counts of posts and
+  unread ones are right. Random voyages compare those with a plain model.
 - That a side which loses only the other's posts gets them again. Those voyages include that.
 - That a damaged or forged bundle is refused.
 - That nobody else can tell what a member has read, from a response or from a bundle.
-- Sign-in and roles, and requests that overlap or meet a crash, a power loss or a full disk.
+- Sign-in and roles, requests that overlap or meet a crash, a power loss or a full disk, and
+  starting on a full disk.
 - test/voyage.py runs the built program with the longest posts, checks the size of its bundles, and
   kills it while it releases 30,000 held posts.
