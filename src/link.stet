@@ -399,7 +399,7 @@ pub fn Link.release(edit self, edit board: Board, here: Side, limit: Int) -> Int
       }
   }
 
-  // A checkpoint is dropped only when the board has that fingerprint itself.
+  // A checkpoint is dropped only once the board has reached its count.
   claim if (old self).fits(old board, here) {
     every count: Number {
       @checkpoints.row(count) == (old @checkpoints).row(count)
