@@ -1,21 +1,7 @@
 # Notes
 
 ## Open questions
-- **Has a side "received" a post that it's still holding back?** Here it has, since the spec says
-  "received" of crossing and "could see" of holding back. So a reply that's written while the other
-  reply waits in the hold isn't marked as crossed with it, though its author couldn't read it.
-- **What should happen when a side loses posts that it had exported,** as by going back to a backup?
-  It would give their numbers to new posts. Imports are refused as `diverged` once a bundle shows
-  that, and nothing repairs it but the lost data or a new board. Meanwhile both sides still take
-  posts that can't be carried over, and only the operators see the refusals. A repair would have to
-  give some posts new ids. A side that has lost only the other side's posts gets them again by
-  itself.
-- **Who may shut out an operator?** Here nobody can, nor set their password. A new `OPERATOR_NAME`
-  adds a second operator, and the first keeps every power. Letting operators shut each other out
-  would cover one who leaves, but a stolen operator's token could then lock out the rest.
-- **Should members have a quota?** They have none, since nobody signs themselves up. But posts are
-  kept in memory and can't be deleted, so one runaway script can fill a side in minutes. Posts and
-  imports then fail until it has more memory, and everyone's later posts queue behind the flood.
+None.
 
 ## What must always hold
 1. I never see a post before everything that its author could see when writing it.
@@ -24,19 +10,24 @@
 4. Two replies are marked as crossed only when neither side had received the other.
 5. A post that arrives late is unread for me, even if it sorts before posts that I've read.
 6. A post that the board accepted is never lost or changed. If its bundle is lost, it's asked for
-   and sent again.
+   and sent again. Its id never changes, even to repair a split.
+7. Two replies in a thread whose authors couldn't see each other's are marked as crossed or as
+   unseen, never both, and alike on both sides. Only the limits of 50 leave one out.
+8. Nobody can shut out the newest operator.
+9. One member's daily limit never stops another's post, or an import.
 
 ## Other rules
 - An author "could see" every post on their side's board, in any thread, read or not. So one missing
   post holds back all the later ones from its side.
 - The board starts and can be read on a full disk. If an import was cut short, the rest of its posts
   appear at the next start or import that has room to save them.
-- A held post can't be read or answered. Only its count shows, at `GET /link`.
+- A held post can't be read or answered. Only its count shows, at `GET /link`. It has been
+  "received", so a reply that's written meanwhile is unseen with it, and not crossed.
 - Posts are ordered by how many posts their author could see, with the ship's first in a tie, and
   threads by their last post in that order. Clocks play no part, so `written_at` may be out of
   order.
-- Only replies in the same thread can cross. A post lists its first 50 crossings, and has
-  `more_crossed` if there are others.
+- Only replies in the same thread can be crossed or unseen. A post lists the first 50 of each, in
+  the thread's order, and has `more_crossed` or `more_unseen` if there are others.
 - Your own posts are never unread. Reading a thread doesn't mark it, and a bookmark never moves
   back.
 - A post that arrives while you're paging through a thread comes on your next page, even if it sorts
@@ -46,8 +37,18 @@
 - Accounts and bookmarks stay on their side, and nobody else can tell what you've read. The same
   name on the two sides is two people.
 - A name is never freed. An operator can set a member's password, and so could post as them.
+- An operator can shut out, or set the password of, just those operators who were added before
+  them. One who's let back in has their old place. Operators from before this rule share the first
+  place, so they can't act on each other.
+- Starting with an `OPERATOR_NAME` that's in use promotes nobody, and lets nobody back in.
+- A member's daily count is of their posts on the board whose `written_at` is in that UTC day. So it
+  includes those from before there was a limit, and a clock that's set back returns to that day's
+  count. A post that's blank, or answers nothing, gets its 400 or 404 even at the limit.
 - A bundle that gives one number to two different posts is refused as `diverged`. So is one whose
   posts don't lead on from, or up to, the posts next to them that have already arrived.
 - That second check needs the `checkpoints` in a bundle, which older releases neither write nor
   read. Without it, a post that says it saw less than the one before it stays held.
+- `diverged` at `GET /link` is set by that refusal alone, which changes nothing else, and is still a
+  409 if the flag can't be saved. Only an import that succeeds with `new` above 0 clears it. One
+  that's cut short doesn't, and nor does one during which another was refused.
 - Bundles are signed, and not encrypted.
