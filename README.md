@@ -3,7 +3,8 @@
 A discussion board for a research vessel and its colleagues ashore. Each side runs its own copy of
 this HTTP service, and an operator carries bundles of posts between them. A post is held back until
 everything that its author could see has arrived, and the next bundle asks for what's missing.
-Readers see late arrivals as unread, and replies that crossed on the way are pointed out.
+Readers see late arrivals as unread. Two replies whose authors couldn't see each other's are pointed
+out: as crossed if they passed on the way, or as unseen if one had arrived and was being held back.
 
 ## Running it
 `stet build` writes the program to tmp/main. This runs both sides on one machine:
@@ -51,7 +52,7 @@ has the id of its first post.
 | `POST /threads` `{title, text}` | Starts a thread. A title has up to 200 characters, and a text up to 20,000 bytes |
 | `POST /posts/:id/replies` `{text}` | Answers any post. With an `idempotency-key` header, either kind of post is safe to retry |
 | `GET /threads?unread=&from=&limit=` | Threads, latest first, each with its `unread` count and your `read_to` bookmark. Pass `next` as `from` for the next page, and `unread=true` for just those with something new |
-| `GET /threads/:id?after=&limit=` | Posts in order, each with `reply_to`, `unread` and `crossed_with`. While there's `more`, pass `bookmark` as `after`. Pass `read_to` to start where you left off |
+| `GET /threads/:id?after=&limit=` | Posts in order, each with `reply_to`, `unread`, `crossed_with` and `unseen_with`. Those lists stop at 50, with `more_crossed` or `more_unseen`. While there's `more`, pass `bookmark` as `after`. Pass `read_to` to start where you left off |
 | `POST /threads/:id/read` `{bookmark}` | Marks as read the pages up to that bookmark. What has arrived since stays unread |
 | `GET /link` | This side's posts that are `written`, `confirmed` and `to_send`, and the other's that are `shown`, `held` and `missing` |
 

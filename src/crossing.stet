@@ -1,6 +1,7 @@
-// Replies that passed each other on the way.
+// Replies whose authors couldn't see each other's. They're crossed if they passed each other on the
+// way, and unseen if one of them had arrived, but was being held back.
 import ./board { Board }
-import ./post { Count, Post, PostId }
+import ./post { Count, Number, Post, PostId }
 import ./reading
 import ./spans
 
@@ -9,12 +10,13 @@ fn had_received(post: Post, other: PostId) -> Bool {
   other.side == post.id.side or other.number <= post.seen or spans.has(post.held, other.number)
 }
 
-spec fn passed_unseen(a: Post, b: Post) -> Bool {
+spec fn passed_on_the_way(a: Post, b: Post) -> Bool {
   a.id.side != b.id.side and not b.came_after(a.id) and not a.came_after(b.id)
 }
 
 pub fn are_crossed(a: Post, b: Post) -> Bool {
-  claim result == (a.subject is :reply_to(_) and b.subject is :reply_to(_) and passed_unseen(a, b))
+  claim result
+    == (a.subject is :reply_to(_) and b.subject is :reply_to(_) and passed_on_the_way(a, b))
 
   // A reply is never said to have crossed with the post that it answers.
   claim if a.subject == :reply_to(b.id) or b.subject == :reply_to(a.id) { not result }
@@ -31,7 +33,7 @@ pub spec fn is_crossing(board: Board, thread: PostId, post: Post, id: PostId) ->
     and board.thread_of(id) == thread
     and post.subject is :reply_to(_)
     and other.subject is :reply_to(_)
-    and passed_unseen(post, other)
+    and passed_on_the_way(post, other)
 }
 
 // Returns the first replies in the thread that crossed with this post, up to `limit`.
@@ -82,4 +84,56 @@ pub fn crossed_with(board: Board, thread: PostId, post: Post, limit: Int) -> Lis
   }
 
   found
+}
+
+// Whether `id` is a reply in the thread, and neither its author nor this reply's could see the
+// other's.
+pub spec fn is_missed(board: Board, thread: PostId, post: Post, id: PostId) -> Bool {
+  board.post_at(id) is some(other)
+    and id != post.id
+    and board.thread_of(id) == thread
+    and post.subject is :reply_to(_)
+    and other.subject is :reply_to(_)
+    and not post.follows(id)
+    and not other.follows(post.id)
+}
+
+pub spec fn is_unseen(board: Board, thread: PostId, post: Post, id: PostId) -> Bool {
+  is_missed(board, thread, post, id) and not is_crossing(board, thread, post, id)
+}
+
+// Returns the first replies in the thread that this post missed without crossing, up to `limit`.
+pub fn unseen_with(board: Board, thread: PostId, post: Post, limit: Int) -> List<PostId> {
+  var found = List<PostId>(), passed: Count = post.seen
+  if post.subject is :title(_) { return found }
+  while found.size < limit {
+    next = reading.posts_after(board, thread, post.id.side.other(), passed, limit: 1)
+    other = next.first() else break
+
+    // Once that side has shown this post, it has for all its later ones too.
+    if other.seen >= post.id.number { break }
+    if are_crossed(post, other) {
+      passed = end_of_crossings(board, post, other.id.number)
+    } else {
+      if other.subject is :reply_to(_) { found.push(other.id) }
+      passed = other.id.number
+    }
+  }
+
+  found
+}
+
+// Returns the end of the run of the other side's posts, from `first` on, that passed this one on
+// the way. After a long silence that's too many to visit for each post on a page, so it's found by
+// a binary search.
+fn end_of_crossings(board: Board, post: Post, first: Number) -> Number {
+  there = post.id.side.other()
+  var low = first, high = spans.end_of_gap(post.held, first, board.shown.of(there))
+  while low < high {
+    middle = high - (high - low) / 2
+    other = board.entry(PostId { side: there, number: middle }).post
+    if had_received(other, post.id) { high = middle - 1 } else { low = middle }
+  }
+
+  low
 }

@@ -61,6 +61,16 @@ fn have_crossed(a: Written, b: Written) -> Bool {
     and not b.side_had.has(a.id)
 }
 
+fn are_unseen(a: Written, b: Written) -> Bool {
+  a.id != b.id
+    and a.thread == b.thread
+    and a.parent is not none
+    and b.parent is not none
+    and not a.could_see.has(b.id)
+    and not b.could_see.has(a.id)
+    and not have_crossed(a, b)
+}
+
 fn pick<T: Copy>(items: [T], back: u8) -> T? {
   if items.is_empty() { none } else { items[items.size - 1 - back % items.size] }
 }
@@ -178,6 +188,10 @@ fn check_thread(here: Station, thread: PostId, expected: [Written]) {
 
     crossed = expected.filter(other => have_crossed(written, other)).map(other => other.id)
     expect crossing.crossed_with(board, thread, post, 1_000) == crossed
+    unseen = expected.filter(other => are_unseen(written, other)).map(other => other.id)
+    for limit in [2, 1_000] {
+      expect crossing.unseen_with(board, thread, post, limit) == unseen.first_items(limit)
+    }
 
     is_own = written.author == :ann and post.id.side == ann.side
     is_unread = not is_own and not here.ann_read.has(post.id)

@@ -66,6 +66,16 @@ pub fn gaps(present: [Number], after: Count, through: Count) -> List<Span> {
   found
 }
 
+// Returns the number before the first span that begins after `from`, or `through` if that's less.
+pub fn end_of_gap(spans: [Span], from: Number, through: Count) -> Count {
+  var end = through
+  for span in spans {
+    if from < span.first <= end { end = span.first - 1 }
+  }
+
+  end
+}
+
 // The spans' numbers, one by one.
 pub spec fn listed(spans: [Span]) -> [Int] {
   claim every n: Int { result.has(n) == covers(spans, n) }

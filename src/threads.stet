@@ -10,8 +10,8 @@ import ./reading { Bookmark, PageSize }
 import ./state { database }
 import ./unread { Reader }
 
-// After a long silence, every reply on one side has crossed with every reply on the other.
-const max_crossings_listed = 50
+// After a long silence, every reply on one side is crossed or unseen with every reply on the other.
+const max_listed = 50
 
 pub fn add_routes(edit router: http.Router<Text>) {
   router.write("POST /threads", start_thread)
@@ -63,6 +63,8 @@ data PostView {
   unread: Bool,
   crossed_with: List<PostId>,
   more_crossed: Bool,
+  unseen_with: List<PostId>,
+  more_unseen: Bool,
 }
 
 PostView is Json { writes_null = true }
@@ -81,7 +83,7 @@ fn view_of(board: Board, thread: PostId, post: Post, is_unread: Bool) -> PostVie
     every id in result.crossed_with { crossing.is_crossing(board, thread, post, id) }
   }
 
-  claim if result.more_crossed { result.crossed_with.size == max_crossings_listed }
+  claim if result.more_crossed { result.crossed_with.size == max_listed }
   claim if board.is_whole()
       and board.never_forgets(post.id.side.other())
       and not result.more_crossed {
@@ -90,7 +92,8 @@ fn view_of(board: Board, thread: PostId, post: Post, is_unread: Bool) -> PostVie
     }
   }
 
-  crossed = crossing.crossed_with(board, thread, post, max_crossings_listed + 1)
+  crossed = crossing.crossed_with(board, thread, post, max_listed + 1)
+  unseen = crossing.unseen_with(board, thread, post, max_listed + 1)
   PostView {
     id: post.id,
     reply_to: if post.subject is :reply_to(parent) { parent } else { none },
@@ -99,8 +102,10 @@ fn view_of(board: Board, thread: PostId, post: Post, is_unread: Bool) -> PostVie
     written_at: post.written_at,
     text: post.text,
     unread: is_unread,
-    crossed_with: crossed.first_items(max_crossings_listed),
-    more_crossed: crossed.size > max_crossings_listed,
+    crossed_with: crossed.first_items(max_listed),
+    more_crossed: crossed.size > max_listed,
+    unseen_with: unseen.first_items(max_listed),
+    more_unseen: unseen.size > max_listed,
   }
 }
 
