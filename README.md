@@ -54,7 +54,7 @@ has the id of its first post.
 | `GET /threads?unread=&from=&limit=` | Threads, latest first, each with its `unread` count and your `read_to` bookmark. Pass `next` as `from` for the next page, and `unread=true` for just those with something new |
 | `GET /threads/:id?after=&limit=` | Posts in order, each with `reply_to`, `unread`, `crossed_with` and `unseen_with`. Those lists stop at 50, with `more_crossed` or `more_unseen`. While there's `more`, pass `bookmark` as `after`. Pass `read_to` to start where you left off |
 | `POST /threads/:id/read` `{bookmark}` | Marks as read the pages up to that bookmark. What has arrived since stays unread |
-| `GET /link` | This side's posts that are `written`, `confirmed` and `to_send`, and the other's that are `shown`, `held` and `missing` |
+| `GET /link` | This side's posts that are `written`, `confirmed` and `to_send`, and the other's that are `shown`, `held` and `missing`. `diverged` is true from when this side refuses an import for that reason, until one succeeds with `new` posts |
 
 A page has 50 items, or up to 200 with `limit`.
 
@@ -117,7 +117,9 @@ of order.
 some of its exported posts gives their numbers to new ones. The first list still holds then, but it
 goes by numbers. It's only tested that a post still never appears without the very posts that its
 author saw, and that boards which can't agree end in a refused import. Both sides need a release
-whose bundles have `checkpoints` for that. Nothing repairs such a split (NOTES.md).
+whose bundles have `checkpoints` for that. Nothing repairs such a split but the lost data or a new
+board, since a post's id never changes. Members can see it at `GET /link`, and can still post, though
+what they write may never be carried over.
 
 They also stop short of HTTP: that each route passes the right values and sends the answer is only
 tested.

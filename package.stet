@@ -12,3 +12,6 @@ limits src/main.stet
   only src/state may use src/board.Board.write, src/link.Link.make_bundle
   only src/state may use src/link.Link.receive, src/link.Link.release
   only src/link may use src/board.Board.show
+
+  // Only an import sets or clears `diverged`.
+  only src/exchange may use src/split.Split.report, src/split.Split.clear

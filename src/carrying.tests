@@ -48,6 +48,7 @@ test "a bundle that's damaged, cut short or this side's own changes nothing" {
 
     own = import_into(ship, bundle)
     expect own.status() == 409 and own.contains("own_bundle")
+    expect not crew.sees_split(ship) and not crew.sees_split(shore)
     expect import_into(shore, bundle).int_at("new") == 1
   })
 }
@@ -83,7 +84,8 @@ test "the next bundle asks for a gap, and the one after fills it" {
     expect carry(ship, shore) == 2
     _ = carry(shore, ship)
     expect ship.get("/link").body
-      == `{"side":"ship","written":2,"confirmed":2,"to_send":0,"shown":0,"held":0,"missing":[]}`
+      == `{"side":"ship","written":2,"confirmed":2,"to_send":0,"shown":0,"held":0,"missing":[],`
+        + `"diverged":false}`
   })
 }
 
@@ -262,5 +264,52 @@ test "whatever fails during an exchange, the next ones make the boards identical
       expect column(side.get("/threads"), "threads", "title") == "Ice Krill"
       expect column(side.get("/threads/{ice}"), "posts", "id") == "shore-1 shore-2"
     }
+  })
+}
+
+type Files = Map<Text, List<u8>>
+
+fn back_up_ship() -> Files {
+  scenarios.kill()
+  files = scenarios.main_host().edit_disk(disk => copy disk.files)
+  start([])
+  files
+}
+
+fn restore_ship(files: Files) {
+  scenarios.kill()
+  scenarios.main_host().edit_disk(disk => { disk.files = files })
+  start([])
+}
+
+test "members are told of a split until an import brings new posts" {
+  with_ship(() => {
+    (ship, shore) = (log_in("radio"), start_shore())
+    bo = add_member(shore, "bo")
+    ice = open_thread(ship, "Ice")
+    _ = carry(ship, shore)
+    older = back_up_ship()
+    _ = reply(ship, ice)
+    answer = export_from(ship)
+    expect import_into(shore, answer).int_at("new") == 1 and not crew.sees_split(bo)
+    newer = back_up_ship()
+
+    restore_ship(older)
+    expect send_reply(ship, ice, "No").text_at("id") == "ship-2"
+    refused = import_into(shore, export_from(ship))
+    expect refused.status() == 409 and refused.text_at("error") == "diverged"
+    expect crew.sees_split(bo) and not crew.sees_split(ship)
+
+    scenarios.host("shore").power_loss()
+    scenarios.host("shore").start()
+    scenarios.wait(1s)
+    expect crew.sees_split(bo)
+    expect import_into(shore, answer).int_at("new") == 0 and crew.sees_split(bo)
+    expect reply(bo, ice) == "shore-1" and crew.sees_split(bo)
+    expect column(bo.get("/threads/{ice}"), "posts", "text") == "Hello Yes Yes"
+
+    restore_ship(newer)
+    expect reply(ship, ice) == "ship-3"
+    expect import_into(shore, export_from(ship)).int_at("new") == 1 and not crew.sees_split(bo)
   })
 }

@@ -74,3 +74,7 @@ pub fn import_into(operator: TestClient, bundle: Str) -> Reply {
 pub fn carry(from: TestClient, to: TestClient) -> Int {
   import_into(to, export_from(from)).int_at("appeared")
 }
+
+pub fn sees_split(member: TestClient) -> Bool {
+  json.decode<Bool>(member.get("/link").json_at("diverged"))
+}

@@ -5,10 +5,12 @@ import server/http { Response, SignedIn, Staff }
 import server/rules
 import server/saved_state
 import server/verbs { Verbs }
+import ./bundle { Bundle }
 import ./link { Refusal }
 import ./post { Side }
 import ./seal
 import ./spans { Span }
+import ./split { Split }
 import ./state { State, database }
 
 // Other writers wait for each change, so a long hold is released in several.
@@ -32,6 +34,7 @@ data LinkView is Json {
   shown: Int,
   held: Int,
   missing: List<Span>,
+  diverged: Bool,
 }
 
 // Any member may see how far behind the two sides are.
@@ -46,6 +49,7 @@ fn show_link(_: SignedIn<Text>, request: http.Request) -> LinkView {
       shown: state.board.shown.of(here.other()),
       held: state.link.held.size(),
       missing: state.link.gaps(state.board, here),
+      diverged: state.split.is_reported(),
     }
   })
 }
@@ -70,17 +74,44 @@ fn import_bundle(caller: Staff<Text>, file: http.Body) -> Imported {
   claim if succeeds { release_rest returned _ }
 
   bundle = seal.open(file.bytes)
-  (new, appeared) = database.change(caller, (state, _) => {
-    new_count = state.receive(bundle) catch refusal { fail explain(refusal) }
-    (new_count, state.release(release_batch))
-  })
+  (new, appeared, split) = take_in(caller, bundle) catch Refusal(refusal) {
+    if refusal is :diverged { report_split() }
+    fail explain(refusal)
+  }
 
   later = release_rest()
+  if new > 0 and split.is_reported() {
+    database.change(rules.no_caller(), (state, tx) => {
+      tx.allow_when_full()
+      state.split.clear(split)
+    })
+  }
+
   Imported {
     new,
     duplicates: bundle.posts.size - new,
     appeared: appeared + later,
     held: database.state().link.held.size(),
+  }
+}
+
+// Saves the bundle, and returns how many posts were new, how many have appeared so far, and the
+// split as it was then.
+fn take_in(caller: Staff<Text>, bundle: Bundle) -> (Int, Int, Split) {
+  // The change checks this too, but a store that can't save may not run it at all.
+  if database.state().refusal(bundle) is some(refusal) { fail refusal }
+  database.change(caller, (state, _) => {
+    new = state.receive(bundle)
+    (new, state.release(release_batch), state.split)
+  })
+}
+
+fn report_split() {
+  database.change(rules.no_caller(), (state, tx) => {
+    tx.allow_when_full()
+    state.split.report()
+  }) catch e {
+    Log.line("members may not be told that the sides have diverged: {e}")
   }
 }
 

@@ -201,7 +201,7 @@ pub fn Link.make_bundle(edit self, board: Board, here: Side, room: Room = Room {
 // ones. Merging after that would put replies under the wrong posts, so it's refused as `:diverged`.
 pub type Refusal = own_bundle | diverged
 
-fn Link.refusal(self, board: Board, here: Side, bundle: Bundle) -> Refusal? {
+pub fn Link.refusal(self, board: Board, here: Side, bundle: Bundle) -> Refusal? {
   claim if board.is_whole() {
     (result is none) == (bundle.from != here and @agrees_with(board, here, bundle))
   }

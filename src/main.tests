@@ -9,8 +9,8 @@ import server/scenarios {
 }
 import server/two_worlds
 import ./crew {
-  add_member, column, credentials, log_in, mark_read, new_thread, open_thread, reply, send_reply,
-  with_ship,
+  add_member, column, credentials, log_in, mark_read, new_thread, open_thread, reply, sees_split,
+  send_reply, with_ship,
 }
 
 test "posts are numbered in order, across a crash" with scenarios {
@@ -253,7 +253,7 @@ test "a bundle in format 1 may have checkpoints, which have to match" with scena
   })
 }
 
-test "a signed bundle that can't be true, or disagrees with this side, changes nothing"
+test "a signed bundle that can't be true, or disagrees with this side, changes only `diverged`"
     with scenarios {
   with_ship(() => {
     radio = log_in("radio")
@@ -270,9 +270,11 @@ test "a signed bundle that can't be true, or disagrees with this side, changes n
     ] {
       refused = crew.import_into(radio, signed(first_content().replace(part, changed)))
       expect refused.status() == status and refused.text_at("error") == code
+      expect sees_split(radio) == (code == "diverged")
     }
 
-    expect ["/link", "/threads/shore-1"].map(path => radio.get(path).body) == before
+    expect ["/link", "/threads/shore-1"].map(path => radio.get(path).body)
+      == before.map(body => body.replace(`"diverged":false`, `"diverged":true`))
   })
 }
 
@@ -332,6 +334,56 @@ test "however it stopped, the board can be read after a start on a full disk" wi
     set_disk_fault(:full, optional: true)
     start(["OPERATOR_NAME={each("radio", "relief")}"])
     expect radio.get("/threads/{ice}").text_at("title") == "Ice"
+  })
+}
+
+// This has another post with the number of the one in `first_bundle`.
+fn rival_bundle() -> Text { signed(first_content().replace("Gale", "Calm")) }
+
+test "a bundle is refused as diverged even when nothing can be saved" with scenarios {
+  with_ship(() => {
+    radio = log_in("radio")
+    _ = crew.import_into(radio, first_bundle())
+    fault: scenarios.DiskFault = each(:full, :error)
+    set_disk_fault(fault)
+    if fault is :full and each(false, true) {
+      power_loss()
+      start([])
+    }
+
+    for _ in 0..3 {
+      refused = crew.import_into(radio, rival_bundle())
+      expect refused.status() == 409 and refused.text_at("error") == "diverged"
+    }
+
+    expect radio.get("/threads/shore-1").text_at("posts.0.text") == "Gale"
+  })
+}
+
+test "an import that fails partway leaves a split reported" with scenarios {
+  with_ship(() => {
+    radio = log_in("radio")
+    _ = (crew.import_into(radio, first_bundle()), crew.import_into(radio, rival_bundle()))
+    set_disk_fault(:error_after(1))
+    expect crew.import_into(radio, signed(first_content(post_count: 1_002))).end is not :status(200)
+    expect radio.get("/link").int_at("shown") == 1_001 and sees_split(radio)
+  })
+}
+
+test "of two rival imports at once, the one that wins doesn't hide the other's refusal"
+    with scenarios {
+  with_ship(() => {
+    radio = log_in("radio")
+    if each(false, true) {
+      unheard_of = signed(first_content().replace(`"heard_of":0`, `"heard_of":1`))
+      expect crew.import_into(radio, unheard_of).status() == 409
+    }
+
+    statuses = simulate(only: [], () => {
+      tasks.map([first_bundle(), rival_bundle()], file => crew.import_into(radio, file).status())
+    })
+
+    expect statuses.sorted() == [200, 409] and sees_split(radio)
   })
 }
 

@@ -3,9 +3,10 @@ import server/saved_state { Tx }
 import server/store
 import ./board { Board, Draft, key }
 import ./bundle { Bundle }
-import ./link { Link, Room }
+import ./link { Link, Refusal, Room }
 import ./post { Number, Post, PostId, Side }
 import ./spans
+import ./split { Split }
 import ./unread { Bookmarks }
 
 pub type State {
@@ -13,6 +14,7 @@ pub type State {
   pub board: Board = Board.new(),
   pub link: Link = Link.new(),
   pub bookmarks: Bookmarks = Bookmarks.new(),
+  pub split: Split = Split.new(),
 }
 
 pub State is store.Tables
@@ -82,6 +84,9 @@ pub fn State.export(edit self, resend: Bool, room: Room = Room {}) -> Bundle {
   @link.make_bundle(@board, @here(), room)
 }
 
+// Returns why `receive` would refuse the bundle, if it would.
+pub fn State.refusal(self, bundle: Bundle) -> Refusal? { @link.refusal(@board, @here(), bundle) }
+
 // Puts the bundle's new posts in the hold, and returns how many there were.
 pub fn State.receive(edit self, bundle: Bundle) -> Int {
   claim if (old self).is_valid() { @is_valid() }
@@ -107,7 +112,7 @@ pub State is saved_state.Stored {
 
   fn rules(before: State, after: State, edit tx: Tx) {
     // A new field won't compile until it's listed here.
-    State { side, board, link, bookmarks } = after
+    State { side, board, link, bookmarks, split } = after
 
     kept_side =
       tx.keeps_rule("a copy never changes sides", before.side is none or side == before.side)
@@ -134,6 +139,10 @@ pub State is saved_state.Stored {
     })
 
     tx.guard_rule("a checkpoint stays until the board reaches it", checkpoints_stay)
+
+    counts_rise = before.split.refusals <= split.refusals
+      and before.split.cleared <= split.cleared <= before.split.refusals
+    tx.guard_rule("a refusal stays counted, and is cleared only afterward", counts_rise)
 
     only_own = bookmarks.rows.all_changes(
       before.bookmarks.rows,

@@ -7,12 +7,14 @@ import ./voyage { new_side, pack, unpack, write }
 
 const ice = PostId { side: :ship, number: 1 }
 
-// Returns the rule that refuses this edit by Ann, on a ship that shows ship-1 and holds shore-2.
+// Returns the rule that refuses this edit by Ann, on a ship that shows ship-1, holds shore-2 and
+// has refused an import.
 fn broken_by(make_edit: fn(edit State)) -> Text? {
   var before = new_side(:ship), shore = new_side(:shore)
   _ = write(edit before, :title("Ice"))
   _ = (write(edit shore, :title("Krill")), pack(edit shore), write(edit shore, :title("Whales")))
   _ = unpack(edit before, pack(edit shore))
+  before.split.report()
 
   var after = copy before, tx = saved_state.fake_tx("ann", Moment.epoch())
   make_edit(edit after)
@@ -41,6 +43,16 @@ test "a post appears only with its predecessors" {
   expect broken_by(state => board.force(edit state.board, id, seen: 1)) == rule
   expect broken_by(state => board.force(edit state.board, PostId { ..id, number: 3 }, seen: 0))
     == rule
+}
+
+test "a refusal stays counted, and is cleared only afterward" {
+  rule = "a refusal stays counted, and is cleared only afterward"
+  expect broken_by(state => state.split.clear(state.split)) is none
+  expect broken_by(state => { state.split = Split.new() }) == rule
+  expect rule == broken_by(state => {
+    state.split.report()
+    state.split.clear(state.split)
+  })
 }
 
 fn mark(edit state: State, member_id: Str, ship_number: u8) {
