@@ -21,7 +21,7 @@ SIDE=shore PORT=8082 DATA=data/shore tmp/main &
 |-|-|
 | `SIDE` | `ship` or `shore`. A data folder keeps the side that it was first started as |
 | `BUNDLE_KEY` | A secret of 16 bytes or more that signs bundles. Both sides need the same one, and a new board needs a new one |
-| `OPERATOR_NAME`, `OPERATOR_PASSWORD` | The operator's account, which is added the first time that its name is given |
+| `OPERATOR_NAME`, `OPERATOR_PASSWORD` | An operator's account, which is added if the name is new. That's the only way to add an operator |
 | `DATA`, `HOST`, `PORT` | The data folder and the address: data, 127.0.0.1 and 8080 by default |
 | `HOSTS` | The names that the server is called by, once it's deployed |
 
@@ -64,7 +64,7 @@ A page has 50 items, or up to 200 with `limit`.
 | `POST /bundles/export?resend=true` | Also sends again all that isn't confirmed. Use it when you know that a bundle was lost, to save a round trip. It starts over each time, so fetch any `posts-left` without it |
 | `POST /bundles/import` | Takes a bundle's exact bytes. Returns how many posts were `new` or `duplicates`, how many `appeared`, and how many are still `held` |
 | `POST /members` `{name, password}` | Adds a member on this side |
-| `DELETE /members/:name` | Shuts out a member who isn't an operator. Their posts stay |
+| `DELETE /members/:name` | Shuts out a member, or an operator who was added before you. Their posts stay |
 | `PUT /members/:name/password` `{password}` | Replaces such a member's password, and lets them back in |
 
 Carry a bundle each way at every link, even with no new posts, since that's how a lost one is

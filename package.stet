@@ -15,3 +15,6 @@ limits src/main.stet
 
   // Only an import sets or clears `diverged`.
   only src/exchange may use src/split.Split.report, src/split.Split.clear
+
+  // Either of these would get around the order of operators.
+  nobody may use members.allowed_by_app, members.set_role

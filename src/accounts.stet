@@ -4,9 +4,28 @@ import error
 import json { Json }
 import server/account { Password }
 import server/http { Anyone, NoLimit, Request, Response, SignedIn, Staff }
-import server/members
+import server/members { Member }
 import server/verbs { Verbs }
 import ./state { database }
+
+pub const first_operator_role = 1
+
+// Adds the operator whom the settings name, unless that name is in use.
+pub fn add_operator() {
+  role = next_operator_role(database.members().list().items)
+  members.add_admin_from_env("OPERATOR_NAME", "OPERATOR_PASSWORD", database, role)
+}
+
+// An operator's role is their place in the order that they were added. `members.as_staff` covers
+// only lower roles, so they can act on earlier operators, and not on themselves or later ones.
+fn next_operator_role(everyone: [Member]) -> Int {
+  claim result >= first_operator_role
+  claim every member in everyone { member.role < result }
+
+  var role = first_operator_role
+  for member in everyone { role = max(role, member.role + 1) }
+  role
+}
 
 pub fn add_routes(edit router: http.Router<Text>) {
   router.write("POST /logout", log_out)

@@ -16,8 +16,6 @@ import ./seal
 import ./state { database }
 import ./threads
 
-const operator_role = 1
-
 fn add_routes(edit router: http.Router<Text>) {
   accounts.add_routes(edit router)
   exchange.add_routes(edit router)
@@ -51,7 +49,11 @@ fn main() {
     settings.choice("SIDE", Side.all) else fail settings.invalid("SIDE", "set it to ship or shore")
 
   // The longest post fits, even if JSON escapes each of its bytes.
-  http_config = http.Config { max_body: 131_072, staff_role: operator_role, logged_params: ["id"] }
+  http_config = http.Config {
+    max_body: 131_072,
+    staff_role: accounts.first_operator_role,
+    logged_params: ["id"],
+  }
 
   // Check the settings first, since opening the data may upgrade it, and that can't be undone.
   http_config.validate(host)
@@ -62,7 +64,7 @@ fn main() {
       Log.line("some held posts won't appear until the next import or start: {e}")
     }
 
-    members.add_admin_from_env("OPERATOR_NAME", "OPERATOR_PASSWORD", database, operator_role)
+    accounts.add_operator()
     cores.each(config.core_count(port), _ => {
       http.serve(
         host,

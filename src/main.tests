@@ -81,16 +81,6 @@ test "only the operator adds members, shuts them out and lets them back in" with
   })
 }
 
-// NOTES.md has this as an open question.
-test "one operator can't shut out another, or set their password" with scenarios {
-  with_ship(() => {
-    start(["OPERATOR_NAME=relief", "OPERATOR_PASSWORD=relief-password"])
-    relief = log_in("relief")
-    expect relief.delete("/members/radio").status() == 403
-    expect relief.put("/members/radio/password", `{"password":"only mine now"}`).status() == 403
-  })
-}
-
 test "a member changes their own password" with scenarios {
   with_ship(() => {
     ann = add_member(log_in("radio"), "ann")

@@ -1,0 +1,81 @@
+import tasks
+import server/scenarios { TestClient, anonymous, start }
+import ./crew { credentials, export_from, with_ship }
+
+with scenarios
+
+fn restart_with(name: Str) {
+  start(["OPERATOR_NAME={name}", "OPERATOR_PASSWORD={name}-password"])
+}
+
+fn new_operator(name: Str) -> TestClient {
+  restart_with(name)
+  crew.log_in(name)
+}
+
+fn shut(by: TestClient, name: Str) -> Int { by.delete("/members/{name}").status() }
+
+fn let_in(by: TestClient, name: Str) -> Int {
+  password = json.object().put("password", "{name}-password").finish()
+  by.put("/members/{name}/password", password).status()
+}
+
+test "the relief shuts out the operator who left, and can let them back in to their old place" {
+  with_ship(() => {
+    radio = crew.log_in("radio")
+    relief = new_operator("relief")
+    expect shut(radio, "relief") == 403 and let_in(radio, "relief") == 403
+    expect shut(relief, "radio") == 204
+    for is_restarted in [false, true] {
+      if is_restarted { restart_with("radio") }
+      expect radio.get("/link").status() == 401
+      expect anonymous().post("/login", credentials("radio")).text_at("error") == "shut_out"
+    }
+
+    expect relief.put("/members/radio/password", `{"password":"welcome back"}`).status() == 204
+    expect radio.get("/link").status() == 401
+    expect anonymous().post("/login", credentials("radio")).status() == 401
+    back =
+      radio.with_login(anonymous().post("/login", `{"name":"radio","password":"welcome back"}`))
+    _ = export_from(back)
+    expect shut(back, "relief") == 403
+  })
+}
+
+test "an operator acts on just those who came before, even if one was shut out meanwhile" {
+  with_ship(() => {
+    names = ["radio", "relief@example.com", "cadet"]
+    expect shut(new_operator(names[1]), "radio") == 204
+    cadet = new_operator("cadet")
+    expect shut(cadet, names[1]) == 204
+    for name in names[..2] { expect let_in(cadet, name) == 204 }
+    restart_with("radio")
+
+    for place, name in names {
+      operator = crew.log_in(name)
+      for other_place, other in names {
+        status = if other_place < place { 204 } else { 403 }
+        expect shut(operator, other) == status and let_in(operator, other) == status
+      }
+    }
+  })
+}
+
+test "starting with a member's name doesn't promote them" {
+  with_ship(() => {
+    radio = crew.log_in("radio")
+    _ = crew.add_member(radio, "ann")
+    restart_with(each("ann", "Ann"))
+    expect crew.log_in("ann").post("/bundles/export", "").status() == 403
+    expect shut(radio, "ann") == 204
+  })
+}
+
+test "when operators all shut each other out at once, the newest is left" {
+  with_ship(() => {
+    names = ["radio", "relief", "cadet"]
+    operators = names.map(name => new_operator(name))
+    _ = simulate(only: [], () => tasks.map_index(9, i => shut(operators[i / 3], names[i % 3])))
+    expect operators.map(operator => operator.get("/link").status()) == [401, 401, 200]
+  })
+}
