@@ -22,6 +22,7 @@ SIDE=shore PORT=8082 DATA=data/shore tmp/main &
 | `SIDE` | `ship` or `shore`. A data folder keeps the side that it was first started as |
 | `BUNDLE_KEY` | A secret of 16 bytes or more that signs bundles. Both sides need the same one, and a new board needs a new one |
 | `OPERATOR_NAME`, `OPERATOR_PASSWORD` | An operator's account, which is added if the name is new. That's the only way to add an operator |
+| `DAILY_POSTS` | How many threads and replies each member or operator may write in a UTC day, from 1 to 1,000,000. It's 200 by default. One more gets 429 `daily_limit` |
 | `DATA`, `HOST`, `PORT` | The data folder and the address: data, 127.0.0.1 and 8080 by default |
 | `HOSTS` | The names that the server is called by, once it's deployed |
 

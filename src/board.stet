@@ -42,9 +42,15 @@ pub fn strand_of(thread: PostId, side: Side) -> Int {
   thread.number * 4 + Int(thread.side) * 2 + Int(side)
 }
 
+// One person's posts in one UTC day share this key.
+fn day_key(side: Side, author: Str, moment: Moment) -> (Int, Int, Text) {
+  (Int(side), moment.seconds().floor_div(86_400), author)
+}
+
 pub data EntryIndexes {
   in_strand: store.Index<(Int, Int)>,               // by strand and number
   by_author: store.Index<(Text, Text, Text, Int)>,  // by thread, side, author and number
+  by_day: store.Index<(Int, Int, Text)>,            // by `day_key`
 }
 
 pub EntryIndexes is store.Indexes<Key, Entry> {
@@ -52,6 +58,7 @@ pub EntryIndexes is store.Indexes<Key, Entry> {
     (side, number) = id
     @in_strand.add((strand_of(entry.thread, entry.post.id.side), number))
     @by_author.add((entry.thread.text(), side, entry.post.author, number))
+    @by_day.add(day_key(entry.post.id.side, entry.post.author, entry.post.written_at))
   }
 }
 
@@ -202,6 +209,11 @@ pub fn Board.fingerprint(self, side: Side, count: Count) -> Text {
 
 pub fn Board.next_id(self, side: Side) -> PostId { PostId { side, number: @shown.of(side) + 1 } }
 
+// Returns how many posts this person has written in the UTC day of that moment.
+pub fn Board.count_in_day(self, side: Side, author: Str, moment: Moment) -> Int {
+  @posts.count_by(it => it.by_day, day_key(side, author, moment))
+}
+
 pub spec fn Board.has_predecessors_of(self, post: Post) -> Bool {
   post.id.number - 1 <= @shown.of(post.id.side) and post.seen <= @shown.of(post.id.side.other())
 }
@@ -263,14 +275,13 @@ pub fn Board.show(edit self, take post: Post) {
 // What a member has written, before it has a place on the board.
 pub data Draft { subject: Subject, author: Text, written_at: Moment, text: Body }
 
-// Returns none if the draft answers a post that isn't on the board.
-pub fn Board.write(edit self, here: Side, draft: Draft, held: List<Span>) -> PostId? {
+pub fn Board.write(edit self, here: Side, draft: Draft, held: List<Span>) -> PostId {
+  require if draft.subject is :reply_to(parent) { @has(parent) }
   claim every other: PostId {
     if result != other { @post_at(other) == (old self).post_at(other) }
   }
 
   Draft { subject, author, written_at, text } = draft
-  if subject is :reply_to(parent) and not @has(parent) { return none }
   id = @next_id(here)
 
   // allow(slow-guard): The test of readiness looks up one row.

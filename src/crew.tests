@@ -12,9 +12,9 @@ pub fn with_ship(scene: fn()) {
 }
 
 // Starts a second server on a machine of its own, and returns its operator.
-pub fn start_shore(key: Str = voyage_key) -> TestClient {
+pub fn start_shore(key: Str = voyage_key, settings: [Str] = []) -> TestClient {
   place = "SIDE=shore HOST=0.0.0.0 HOSTS=shore PORT=8090"
-  host("shore").start_service("{place} BUNDLE_KEY={key} {first_operator.join(" ")}")
+  host("shore").start_service("{place} BUNDLE_KEY={key} {(first_operator + settings).join(" ")}")
   wait(1s)
   log_in("radio", at: "shore")
 }

@@ -13,7 +13,7 @@ import ./accounts
 import ./exchange
 import ./post { Side }
 import ./seal
-import ./state { database }
+import ./state { DailyLimit, database }
 import ./threads
 
 fn add_routes(edit router: http.Router<Text>) {
@@ -41,12 +41,20 @@ fn claim_side(side: Side) {
   }
 }
 
+// `settings.int` would take an empty value for none, and that has to stop the start too.
+fn read_daily_limit() -> DailyLimit {
+  given = Env.get("DAILY_POSTS") else return DailyLimit {}
+  if given.to_int() is some(posts) and 1 <= posts <= 1_000_000 { return DailyLimit { posts } }
+  fail settings.invalid("DAILY_POSTS", "set it to a whole number from 1 to 1000000")
+}
+
 fn main() {
   system.private_file_modes()  // so that this machine's other users can't read what it saves
   host = settings.host("HOST") else "127.0.0.1"
   port = settings.port("PORT") else 8080
   side =
     settings.choice("SIDE", Side.all) else fail settings.invalid("SIDE", "set it to ship or shore")
+  daily_limit = read_daily_limit()
 
   // The longest post fits, even if JSON escapes each of its bytes.
   http_config = http.Config {
@@ -58,7 +66,7 @@ fn main() {
   // Check the settings first, since opening the data may upgrade it, and that can't be undone.
   http_config.validate(host)
   seal.check_key()
-  with saved_state.Store = database.open() {
+  with saved_state.Store = database.open(), settings.Given = settings.give(daily_limit) {
     claim_side(side)
     _ = exchange.release_rest() catch e {
       Log.line("some held posts won't appear until the next import or start: {e}")

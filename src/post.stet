@@ -51,7 +51,7 @@ pub data Post {
   held: List<Span>,  // the other side's posts that had arrived, but were being held back
   subject: Subject,
   author: Text,
-  written_at: Moment,  // This is only shown. The two clocks may disagree, so nothing goes by it.
+  written_at: Moment,  // The two clocks may disagree, so only the daily limit goes by this.
   text: Body,
 } where answers_a_predecessor(id, seen, subject)
 

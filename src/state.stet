@@ -47,18 +47,23 @@ spec fn State.remembers(self, here: Side) -> Bool {
 
 pub proof fn a_new_state_is_valid() { claim State {}.is_valid() }
 
+// How many posts each member may write in a UTC day.
+pub data DailyLimit { posts: Int = 200 } where 1 <= posts <= 1_000_000
+
+pub data OverLimit {}
+
 // Returns none if the draft answers a post that isn't on the board.
-pub fn State.publish(edit self, draft: Draft) -> PostId? {
+pub fn State.publish(edit self, draft: Draft, limit: DailyLimit) -> PostId? {
   claim if (old self).is_valid() and @side is some(here) { @remembers(here) }
 
-  // Only a reply to something that isn't on the board is refused.
+  // Only a reply to something that isn't on the board, or a post over the limit, is refused.
   claim if (old self).is_valid() {
-    (result is none)
+    (succeeds and result is none)
       == (draft.subject is :reply_to(parent) and (old @board).post_at(parent) is none)
   }
 
   // The post's predecessors are exactly what was on the board, and it records what was being held.
-  claim if (old self).is_valid() and result is some(id) {
+  claim if (old self).is_valid() and succeeds and result is some(id) {
     @board.post_at(id) is some(post)
       and post.author == draft.author
       and post.text == draft.text
@@ -69,6 +74,11 @@ pub fn State.publish(edit self, draft: Draft) -> PostId? {
       and (every n: Number {
         spans.covers(post.held, n) == (@link.held.row(n) is not none)
       })
+  }
+
+  if draft.subject is :reply_to(parent) and not @board.has(parent) { return none }
+  if @board.count_in_day(@here(), draft.author, draft.written_at) >= limit.posts {
+    fail OverLimit {}
   }
 
   held = spans.of(@link.held.all().keys())

@@ -1,13 +1,14 @@
 // The routes that members write and read with.
 import error
 import json { Json }
+import settings
 import server/http { Created, Reply, Request, Response, SignedIn }
 import server/verbs { Verbs }
 import ./board { Board, Draft, key }
 import ./crossing
 import ./post { Body, Post, PostId, Side, Subject, Title }
 import ./reading { Bookmark, PageSize }
-import ./state { database }
+import ./state { DailyLimit, OverLimit, database }
 import ./unread { Reader }
 
 // After a long silence, every reply on one side is crossed or unseen with every reply on the other.
@@ -39,7 +40,15 @@ fn publish(caller: SignedIn<Text>, request: Request, subject: Subject, text: Bod
   database.write(request, caller, (state, tx) => {
     author = tx.members.get(tx.user_id) else panic("members are never removed")
     draft = Draft { subject, author: author.name, written_at: tx.now, text }
-    id = error.found(state.publish(draft))
+    limit = settings.Given<DailyLimit>.get()
+    id = error.found(state.publish(draft, limit)) catch OverLimit(_) {
+      fail error.new(
+        429,
+        "you've reached the limit of {limit.posts} for this UTC day",
+        code: "daily_limit",
+      )
+    }
+
     Created(Posted { id, thread: state.board.entry(id).thread }).respond()
   })
 }

@@ -5,7 +5,7 @@ import ./board { Draft }
 import ./bundle { Bundle }
 import ./link { Room }
 import ./post { Number, Post, PostId, Side }
-import ./state { State }
+import ./state { DailyLimit, State }
 
 spec fn has_fingerprint(state: State, side: Side, count: Number, fingerprint: Str) -> Bool {
   count <= state.board.shown.of(side) and state.board.fingerprint_at(side, count) == fingerprint
@@ -91,12 +91,12 @@ proof fn a_bundle_stays_true(before: State, after: State, bundle: Bundle) {
 
 // ## Each change keeps the sides in step
 
-fn publish(edit here: State, there: State, draft: Draft) {
+fn publish(edit here: State, there: State, draft: Draft, limit: DailyLimit) {
   proved require are_in_step(here, there)
   claim are_in_step(here, there), only_grew(old here, here)
   claim received_just(old here, here, [])
 
-  _ = here.publish(draft)
+  _ = here.publish(draft, limit) catch state.OverLimit(_) {}
 }
 
 fn export(edit here: State, there: State, resend: Bool, room: Room) -> Bundle {
@@ -140,7 +140,7 @@ pub data Station { state: State, exported: List<Bundle> = [], carried_in: List<P
 
 // `receive` takes any of the other side's bundles so far, so they may be lost, repeated or come in
 // any order. An import is a `receive` and some `release`s, with anything else in between.
-pub type Event = publish(Draft) | export(Bool, Room) | receive(Int) | release(Int)
+pub type Event = publish(Draft, DailyLimit) | export(Bool, Room) | receive(Int) | release(Int)
 
 pub spec fn Station.was_brought(self, id: PostId) -> Bool {
   any post in @carried_in { post.id == id }
@@ -162,7 +162,7 @@ fn act(edit here: Station, there: Station, event: Event) {
   spec before = here.state
   spec earlier = here.exported
   match event {
-    :publish(draft) => publish(edit here.state, there.state, draft)
+    :publish(draft, limit) => publish(edit here.state, there.state, draft, limit)
     :export(resend, room) => here.exported.push(export(edit here.state, there.state, resend, room))
     :release(limit) => release(edit here.state, there.state, limit)
     :receive(index) => if there.exported.get(index) is some(bundle) {

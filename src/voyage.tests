@@ -3,13 +3,13 @@ import ./board { Draft }
 import ./bundle { Bundle }
 import ./link { Room }
 import ./post { PostId, Side, Subject }
-import ./state { State }
+import ./state { DailyLimit, State }
 
 pub fn new_side(side: Side) -> State { State { side } }
 
 pub fn write(edit state: State, subject: Subject, author: Str = "ann") -> PostId {
   draft = Draft { subject, author, written_at: Moment.epoch(), text: "Hello" }
-  state.publish(draft) else panic("the parent isn't on the board")
+  state.publish(draft, DailyLimit {}) else panic("the parent isn't on the board")
 }
 
 pub fn pack(edit state: State, max_posts: Int = 1_000) -> Bundle {
