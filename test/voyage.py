@@ -110,9 +110,9 @@ def longest_posts():
         assert pages[0] == pages[1]
 
 
-def shore_bundle(number, post_numbers):
+def shore_bundle(number, post_numbers, held=()):
     """Odd posts open a thread each, and even ones all answer the first."""
-    posts = [{"id": f"shore-{n}", "seen": 0, "held": [], "author": "bo", "text": "Hello " * 50,
+    posts = [{"id": f"shore-{n}", "seen": 0, "held": held, "author": "bo", "text": "Hello " * 50,
               "subject": {"title": f"Day {n}"} if n % 2 else {"reply_to": "shore-1"},
               "written_at": "2027-03-01T08:00:00Z"} for n in post_numbers]
     receipt = {"shown": 0, "heard_of": 0, "wanted": [], "fingerprint": "", "newest_imported": 0}
@@ -147,9 +147,28 @@ def long_backlog():
         page = timed("a page of a long thread", lambda: ship.get("/threads/shore-1?limit=200"))
         crossings = [post["crossed_with"] for post in page["posts"] if post["side"] == "ship"]
         assert crossings and all(crossed == ["shore-2"] for crossed in crossings)
+        held = [f"shore-{n}" for n in range(4, 104, 2)]
+        assert all(post["unseen_with"] == held and post["more_unseen"]
+                   for post in page["posts"] if post["side"] == "ship")
 
         listed = timed("looking for unread threads", lambda: ship.get("/threads?unread=true&limit=200"))
         assert (listed["threads"][0]["id"], listed["threads"][0]["unread"]) == ("shore-1", BACKLOG // 2 + 2)
+
+
+def long_silence():
+    """Each of the ship's replies has one unseen reply, which comes after a long run of crossings."""
+    with Server("ship", "silence", 0) as ship:
+        ship.take_in(shore_bundle(1, [1]))
+        ship.post("/threads", {"title": "Lost on the way", "text": "Hello"})
+        for _ in range(199):
+            ship.post("/posts/shore-1/replies", {"text": "Yes"})
+        for i, first in enumerate(range(2, 2 + BACKLOG, 1000)):
+            ship.take_in(shore_bundle(2 + i, range(first, first + 1000)))
+        ship.take_in(shore_bundle(BACKLOG, [BACKLOG + 2], held=[{"first": 2, "last": 200}]))
+
+        page = timed("a page after a long silence", lambda: ship.get("/threads/shore-1?limit=200"))
+        unseen = [post["unseen_with"] for post in page["posts"] if post["side"] == "ship"]
+        assert unseen and all(ids == [f"shore-{BACKLOG + 2}"] for ids in unseen)
 
 
 def long_release():
@@ -171,3 +190,4 @@ short_key()
 longest_posts()
 long_release()
 long_backlog()
+long_silence()
