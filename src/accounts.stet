@@ -2,6 +2,7 @@
 // never freed or changed, so a post's side and author always stand for the same person.
 import error
 import json { Json }
+import settings
 import server/account { Password }
 import server/http { Anyone, NoLimit, Request, Response, SignedIn, Staff }
 import server/members { Member }
@@ -12,6 +13,10 @@ pub const first_operator_role = 1
 
 // Adds the operator whom the settings name, unless that name is in use.
 pub fn add_operator() {
+  // Given a role above theirs, the library would warn that this operator's account doesn't work.
+  named = database.members().by_name(settings.text("OPERATOR_NAME") else "")
+  if named is some(member) and member.role >= first_operator_role and not member.disabled { return }
+
   role = next_operator_role(database.members().list().items)
   members.add_admin_from_env("OPERATOR_NAME", "OPERATOR_PASSWORD", database, role)
 }

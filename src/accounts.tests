@@ -71,6 +71,17 @@ test "starting with a member's name doesn't promote them" {
   })
 }
 
+test "a restart warns of the operator's name only if that's no working operator" {
+  with_ship(() => {
+    expect shut(new_operator("relief"), "radio") == 204
+    for (name, is_working) in [("relief", true), ("radio", false)] {
+      since = scenarios.checkpoint()
+      restart_with(name)
+      expect since.was_logged("no working admin") == not is_working
+    }
+  })
+}
+
 test "when operators all shut each other out at once, the newest is left" {
   with_ship(() => {
     names = ["radio", "relief", "cadet"]
