@@ -94,7 +94,8 @@ program made from an empty folder. That nothing panics or loops forever is only 
   other side's newest bundle asked for and then the new posts, and leaves some for the next only if
   it's full. Its JSON reads back as it was written.
 - A reply's `crossed_with` has only replies in its thread of which, by what each records, neither
-  side had received the other.
+  side had received the other. Its `unseen_with` has only other replies there of which neither
+  author could see the other's. No reply is in both lists.
 - A page has only its thread's posts, in order, and its bookmark passes over no post that it left
   out. Without `more`, it reaches the end of the thread.
 - No bookmark covers a post from the other side before it appears. A member moves only their own,
@@ -111,7 +112,8 @@ of order.
   threads, with the same titles and the same places to sort by.
 - Whatever was lost, one bundle tells of it, one asks for it and the third brings it, or as much as
   fits.
-- Every crossing is listed, unless the post has 50 and says `more_crossed`.
+- Every crossed or unseen reply is listed, unless that list has 50 and says that there are more.
+  Apart from that limit, two replies mark each other in the same way, on both exchanged boards.
 
 ### Where the proofs stop
 **They stop where a post's number has been reused.** A side that goes back to a backup from before

@@ -1,6 +1,7 @@
 // Proofs that compare two boards. Nothing here is built into the program.
 import ./board { Board }
-import ./post { Count, PostId, Side }
+import ./crossing { is_crossing, is_unseen }
+import ./post { Count, Post, PostId, Side }
 
 // Whether readers of the two boards get the same posts in the same threads, and the threads have
 // the same titles and places in the list. A post's own place is worked out from the post alone.
@@ -21,6 +22,12 @@ pub proof fn same_posts_look_alike(a: Board, b: Board) {
   claim look_alike(a, b)
 
   prove every id: PostId { a.thread_of(id) == b.thread_of(id) } by { same_thread(a, b, id) }
+}
+
+pub proof fn alike_boards_mark_alike(a: Board, b: Board, thread: PostId, post: Post, id: PostId) {
+  require look_alike(a, b)
+  claim is_crossing(a, thread, post, id) == is_crossing(b, thread, post, id)
+  claim is_unseen(a, thread, post, id) == is_unseen(b, thread, post, id)
 }
 
 proof fn same_thread(a: Board, b: Board, id: PostId) {

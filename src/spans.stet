@@ -68,6 +68,11 @@ pub fn gaps(present: [Number], after: Count, through: Count) -> List<Span> {
 
 // Returns the number before the first span that begins after `from`, or `through` if that's less.
 pub fn end_of_gap(spans: [Span], from: Number, through: Count) -> Count {
+  claim result <= through
+  claim if not covers(spans, from) {
+    every n in from..=result { not covers(spans, n) }
+  }
+
   var end = through
   for span in spans {
     if from < span.first <= end { end = span.first - 1 }

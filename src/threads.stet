@@ -101,6 +101,23 @@ fn view_of(board: Board, thread: PostId, post: Post, is_unread: Bool) -> PostVie
     }
   }
 
+  // Any other reply that this one missed is unseen, in the same way. None is in both lists.
+  claim if board.is_whole() {
+    every id in result.unseen_with {
+      crossing.is_unseen(board, thread, post, id) and not result.crossed_with.has(id)
+    }
+  }
+
+  claim if result.more_unseen { result.unseen_with.size == max_listed }
+  claim if board.is_whole()
+      and board.is_ordered()
+      and board.never_forgets(post.id.side.other())
+      and not result.more_unseen {
+    every id: PostId {
+      if crossing.is_unseen(board, thread, post, id) { result.unseen_with.has(id) }
+    }
+  }
+
   crossed = crossing.crossed_with(board, thread, post, max_listed + 1)
   unseen = crossing.unseen_with(board, thread, post, max_listed + 1)
   PostView {

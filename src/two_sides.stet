@@ -287,7 +287,7 @@ proof fn shows_all_from(here: Station, there: Station, id: PostId) {
   the_order_of_imports_is_ignored(here, there, id)
 }
 
-// `crossing.crossed_with` needs this of both sides' posts, to leave no crossing out.
+// `crossed_with` and `unseen_with` need this of both sides' posts, to leave no reply out.
 pub proof fn neither_side_forgets(here: Station, there: Station, side: Side) {
   require are_sailing(here, there)
   claim here.state.board.never_forgets(side)
