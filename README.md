@@ -79,6 +79,9 @@ program made from an empty folder. That nothing panics or loops forever is only 
 ### Proved of each side, whatever bundles it's given
 - A new post has the author and the words that it was given. It records exactly what was on its
   side's board, and what was being held back.
+- The daily limit stops a post just when its author's count for that UTC day has reached it, and
+  then nothing changes. Each post on the board adds one to the count for its own side, author and
+  day, and to no other.
 - No post is on the board without a post for each number that it records having seen, and each of
   those sorts before it. That includes the number of the post that it answers.
 - A post on the board is never changed or removed, and a held post leaves the hold only for the

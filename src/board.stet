@@ -43,14 +43,23 @@ pub fn strand_of(thread: PostId, side: Side) -> Int {
 }
 
 // One person's posts in one UTC day share this key.
-fn day_key(side: Side, author: Str, moment: Moment) -> (Int, Int, Text) {
+pub type DayKey = (Int, Int, Text)
+
+pub fn day_key(side: Side, author: Str, moment: Moment) -> DayKey {
   (Int(side), moment.seconds().floor_div(86_400), author)
+}
+
+pub proof fn a_day_key_is_one_persons_day(a: Post, b: Post) {
+  claim (day_key(a.id.side, a.author, a.written_at) == day_key(b.id.side, b.author, b.written_at))
+    == (a.id.side == b.id.side
+      and a.author == b.author
+      and a.written_at.ms().floor_div(24h.ms()) == b.written_at.ms().floor_div(24h.ms()))
 }
 
 pub data EntryIndexes {
   in_strand: store.Index<(Int, Int)>,               // by strand and number
   by_author: store.Index<(Text, Text, Text, Int)>,  // by thread, side, author and number
-  by_day: store.Index<(Int, Int, Text)>,            // by `day_key`
+  by_day: store.Index<DayKey>,                      // by side, day and author
 }
 
 pub EntryIndexes is store.Indexes<Key, Entry> {
@@ -209,10 +218,7 @@ pub fn Board.fingerprint(self, side: Side, count: Count) -> Text {
 
 pub fn Board.next_id(self, side: Side) -> PostId { PostId { side, number: @shown.of(side) + 1 } }
 
-// Returns how many posts this person has written in the UTC day of that moment.
-pub fn Board.count_in_day(self, side: Side, author: Str, moment: Moment) -> Int {
-  @posts.count_by(it => it.by_day, day_key(side, author, moment))
-}
+pub fn Board.written_in(self, day: DayKey) -> Int { @posts.count_by(it => it.by_day, day) }
 
 pub spec fn Board.has_predecessors_of(self, post: Post) -> Bool {
   post.id.number - 1 <= @shown.of(post.id.side) and post.seen <= @shown.of(post.id.side.other())
@@ -250,6 +256,17 @@ pub fn Board.show(edit self, take post: Post) {
   }
 
   claim if (old self).is_whole() and (old self).is_fingerprinted() { @is_fingerprinted() }
+
+  // An index's count stops at `1 << 50`.
+  claim every day: DayKey {
+    is_its_day = day == day_key((old post).id.side, (old post).author, (old post).written_at)
+    @written_in(day)
+      == if is_its_day {
+        min((old self).written_in(day) + 1, 1 << 50)
+      } else {
+        (old self).written_in(day)
+      }
+  }
 
   thread = match post.subject {
     :title(title) => {

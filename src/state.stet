@@ -1,7 +1,7 @@
 // The stored data, and the rules that every change to it has to follow.
 import server/saved_state { Tx }
 import server/store
-import ./board { Board, Draft, key }
+import ./board { Board, DayKey, Draft, day_key, key }
 import ./bundle { Bundle }
 import ./link { Link, Refusal, Room }
 import ./post { Number, Post, PostId, Side }
@@ -76,8 +76,23 @@ pub fn State.publish(edit self, draft: Draft, limit: DailyLimit) -> PostId? {
       })
   }
 
+  // The limit stops just an author who has reached it, and that changes nothing.
+  claim if fails { identical(self, old self) }
+  claim if @side is some(here) {
+    written = (old @board).written_in(day_key(here, draft.author, draft.written_at))
+    if fails { written >= limit.posts } else { result is none or written < limit.posts }
+  }
+
+  // A post counts once toward its author's day, and toward nobody else's.
+  claim if succeeds and @side is some(here) {
+    every day: DayKey {
+      counts = result is not none and day == day_key(here, draft.author, draft.written_at)
+      @board.written_in(day) == (old @board).written_in(day) + if counts { 1 } else { 0 }
+    }
+  }
+
   if draft.subject is :reply_to(parent) and not @board.has(parent) { return none }
-  if @board.count_in_day(@here(), draft.author, draft.written_at) >= limit.posts {
+  if @board.written_in(day_key(@here(), draft.author, draft.written_at)) >= limit.posts {
     fail OverLimit {}
   }
 
