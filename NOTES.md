@@ -39,7 +39,7 @@ None.
 - A name is never freed. An operator can set a member's password, and so could post as them.
 - An operator can shut out, or set the password of, just those operators who were added before
   them. One who's let back in has their old place. Operators from before this rule share the first
-  place, so they can't act on each other.
+  place, so they can't act on each other. The `role` in a login's answer is that place.
 - Starting with an `OPERATOR_NAME` that's in use promotes nobody, and lets nobody back in.
 - A member's daily count is of their posts on the board whose `written_at` is in that UTC day. So it
   includes those from before there was a limit, and a clock that's set back returns to that day's

@@ -89,8 +89,8 @@ program made from an empty folder. That nothing panics or loops forever is only 
 - An import doesn't succeed until every held post that can be shown has been. One that's still held
   lacks a predecessor, or says that it saw less than the post before it.
 - A bundle that has been read is refused only if it's this side's own, gives one number to two
-  posts, or disagrees with this side about what was posted. A refusal changes nothing. Otherwise the
-  very posts that it carried are shown or held from then on.
+  posts, or disagrees with this side about what was posted. A refusal takes in nothing from it.
+  Otherwise the very posts that it carried are shown or held from then on.
 - Once a bundle is imported, importing it again, however much later, adds no post and doesn't change
   what's to be sent or asked for.
 - A bundle asks for exactly the posts that are known of and haven't arrived. It carries what the
@@ -103,6 +103,8 @@ program made from an empty folder. That nothing panics or loops forever is only 
   out. Without `more`, it reaches the end of the thread.
 - No bookmark covers a post from the other side before it appears. A member moves only their own,
   and marking a thread never moves its bookmark back.
+- The role that's chosen for a new operator is above everyone else's. That an operator can act only
+  on lower roles, so that nobody can shut out the newest, is only tested.
 
 ### Proved of the two sides together, while neither loses data
 src/two_sides.stet covers any run of posts, exports and imports, with bundles lost, repeated or out
@@ -124,8 +126,8 @@ some of its exported posts gives their numbers to new ones. The first list still
 goes by numbers. It's only tested that a post still never appears without the very posts that its
 author saw, and that boards which can't agree end in a refused import. Both sides need a release
 whose bundles have `checkpoints` for that. Nothing repairs such a split but the lost data or a new
-board, since a post's id never changes. Members can see it at `GET /link`, and can still post, though
-what they write may never be carried over.
+board, since a post's id never changes. Members can see it at `GET /link`, and can still post,
+though what they write may never be carried over.
 
 They also stop short of HTTP: that each route passes the right values and sends the answer is only
 tested.
@@ -133,7 +135,8 @@ tested.
 ### Checked as it runs
 Each change is checked against `State.rules` before it's saved: a copy keeps its side, posts stay on
 the board or in the hold, a post appears only with its predecessors, a bundle's checkpoint stays
-until the board reaches it, and a bookmark is its member's and covers only what has appeared.
+until the board reaches it, a refusal as `diverged` stays counted once it's saved, and a bookmark is
+its member's and covers only what has appeared.
 
 ### Only tested
 - That posts are in order from one page to the next and never come twice, that the list of threads
@@ -141,6 +144,9 @@ until the board reaches it, and a bookmark is its member's and covers only what 
   unread ones are right. Random voyages compare those with a plain model.
 - That a side which loses only the other's posts gets them again. Those voyages include that.
 - That a damaged or forged bundle is refused.
+- When `diverged` is set and cleared, and that a refusal changes nothing else.
+- That a retry isn't counted or stopped by the daily limit, and that the count outlasts a restart
+  and a new password.
 - That nobody else can tell what a member has read, from a response or from a bundle.
 - Sign-in and roles, requests that overlap or meet a crash, a power loss or a full disk, and
   starting on a full disk.
