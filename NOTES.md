@@ -50,5 +50,5 @@ None.
   read. Without it, a post that says it saw less than the one before it stays held.
 - `diverged` at `GET /link` is set by that refusal alone, which changes nothing else, and is still a
   409 if the flag can't be saved. Only an import that succeeds with `new` above 0 clears it. One
-  that's cut short doesn't, and nor does one during which another was refused.
+  that's cut short doesn't, and none clears a refusal that came after its own posts were saved.
 - Bundles are signed, and not encrypted.

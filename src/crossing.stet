@@ -185,6 +185,7 @@ fn end_of_crossings(board: Board, post: Post, first: Number) -> Number {
   there = post.id.side.other()
   var low = first, high = spans.end_of_gap(post.held, first, board.shown.of(there))
   while low < high {
+    // The run reaches at least `low`. Its side never forgets, so the posts before that passed too.
     invariant if board.is_whole() and passed_number(board, post, first) {
       passed_number(board, post, low)
     }
