@@ -15,6 +15,10 @@ None.
    unseen, never both, and alike on both sides. Only the limits of 50 leave one out.
 8. Nobody can shut out the newest operator.
 9. One member's daily limit never stops another's post, or an import.
+10. A download is exactly the bytes that the author attached, or is refused, whatever was lost,
+    repeated or restored from a backup.
+11. No post ever waits for a file's bytes, to be exported or to appear.
+12. No bundle is larger than its `max_bytes`.
 
 ## Other rules
 - An author "could see" every post on their side's board, in any thread, read or not. So one missing
@@ -43,7 +47,8 @@ None.
 - Starting with an `OPERATOR_NAME` that's in use promotes nobody, and lets nobody back in.
 - A member's daily count is of their posts on the board whose `written_at` is in that UTC day. So it
   includes those from before there was a limit, and a clock that's set back returns to that day's
-  count. A post that's blank, or answers nothing, gets its 400 or 404 even at the limit.
+  count. A post that's blank, has bad `files` or answers nothing gets its 400 or 404 even at the
+  limit.
 - A bundle that gives one number to two different posts is refused as `diverged`. So is one whose
   posts don't lead on from, or up to, the posts next to them that have already arrived.
 - That second check needs the `checkpoints` in a bundle, which older releases neither write nor
@@ -52,3 +57,15 @@ None.
   409 if the flag can't be saved. Only an import that succeeds with `new` above 0 clears it. One
   that's cut short doesn't, and none clears a refusal that came after its own posts were saved.
 - Bundles are signed, and not encrypted.
+- A post that's refused leaves its uploads free for another. Uploads don't count toward the daily
+  limit.
+- Two files with the same bytes are requested and carried separately.
+- A held post's small files are asked for, but don't count in `file_bytes_coming` until it appears.
+- Requests go before this side's own pieces, but take at most a tenth of `max_bytes` from them, so
+  that neither can crowd out the other. If they don't all fit, the smallest files are asked for.
+- A piece counts as lost once the other side has imported its bundle or a later one, and still lacks
+  it. As with posts, only that side's newest bundle has a say in what's sent.
+- A side that goes back to a backup forgets the requests made since. Those files are `on_request`
+  again, and it keeps any pieces of them that still arrive.
+- A release from before files refuses just the bundles whose posts have files. It skips the pieces
+  in any other, and they're sent again once it's upgraded.
