@@ -18,6 +18,8 @@ pub data Receipt {
 // The fingerprint of the sender's first `count` posts.
 pub data Checkpoint { count: Number, fingerprint: Text }
 
+pub Checkpoint is Json
+
 // `sent` is how many posts the sender has exported so far, in this bundle or earlier ones. So even
 // an empty bundle tells the receiver about a lost one. There's a checkpoint before and after each
 // post, unless the sender's release is too old to have them.
@@ -34,6 +36,11 @@ pub data Bundle {
   )
 
 pub Bundle is Json
+
+// What `seal` puts around a bundle's JSON: the format, the signature, and the names of the three.
+const envelope_bytes = 101
+
+pub fn Bundle.carried_size(self) -> Int { envelope_bytes + json.encode(self).size }
 
 pub spec fn Bundle.has_one_post_per_number(self) -> Bool {
   every a in @posts, b in @posts {

@@ -101,6 +101,27 @@ test "an operator who knows that a bundle is lost can resend what isn't confirme
   })
 }
 
+test "an export that's too small for the first post changes nothing, and says what would do" {
+  with_ship(() => {
+    (ship, shore) = (log_in("radio"), start_shore())
+    long = json.object().put("title", "Ice").put("text", "a1".repeat(10_000)).finish()
+    expect ship.post("/threads", long).status() == 201
+    refused = ship.post("/bundles/export?max_bytes=10000", "")
+    expect refused.status() == 409 and refused.text_at("error") == "too_small"
+    expect ship.get("/link").int_at("to_send") == 1
+
+    needed = refused.header("bytes-needed")
+    bundle = export_from(ship, "?max_bytes={needed}")
+    expect "{bundle.size}" == needed and import_into(shore, bundle).int_at("appeared") == 1
+
+    expect ship.post("/bundles/export?max_bytes=10000&resend=true", "").status() == 409
+    expect ship.get("/link").int_at("to_send") == 0
+    for size in ["9999", "1000001", "", "large"] {
+      expect ship.post("/bundles/export?max_bytes={size}", "").status() == 400
+    }
+  })
+}
+
 test "a late arrival is unread, though it sorts before what was read" {
   with_ship(() => {
     (ship, shore) = (log_in("radio"), start_shore())

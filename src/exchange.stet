@@ -8,6 +8,7 @@ import server/verbs { Verbs }
 import ./bundle { Bundle }
 import ./link { Refusal }
 import ./post { Side }
+import ./room { Room, TooSmall }
 import ./seal
 import ./spans { Span }
 import ./split { Split }
@@ -19,7 +20,7 @@ const release_batch = 1_000
 pub fn add_routes(edit router: http.Router<Text>) {
   router.read("GET /link", show_link)
 
-  // A full bundle is a little over 1 MB, and an import may release any number of held posts.
+  // An older release's bundle may be over 1 MB, and an import may release any number of held posts.
   router.with(http.Options { max_body: 8 << 20, cpu: 5s, time_limit: 10m }, group => {
     group.write("POST /bundles/export", export_bundle)
     group.write("POST /bundles/import", import_bundle)
@@ -54,14 +55,19 @@ fn show_link(_: SignedIn<Text>, request: http.Request) -> LinkView {
   })
 }
 
-data ExportQuery is http.Query { resend: Bool = false }
+type MaxBytes = Int where 10_000 <= it <= 1_000_000
+
+data ExportQuery is http.Query { resend: Bool = false, max_bytes: MaxBytes = 1_000_000 }
 
 // If the response is lost, that's just a lost bundle, so this needs no idempotency key.
-fn export_bundle(caller: Staff<Text>, query: ExportQuery) -> Response {
+fn export_bundle(caller: Staff<Text>, request: http.Request, query: ExportQuery) -> Response {
   (bundle, due) = database.change(caller, (state, _) => {
-    made = state.export(query.resend)
+    made = state.export(query.resend, Room { bytes: query.max_bytes })
     (made, state.link.due_count(state.board, state.here()))
-  })
+  }) catch TooSmall(small) {
+    refusal = error.conflict("the next bundle needs a larger max_bytes", code: "too_small")
+    return http.coded_errors(request, refusal).header("bytes-needed", "{small.needed}")
+  }
 
   http.json(200, seal.seal(bundle)).header("posts-left", "{due}")
 }

@@ -1,9 +1,9 @@
 // This side's half of the exchange: what it has to send, what it's holding back, and what it lacks.
-import json
 import server/store
 import ./board { Board }
 import ./bundle { Bundle, Checkpoint, Receipt }
 import ./post { Count, Number, Post, PostId, Side }
+import ./room { Room, TooSmall, added_size, digits, fixed_size, size_of }
 import ./spans { Span }
 
 pub type Link {
@@ -53,14 +53,6 @@ pub spec fn Link.known_fingerprint(self, board: Board, side: Side, count: Number
 
 // ## Exporting
 
-// A bundle is closed once its posts reach either of these, so that the other side can import it in
-// one change.
-pub data Room { posts: Int = 1_000, bytes: Int = 1_000_000 } where posts > 0, bytes > 0
-
-pub spec fn Room.is_filled_by(self, posts: [Post]) -> Bool {
-  posts.size >= @posts or posts.sum(post => json.encode(post).size) >= @bytes
-}
-
 // The numbers of the posts that are waiting for a bundle: those asked for, and then the new ones.
 pub spec fn Link.due(self, written: Count) -> [Int] {
   claim every n: Int {
@@ -99,7 +91,13 @@ pub fn Link.resend_unconfirmed(edit self) {
 }
 
 // Posts that were asked for go first, since the other side can't show later ones without them.
+fn Link.next_due(self, written: Count) -> Number? {
+  if @to_resend.first() is some(span) { return span.first }
+  if @sent == written { none } else { @sent + 1 }
+}
+
 fn Link.take_due(edit self, written: Count) -> Number? {
+  claim result == (old self).next_due(written)
   claim if old @sent <= written {
     @sent <= written
       and if result is some(number) {
@@ -138,50 +136,7 @@ fn checkpoints_around(posts: [Post], board: Board, here: Side) -> List<Checkpoin
   counts.keys().map(count => Checkpoint { count, fingerprint: board.fingerprint(here, count) })
 }
 
-pub fn Link.make_bundle(edit self, board: Board, here: Side, room: Room = Room {}) -> Bundle {
-  claim result.from == here and result.receipt.heard_of == @heard_of
-  claim result.sent == @sent and @sent >= old @sent
-  claim result.number == @bundles_made and @bundles_made > old @bundles_made
-
-  // It asks for exactly the posts that are known of and haven't arrived.
-  claim if board.is_whole() and (old self).fits(board, here) {
-    every id: PostId {
-      if id.side != here {
-        spans.covers(result.receipt.wanted, id.number)
-          == (id.number <= @heard_of and @arrived(board, id) is none)
-      }
-    }
-  }
-
-  // It confirms just what's on the board.
-  claim result.receipt.shown == board.shown.of(here.other())
-    and result.receipt.fingerprint == board.fingerprint_at(here.other(), result.receipt.shown)
-
-  // It carries the first posts that were due, and the rest stay due only if it's full.
-  claim if board.is_whole() {
-    every post in result.posts { board.post_at(post.id) == post }
-  }
-
-  claim if board.is_whole() and old @sent <= board.shown.of(here) {
-    (old self).due(board.shown.of(here)) == numbers_of(result.posts) + @due(board.shown.of(here))
-      and (@due(board.shown.of(here)) == [] or room.is_filled_by(result.posts))
-  }
-
-  written = board.shown.of(here)
-  var posts = List<Post>(), bytes = 0
-  while posts.size < room.posts and bytes < room.bytes {
-    invariant bytes == posts.sum(post => json.encode(post).size)
-    invariant if board.is_whole() and old @sent <= written {
-      @sent <= written and (old self).due(written) == numbers_of(posts) + @due(written)
-    }
-
-    number = @take_due(written) else break
-    post = board.entry(PostId { side: here, number }).post
-    bytes += json.encode(post).size
-    posts.push(post)
-  }
-
-  @bundles_made += 1
+fn Link.empty_bundle(self, board: Board, here: Side) -> Bundle {
   shown = board.shown.of(here.other())
   receipt = Receipt {
     shown,
@@ -191,8 +146,76 @@ pub fn Link.make_bundle(edit self, board: Board, here: Side, room: Room = Room {
     newest_imported: @newest_imported,
   }
 
+  Bundle { from: here, number: @bundles_made + 1, sent: @sent, posts: [], receipt }
+}
+
+pub fn Link.make_bundle(edit self, board: Board, here: Side, room: Room = Room {}) -> Bundle {
+  claim if fails { identical(self, old self) }
+  claim if succeeds {
+    result.from == here
+      and result.receipt.heard_of == @heard_of
+      and result.sent == @sent
+      and @sent >= old @sent
+      and result.number == @bundles_made
+      and @bundles_made > old @bundles_made
+  }
+
+  // It asks for exactly the posts that are known of and haven't arrived.
+  claim if succeeds and board.is_whole() and (old self).fits(board, here) {
+    every id: PostId {
+      if id.side != here {
+        spans.covers(result.receipt.wanted, id.number)
+          == (id.number <= @heard_of and @arrived(board, id) is none)
+      }
+    }
+  }
+
+  // It confirms just what's on the board.
+  claim if succeeds {
+    result.receipt.shown == board.shown.of(here.other())
+      and result.receipt.fingerprint == board.fingerprint_at(here.other(), result.receipt.shown)
+  }
+
+  // It carries the first posts that were due, and the rest stay due only if it's full.
+  claim if succeeds and board.is_whole() {
+    every post in result.posts { board.post_at(post.id) == post }
+  }
+
+  claim if succeeds and board.is_whole() and old @sent <= board.shown.of(here) {
+    (old self).due(board.shown.of(here)) == numbers_of(result.posts) + @due(board.shown.of(here))
+      and room.takes_no_more(result, board, @due(board.shown.of(here)))
+  }
+
+  written = board.shown.of(here)
+  empty = @empty_bundle(board, here)
+  var posts = List<Post>(), bytes = fixed_size(empty)
+  while posts.size < room.posts {
+    invariant bytes == fixed_size(empty) + size_of(posts)
+    invariant if board.is_whole() and old @sent <= written {
+      @sent <= written and (old self).due(written) == numbers_of(posts) + @due(written)
+    }
+
+    number = @next_due(written) else break
+    post = board.entry(PostId { side: here, number }).post
+    added = added_size(posts, post)
+    needed = bytes + added + digits(max(@sent, number))
+    if needed > room.bytes {
+      if posts.is_empty() { fail TooSmall { needed } }
+      break
+    }
+
+    _ = @take_due(written)
+    bytes += added
+    posts.push(post)
+  }
+
+  if posts.is_empty() and empty.carried_size() > room.bytes {
+    fail TooSmall { needed: empty.carried_size() }
+  }
+
+  @bundles_made += 1
   checkpoints = checkpoints_around(posts, board, here)
-  Bundle { from: here, number: @bundles_made, sent: @sent, posts, receipt, checkpoints }
+  Bundle { ..empty, sent: @sent, posts, checkpoints }
 }
 
 // ## Importing

@@ -47,7 +47,8 @@ test "what doesn't fit in a bundle goes in the next" {
   var ship = new_side(:ship)
   for _ in 0..4 { _ = write(edit ship, :title("Ice")) }
   expect numbers_in(pack(edit ship, 2)) == [1, 2] and ship.link.due_count(ship.board, :ship) == 2
-  expect numbers_in(ship.link.make_bundle(ship.board, :ship, Room { bytes: 1 })) == [3]
+  expect ship.export(false, Room { bytes: 1 }) fails TooSmall { .. }
+  expect numbers_in(ship.export(false, Room { bytes: 550 })) == [3]
   expect numbers_in(pack(edit ship)) == [4]
   expect numbers_in(pack(edit ship)) == []
 }

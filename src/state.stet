@@ -3,8 +3,9 @@ import server/saved_state { Tx }
 import server/store
 import ./board { Board, DayKey, Draft, day_key, key }
 import ./bundle { Bundle }
-import ./link { Link, Refusal, Room }
+import ./link { Link, Refusal }
 import ./post { Number, Post, PostId, Side }
+import ./room { Room }
 import ./spans
 import ./split { Split }
 import ./unread { Bookmarks }
@@ -101,12 +102,16 @@ pub fn State.publish(edit self, draft: Draft, limit: DailyLimit) -> PostId? {
   @board.write(@here(), draft, held)
 }
 
-// With `resend`, the bundle starts again from the first post that isn't confirmed.
+// With `resend`, the bundle starts again from the first post that isn't confirmed. If the room is
+// too small, it's the failed change that undoes that.
 pub fn State.export(edit self, resend: Bool, room: Room = Room {}) -> Bundle {
   claim if (old self).is_valid() { @is_valid() }
+  claim if succeeds { result.carried_size() <= room.bytes }
 
   if resend { @link.resend_unconfirmed() }
-  @link.make_bundle(@board, @here(), room)
+  bundle = @link.make_bundle(@board, @here(), room)
+  if bundle.carried_size() > room.bytes { panic("a bundle's size is counted as it's filled") }
+  bundle
 }
 
 // Returns why `receive` would refuse the bundle, if it would.

@@ -3,8 +3,9 @@
 import ./agreement { look_alike }
 import ./board { Draft }
 import ./bundle { Bundle }
-import ./link { Room }
+import ./link
 import ./post { Number, Post, PostId, Side }
+import ./room { Room, TooSmall }
 import ./state { DailyLimit, State }
 
 spec fn has_fingerprint(state: State, side: Side, count: Number, fingerprint: Str) -> Bool {
@@ -102,7 +103,7 @@ fn publish(edit here: State, there: State, draft: Draft, limit: DailyLimit) {
 fn export(edit here: State, there: State, resend: Bool, room: Room) -> Bundle {
   proved require are_in_step(here, there)
   claim are_in_step(here, there), only_grew(old here, here)
-  claim could_have_sent(here, result)
+  claim if succeeds { could_have_sent(here, result) }
   claim received_just(old here, here, [])
 
   here.export(resend, room)
@@ -163,7 +164,9 @@ fn act(edit here: Station, there: Station, event: Event) {
   spec earlier = here.exported
   match event {
     :publish(draft, limit) => publish(edit here.state, there.state, draft, limit)
-    :export(resend, room) => here.exported.push(export(edit here.state, there.state, resend, room))
+    :export(resend, room) => {
+      here.exported.push(export(edit here.state, there.state, resend, room)) catch TooSmall(_) {}
+    }
     :release(limit) => release(edit here.state, there.state, limit)
     :receive(index) => if there.exported.get(index) is some(bundle) {
       receive(edit here.state, there.state, bundle)
@@ -307,13 +310,13 @@ spec fn nothing_is_stranded(here: State, there: State, from: Side) -> Bool {
 }
 
 // Whatever was lost before, one bundle tells of it, one asks for it, and one brings it. If that one
-// is full, the rest are due for the next.
+// is full, the rest are due for the next. It fails only if an export has too little room.
 pub fn recover(edit here: State, edit there: State, from: Side, room: Room) -> Bundle {
   proved require are_in_step(here, there), there.side == from
-  claim succeeds
-  claim nothing_is_stranded(here, there, from)
+  claim succeeds or fails TooSmall
   claim if succeeds {
-    due_from(there, from) == [] or room.is_filled_by(result.posts)
+    nothing_is_stranded(here, there, from)
+      and room.takes_no_more(result, there.board, due_from(there, from))
   }
 
   news = export(edit there, here, false, room)
@@ -326,8 +329,9 @@ pub fn recover(edit here: State, edit there: State, from: Side, room: Room) -> B
 
 fn ask(edit here: State, edit there: State, from: Side, room: Room) {
   proved require are_in_step(here, there), there.side == from, here.link.heard_of == there.link.sent
-  claim succeeds, are_in_step(here, there), there.side == from
-  claim nothing_is_stranded(here, there, from)
+  claim succeeds or fails TooSmall
+  claim are_in_step(here, there), there.side == from
+  claim if succeeds { nothing_is_stranded(here, there, from) }
 
   request = export(edit here, there, false, room)
 
@@ -341,9 +345,10 @@ fn bring(edit here: State, edit there: State, from: Side, room: Room) -> Bundle 
   proved require are_in_step(here, there),
     there.side == from,
     nothing_is_stranded(here, there, from)
-  claim succeeds, nothing_is_stranded(here, there, from)
+  claim succeeds or fails TooSmall
   claim if succeeds {
-    due_from(there, from) == [] or room.is_filled_by(result.posts)
+    nothing_is_stranded(here, there, from)
+      and room.takes_no_more(result, there.board, due_from(there, from))
   }
 
   spec was_due = due_from(there, from)

@@ -1,8 +1,8 @@
 // A side's stored data with no server around it, for the tests of the exchange.
 import ./board { Draft }
 import ./bundle { Bundle }
-import ./link { Room }
 import ./post { PostId, Side, Subject }
+import ./room { Room }
 import ./state { DailyLimit, State }
 
 pub fn new_side(side: Side) -> State { State { side } }

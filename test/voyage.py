@@ -93,7 +93,7 @@ def longest_posts():
 
         for sender, receiver in ((ship, shore), (shore, ship)):
             first, *rest = sender.export_all()
-            assert rest and all(len(bundle) < 1_200_000 for bundle in [first] + rest)
+            assert rest and all(len(bundle) <= 1_000_000 for bundle in [first] + rest)
             for bundle in reversed(rest):
                 assert receiver.take_in(bundle)["appeared"] == 0
             receiver.crash()

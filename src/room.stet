@@ -1,0 +1,50 @@
+// How much fits in a bundle. Its size is added up as posts go in, without encoding it each time.
+import json
+import ./board { Board }
+import ./bundle { Bundle, Checkpoint }
+import ./post { Count, Post }
+
+// The most that a bundle may have, counting its bytes as it's carried. The defaults let the other
+// side import it in one change.
+pub data Room { posts: Int = 1_000, bytes: Int = 1_000_000 } where posts > 0, bytes > 0
+
+// A bundle takes this many bytes with just the first post that's due, or with none if none is.
+pub data TooSmall { needed: Int }
+
+pub fn digits(count: Count) -> Int { "{count}".size }
+
+// The size of all that doesn't depend on the bundle's posts. The digits of `sent` do.
+pub fn fixed_size(bundle: Bundle) -> Int {
+  Bundle { from, number, receipt, .. } = bundle
+  Bundle { from, number, sent: 0, posts: [], receipt }.carried_size() - 1
+}
+
+// A checkpoint's JSON, apart from its count.
+const checkpoint_bytes = json.encode(Checkpoint { count: 1, fingerprint: "0".repeat(16) }).size - 1
+
+// Returns how much a bundle grows when the post is put after `earlier`, with its checkpoints.
+pub fn added_size(earlier: [Post], post: Post) -> Int {
+  number = post.id.number
+  commas = if earlier.is_empty() { 0 } else { 2 }
+  size = commas + json.encode(post).size + checkpoint_bytes + digits(number)
+  follows_on = number == 1 or (earlier.last() is some(last) and last.id.number == number - 1)
+  if follows_on { size } else { size + 1 + checkpoint_bytes + digits(number - 1) }
+}
+
+pub spec fn size_of(posts: [Post]) -> Int {
+  last = posts.last() else return 0
+  earlier = posts[..posts.size - 1]
+  size_of(earlier) + added_size(earlier, last)
+}
+
+// Whether no post is still due, or the next one wouldn't fit in the bundle.
+pub spec fn Room.takes_no_more(self, bundle: Bundle, board: Board, due: [Int]) -> Bool {
+  number = due.first() else return true
+  if bundle.posts.size >= @posts { return true }
+  next = board.posts.row((bundle.from.name, number))?.post else return false
+  fixed_size(bundle)
+      + size_of(bundle.posts)
+      + added_size(bundle.posts, next)
+      + digits(max(bundle.sent, next.id.number))
+    > @bytes
+}
