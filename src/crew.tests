@@ -78,3 +78,7 @@ pub fn carry(from: TestClient, to: TestClient) -> Int {
 pub fn sees_split(member: TestClient) -> Bool {
   json.decode<Bool>(member.get("/link").json_at("diverged"))
 }
+
+pub fn send_file(member: TestClient, bytes: [u8], name: Str = "cast14.csv") -> Reply {
+  member.call_with_bytes("POST", "/files?name={name.percent_encode()}", bytes)
+}

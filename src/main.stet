@@ -9,16 +9,19 @@ import server/http
 import server/members
 import server/rules
 import server/saved_state
+import server/saved_state_disk
 import ./accounts
 import ./exchange
 import ./post { Side }
 import ./seal
+import ./sharing
 import ./state { DailyLimit, database }
 import ./threads
 
 fn add_routes(edit router: http.Router<Text>) {
   accounts.add_routes(edit router)
   exchange.add_routes(edit router)
+  sharing.add_routes(edit router)
   threads.add_routes(edit router)
   router.health("/healthz", () => true)
 }
@@ -66,7 +69,8 @@ fn main() {
   // Check the settings first, since opening the data may upgrade it, and that can't be undone.
   http_config.validate(host)
   seal.check_key()
-  with saved_state.Store = database.open(), settings.Given = settings.give(daily_limit) {
+  with saved_state.Store = saved_state_disk.open(database),
+      settings.Given = settings.give(daily_limit) {
     claim_side(side)
     _ = exchange.release_rest() catch e {
       Log.line("some held posts won't appear until the next import or start: {e}")

@@ -395,6 +395,7 @@ test "guests see nothing, and members can't do the operator's work" with scenari
     :shared("/threads/*"),
     :shared("/posts/*"),
     :shared("/link"),
+    :shared("/files"),  // Two members who send the same bytes get the same hash.
   ])
 }
 

@@ -3,12 +3,15 @@ import server/saved_state { Tx }
 import server/store
 import ./board { Board, DayKey, Draft, day_key, key }
 import ./bundle { Bundle }
+import ./contents { Contents }
+import ./file { File }
 import ./link { Link, Refusal }
 import ./post { Number, Post, PostId, Side }
 import ./room { Room }
 import ./spans
 import ./split { Split }
 import ./unread { Bookmarks }
+import ./uploads { Uploads }
 
 pub type State {
   pub side: Side? = none,  // This is set at the first start, before any request.
@@ -16,6 +19,8 @@ pub type State {
   pub link: Link = Link.new(),
   pub bookmarks: Bookmarks = Bookmarks.new(),
   pub split: Split = Split.new(),
+  pub uploads: Uploads = Uploads.new(),
+  pub contents: Contents = Contents.new(),
 }
 
 pub State is store.Tables
@@ -47,6 +52,16 @@ spec fn State.remembers(self, here: Side) -> Bool {
 }
 
 pub proof fn a_new_state_is_valid() { claim State {}.is_valid() }
+
+pub fn State.add_upload(edit self, id: Str, owner: Str, file: File, bytes: [u8], now: Moment) {
+  @uploads.add(id, owner, file, now)
+  @contents.add(id, 1, bytes)
+}
+
+pub fn State.discard_upload(edit self, id: Str) {
+  @uploads.remove(id)
+  @contents.remove(id)
+}
 
 // How many posts each member may write in a UTC day.
 pub data DailyLimit { posts: Int = 200 } where 1 <= posts <= 1_000_000
@@ -142,7 +157,7 @@ pub State is saved_state.Stored {
 
   fn rules(before: State, after: State, edit tx: Tx) {
     // A new field won't compile until it's listed here.
-    State { side, board, link, bookmarks, split } = after
+    State { side, board, link, bookmarks, split, uploads, contents } = after
 
     kept_side =
       tx.keeps_rule("a copy never changes sides", before.side is none or side == before.side)
@@ -187,6 +202,16 @@ pub State is saved_state.Stored {
       through => through.is_within(board.shown),
     )
     tx.guard_rule("a post can't be marked as read before it appears", none_ahead)
+
+    uploads_last =
+      uploads.rows.all_old_rows(before.uploads.rows, upload => upload.expires <= tx.now)
+    tx.guard_rule("an upload lasts until it expires", uploads_last)
+
+    bytes_stay = contents.chunks.all_changes(before.contents.chunks, ((label, _), was, _) => {
+      was is none or (before.uploads.rows.has(label) and not uploads.rows.has(label))
+    })
+
+    tx.guard_rule("a file's bytes stay as they are, unless its upload is discarded", bytes_stay)
 
     if not tx.skips_proof {
       proved require if before.is_valid() { after.is_valid() }

@@ -3,18 +3,19 @@
 import ./board { Counts }
 
 import ./reading { Bookmark }
-import ./voyage { new_side, pack, unpack, write }
+import ./voyage { new_side, pack, unpack, upload, write }
 
 const ice = PostId { side: :ship, number: 1 }
 
-// Returns the rule that refuses this edit by Ann, on a ship that shows ship-1, holds shore-2 and
-// has refused an import.
+// Returns the rule that refuses this edit by Ann, on a ship that shows ship-1, holds shore-2,
+// has refused an import and has an upload.
 fn broken_by(make_edit: fn(edit State)) -> Text? {
   var before = new_side(:ship), shore = new_side(:shore)
   _ = write(edit before, :title("Ice"))
   _ = (write(edit shore, :title("Krill")), pack(edit shore), write(edit shore, :title("Whales")))
   _ = unpack(edit before, pack(edit shore))
   before.split.report()
+  _ = upload(edit before, "abc")
 
   var after = copy before, tx = saved_state.fake_tx("ann", Moment.epoch())
   make_edit(edit after)
@@ -68,4 +69,19 @@ test "a bookmark is its member's, and covers only what has appeared" {
   expect broken_by(state => mark(edit state, "bo", 1)) == "a member moves only their own bookmarks"
   expect broken_by(state => mark(edit state, "ann", 2))
     == "a post can't be marked as read before it appears"
+}
+
+test "an upload lasts until it expires, and so do its bytes" {
+  expect broken_by(state => state.discard_upload("upload 1")) == "an upload lasts until it expires"
+  expect broken_by(state => state.contents.remove("upload 1"))
+    == "a file's bytes stay as they are, unless its upload is discarded"
+}
+
+test "an upload that has expired is discarded with its bytes" {
+  var before = new_side(:ship)
+  id = upload(edit before, "abc")
+  var after = copy before, tx = saved_state.fake_tx("", Moment.epoch() + 24h)
+  after.discard_upload(id)
+  saved_state.run_rules(before, after, edit tx)
+  expect tx.broken_rule is none and after.contents.chunks.size() == 0
 }

@@ -1,11 +1,20 @@
 // A side's stored data with no server around it, for the tests of the exchange.
 import ./board { Draft }
 import ./bundle { Bundle }
+import ./file { File, hash_of }
 import ./post { PostId, Side, Subject }
 import ./room { Room }
 import ./state { DailyLimit, State }
 
 pub fn new_side(side: Side) -> State { State { side } }
+
+// Returns the upload's id.
+pub fn upload(edit state: State, bytes: [u8], owner: Str = "ann") -> Text {
+  id = "upload {state.uploads.rows.size() + 1}"
+  file = File { name: "cast.csv", size: bytes.size, sha256: hash_of(bytes) }
+  state.add_upload(id, owner, file, bytes, Moment.epoch())
+  id
+}
 
 pub fn write(edit state: State, subject: Subject, author: Str = "ann") -> PostId {
   draft = Draft { subject, author, written_at: Moment.epoch(), text: "Hello" }

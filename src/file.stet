@@ -1,0 +1,22 @@
+// What both sides know of a file, without its bytes.
+import codec
+import json { Json }
+import sha256
+import ./spans { Span }
+
+pub const max_size = 5_000_000
+
+pub type FileSize = Int where 1 <= it <= max_size
+
+pub type FileName = Text
+  where 1 <= it.char_count() <= 100 and not (it.has('/') or it.has('\\') or it.has_controls()),
+    "must have 1 to 100 characters, and no slash, backslash or control character"
+
+pub data File { name: FileName, size: FileSize, sha256: Text }
+
+pub File is Json
+
+pub fn hash_of(bytes: [u8]) -> Text { codec.hex(sha256.sha256(bytes)) }
+
+// A file's bytes are numbered from 1, as posts are.
+pub fn all_bytes(size: FileSize) -> Span { Span { first: 1, last: size } }
