@@ -1,5 +1,6 @@
 // The posts that readers can see.
 import server/store
+import ./file { File }
 import ./post { Body, Count, Place, Post, PostId, Side, Subject, Title }
 import ./spans { Span }
 
@@ -290,18 +291,30 @@ pub fn Board.show(edit self, take post: Post) {
 }
 
 // What a member has written, before it has a place on the board.
-pub data Draft { subject: Subject, author: Text, written_at: Moment, text: Body }
+pub data Draft {
+  subject: Subject,
+  author: Text,
+  written_at: Moment,
+  text: Body,
+  upload_ids: List<Text> = [],
+}
 
-pub fn Board.write(edit self, here: Side, draft: Draft, held: List<Span>) -> PostId {
+pub fn Board.write(
+  edit self,
+  here: Side,
+  draft: Draft,
+  held: List<Span>,
+  files: List<File>,
+) -> PostId {
   require if draft.subject is :reply_to(parent) { @has(parent) }
   claim every other: PostId {
     if result != other { @post_at(other) == (old self).post_at(other) }
   }
 
-  Draft { subject, author, written_at, text } = draft
+  Draft { subject, author, written_at, text, .. } = draft
   id = @next_id(here)
 
   // allow(slow-guard): The test of readiness looks up one row.
-  @show(Post { id, seen: @shown.of(here.other()), held, subject, author, written_at, text })
+  @show(Post { id, seen: @shown.of(here.other()), held, subject, author, written_at, text, files })
   id
 }

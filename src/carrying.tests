@@ -39,7 +39,8 @@ test "a bundle that's damaged, cut short or this side's own changes nothing" {
     for (file, code) in [
       (bundle.replace("Hello", "Jello"), "bad_signature"),
       (copy bundle[..bundle.size - 1], "not_a_bundle"),
-      (bundle.replace(`"format":1`, `"format":2`), "unknown_format"),
+      (bundle.replace(`"format":1`, `"format":2`), "bad_signature"),
+      (bundle.replace(`"format":1`, `"format":3`), "unknown_format"),
       ("", "not_a_bundle"),
     ] {
       refused = import_into(shore, file)

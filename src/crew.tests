@@ -82,3 +82,13 @@ pub fn sees_split(member: TestClient) -> Bool {
 pub fn send_file(member: TestClient, bytes: [u8], name: Str = "cast14.csv") -> Reply {
   member.call_with_bytes("POST", "/files?name={name.percent_encode()}", bytes)
 }
+
+pub fn post_with(author: TestClient, upload_ids: List<Text>) -> Reply {
+  thread = json.object().put("title", "Casts").put("text", "Hello").put("files", upload_ids)
+  author.post("/threads", thread.finish())
+}
+
+// Uploads the files, and returns the id of a new thread that has them.
+pub fn share(author: TestClient, files: [List<u8>]) -> Text {
+  post_with(author, files.map(bytes => send_file(author, bytes).text_at("id"))).text_at("id")
+}

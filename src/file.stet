@@ -16,6 +16,11 @@ pub data File { name: FileName, size: FileSize, sha256: Text }
 
 pub File is Json
 
+pub const max_per_post = 5
+
+// A file's place among its post's files.
+pub type Position = Int where 1 <= it <= max_per_post
+
 pub fn hash_of(bytes: [u8]) -> Text { codec.hex(sha256.sha256(bytes)) }
 
 // A file's bytes are numbered from 1, as posts are.

@@ -1,6 +1,6 @@
 import ./reading { Bookmark }
 import ./state { State }
-import ./voyage { new_side, numbers_in, pack, unpack, write }
+import ./voyage { new_side, numbers_in, pack, share, unpack, write }
 
 fn thread_ids(state: State, thread: PostId) -> Text {
   reading.page(state.board, thread, Bookmark {}, 200).posts.map(post => "{post.id}").join(" ")
@@ -192,4 +192,11 @@ test "a post that saw less than the one before it stays held, since it would sor
   // Only an older release's bundle gets it as far as the hold.
   unchecked = Bundle { ..bundle, checkpoints: [] }
   expect unpack(edit shore, unchecked) == 0 and shore.link.held.size() == 1
+}
+
+test "two posts with one number have diverged, even if only their files differ" {
+  var ship = new_side(:ship), shore = new_side(:shore), restored = new_side(:ship)
+  _ = (share(edit ship, [[1]]), share(edit restored, [[2]]), unpack(edit shore, pack(edit ship)))
+  expect unpack(edit shore, pack(edit restored)) fails Refusal.diverged
+  expect unpack(edit restored, pack(edit shore)) fails Refusal.diverged
 }

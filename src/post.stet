@@ -2,6 +2,7 @@
 import codec
 import json { Json }
 import sha256
+import ./file { File, max_per_post }
 import ./spans { Span }
 
 pub type Side = ship | shore
@@ -53,7 +54,8 @@ pub data Post {
   author: Text,
   written_at: Moment,  // The two clocks may disagree, so only the daily limit goes by this.
   text: Body,
-} where answers_a_predecessor(id, seen, subject)
+  files: List<File> = [],
+} where answers_a_predecessor(id, seen, subject), files.size <= max_per_post
 
 pub Post is Json
 
@@ -88,6 +90,7 @@ pub fn Post.fingerprint(self, earlier: Str) -> Text {
     :reply_to(parent) => "reply {parent}"
   }
 
-  head = "{earlier} {@id} {@seen} {@written_at.ms()} {subject} {json.quote(@author)} "
+  files = @files.map(file => "file {json.quote(file.name)} {file.size} {file.sha256} ").join("")
+  head = "{earlier} {@id} {@seen} {@written_at.ms()} {files}{subject} {json.quote(@author)} "
   codec.hex(sha256.sha256(head + @text)[..8])
 }

@@ -7,11 +7,20 @@ import keys { Key, Keys }
 import settings
 import ./bundle { Bundle }
 
-const format = 1
 const min_key_bytes = 16
 
-// The signature is of the exact bytes of `bundle`.
+// The signature is of the format's `prefix`, and then the exact bytes of `bundle`.
 data Envelope is Json { format: Int, signature: Text, bundle: RawJson }
+
+// A release from before files reads only format 1, and skips the fields that it doesn't know.
+fn format_for(bundle: Bundle) -> Int {
+  if bundle.posts.any(post => not post.files.is_empty()) { 2 } else { 1 }
+}
+
+// This keeps that release from taking a bundle whose 2 was changed to a 1 on the way.
+fn prefix(format: Int) -> Text {
+  if format == 1 { "" } else { "format {format} " }
+}
 
 pub fn check_key() {
   if Keys.get_signing_key("BUNDLE_KEY") is some(key) and keys.has_min_size(key, min_key_bytes) {
@@ -30,7 +39,11 @@ fn shared_key() -> Key {
 
 pub fn seal(bundle: Bundle) -> Text {
   content = json.encode_raw(bundle)
-  signed = keys.sign_chunks(shared_key(), writer => writer.add(content.text())) catch _ {
+  format = format_for(bundle)
+  signed = keys.sign_chunks(shared_key(), writer => {
+    writer.add(prefix(format))
+    writer.add(content.text())
+  }) catch _ {
     fail error.unavailable("the bundle couldn't be signed")
   }
 
@@ -40,12 +53,13 @@ pub fn seal(bundle: Bundle) -> Text {
 
 pub fn open(file: [u8]) -> Bundle {
   envelope = json.decode<Envelope>(file) catch _ { fail not_a_bundle() }
-  if envelope.format != format {
+  if envelope.format is not 1 | 2 {
     fail error.bad_request("this release can't read that bundle's format", code: "unknown_format")
   }
 
   signature = codec.from_hex(envelope.signature) else fail not_a_bundle()
   verified = keys.verify_chunks(shared_key(), writer => {
+    writer.add(prefix(envelope.format))
     writer.add(envelope.bundle.text())
     [signature]
   }) catch _ {

@@ -4,11 +4,13 @@ import json { Json }
 import server/http { Created, Reply, Request, Response, SignedIn }
 import server/jobs
 import server/verbs { Verbs }
-import ./file { File, FileName, FileSize, hash_of }
-import ./state { database }
+import ./file { File, FileName, FileSize, Position, hash_of, max_size }
+import ./post { Post, PostId }
+import ./state { State, database }
 
 pub fn add_routes(edit router: http.Router<Text>) {
-  router.with(http.Options { max_body: file.max_size }, group => group.write("POST /files", upload))
+  router.with(http.Options { max_body: max_size }, group => group.write("POST /files", upload))
+  router.read("GET /posts/:id/files/:n", download)
   router.background(
     () => jobs.when_due(
       database,
@@ -35,4 +37,33 @@ fn upload(
     state.add_upload(id, owner.name, File { name, size, sha256 }, body.bytes, tx.now)
     Created(Uploaded { id, name, size, sha256 }).respond()
   })
+}
+
+pub type FileState = here | coming | on_request
+
+pub data FileView { name: Text, size: Int, sha256: Text, received: Int, state: FileState }
+
+pub fn views_of(state: State, post: Post) -> List<FileView> {
+  post.files.map(file => {
+    File { name, size, sha256 } = file
+    is_own = post.id.side == state.here()
+    FileView {
+      name,
+      size,
+      sha256,
+      received: if is_own { size } else { 0 },
+      state: if is_own { :here } else { :on_request },
+    }
+  })
+}
+
+fn download(_: SignedIn<Text>, request: Request, id: PostId, n: Position) -> Response {
+  (name, bytes) = database.read(request, state => {
+    file = error.found(state.file_at(id, n))
+    whole = state.download(id, n, file)
+      else fail error.conflict("not all of that file has arrived", code: "not_arrived")
+    (file.name, whole)
+  })
+
+  http.user_file_download("application/octet-stream", name, bytes)
 }

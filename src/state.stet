@@ -4,14 +4,14 @@ import server/store
 import ./board { Board, DayKey, Draft, day_key, key }
 import ./bundle { Bundle }
 import ./contents { Contents }
-import ./file { File }
+import ./file { File, Position, all_bytes, hash_of }
 import ./link { Link, Refusal }
 import ./post { Number, Post, PostId, Side }
 import ./room { Room }
 import ./spans
 import ./split { Split }
 import ./unread { Bookmarks }
-import ./uploads { Uploads }
+import ./uploads { Upload, Uploads }
 
 pub type State {
   pub side: Side? = none,  // This is set at the first start, before any request.
@@ -72,7 +72,7 @@ pub data OverLimit {}
 pub fn State.publish(edit self, draft: Draft, limit: DailyLimit) -> PostId? {
   claim if (old self).is_valid() and @side is some(here) { @remembers(here) }
 
-  // Only a reply to something that isn't on the board, or a post over the limit, is refused.
+  // A reply is turned away just when what it answers isn't on the board.
   claim if (old self).is_valid() {
     (succeeds and result is none)
       == (draft.subject is :reply_to(parent) and (old @board).post_at(parent) is none)
@@ -96,7 +96,8 @@ pub fn State.publish(edit self, draft: Draft, limit: DailyLimit) -> PostId? {
   claim if fails { identical(self, old self) }
   claim if @side is some(here) {
     written = (old @board).written_in(day_key(here, draft.author, draft.written_at))
-    if fails { written >= limit.posts } else { result is none or written < limit.posts }
+    (if fails OverLimit(_) { written >= limit.posts })
+      and (if succeeds { result is none or written < limit.posts })
   }
 
   // A post counts once toward its author's day, and toward nobody else's.
@@ -108,13 +109,29 @@ pub fn State.publish(edit self, draft: Draft, limit: DailyLimit) -> PostId? {
   }
 
   if draft.subject is :reply_to(parent) and not @board.has(parent) { return none }
+  files = @uploads.files_for(draft.author, draft.upload_ids)
   if @board.written_in(day_key(@here(), draft.author, draft.written_at)) >= limit.posts {
     fail OverLimit {}
   }
 
   held = spans.of(@link.held.all().keys())
   prove every n: Number { spans.covers(held, n) == (@link.held.row(n) is not none) }
-  @board.write(@here(), draft, held)
+  id = @board.write(@here(), draft, held, files)
+  @uploads.attach(draft.upload_ids, id.number)
+  id
+}
+
+// Returns none unless the post is on the board, and has such a file.
+pub fn State.file_at(self, id: PostId, position: Position) -> File? {
+  (try @board.posts.get(key(id))).post.files.get(position - 1)
+}
+
+// Returns none until the file is whole.
+pub fn State.download(self, id: PostId, position: Position, file: File) -> List<u8>? {
+  if id.side != @here() { return none }
+  bytes = @contents.read(@uploads.id_at(id.number, position), all_bytes(file.size))
+  if hash_of(bytes) != file.sha256 { panic("a file's bytes are the ones that were attached") }
+  bytes
 }
 
 // With `resend`, the bundle starts again from the first post that isn't confirmed. If the room is
@@ -203,9 +220,17 @@ pub State is saved_state.Stored {
     )
     tx.guard_rule("a post can't be marked as read before it appears", none_ahead)
 
-    uploads_last =
-      uploads.rows.all_old_rows(before.uploads.rows, upload => upload.expires <= tx.now)
-    tx.guard_rule("an upload lasts until it expires", uploads_last)
+    uploads_last = uploads.rows.all_changes(before.uploads.rows, (_, was, now) => {
+      upload = was else return true
+      upload.slot is none
+        and if now is some(kept) {
+          Upload { ..kept, slot: none } == upload
+        } else {
+          upload.expires <= tx.now
+        }
+    })
+
+    tx.guard_rule("an upload lasts until it expires, or for good once it's attached", uploads_last)
 
     bytes_stay = contents.chunks.all_changes(before.contents.chunks, ((label, _), was, _) => {
       was is none or (before.uploads.rows.has(label) and not uploads.rows.has(label))

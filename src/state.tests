@@ -3,15 +3,15 @@
 import ./board { Counts }
 
 import ./reading { Bookmark }
-import ./voyage { new_side, pack, unpack, upload, write }
+import ./voyage { new_side, pack, share, unpack, upload, write }
 
 const ice = PostId { side: :ship, number: 1 }
 
 // Returns the rule that refuses this edit by Ann, on a ship that shows ship-1, holds shore-2,
-// has refused an import and has an upload.
+// has refused an import and has two uploads. The first is attached.
 fn broken_by(make_edit: fn(edit State)) -> Text? {
   var before = new_side(:ship), shore = new_side(:shore)
-  _ = write(edit before, :title("Ice"))
+  _ = share(edit before, [[1]])
   _ = (write(edit shore, :title("Krill")), pack(edit shore), write(edit shore, :title("Whales")))
   _ = unpack(edit before, pack(edit shore))
   before.split.report()
@@ -72,16 +72,20 @@ test "a bookmark is its member's, and covers only what has appeared" {
 }
 
 test "an upload lasts until it expires, and so do its bytes" {
-  expect broken_by(state => state.discard_upload("upload 1")) == "an upload lasts until it expires"
+  rule = "an upload lasts until it expires, or for good once it's attached"
+  expect broken_by(state => state.uploads.attach(["upload 2"], 2)) is none
+  expect broken_by(state => state.uploads.attach(["upload 1"], 2)) == rule
+  expect broken_by(state => state.discard_upload("upload 2")) == rule
   expect broken_by(state => state.contents.remove("upload 1"))
     == "a file's bytes stay as they are, unless its upload is discarded"
 }
 
-test "an upload that has expired is discarded with its bytes" {
+test "an upload that has expired is discarded with its bytes, unless it's attached" {
   var before = new_side(:ship)
-  id = upload(edit before, "abc")
+  (id, is_attached) = (upload(edit before, "abc"), each(false, true))
+  if is_attached { before.uploads.attach([id], 1) }
   var after = copy before, tx = saved_state.fake_tx("", Moment.epoch() + 24h)
   after.discard_upload(id)
   saved_state.run_rules(before, after, edit tx)
-  expect tx.broken_rule is none and after.contents.chunks.size() == 0
+  expect (tx.broken_rule is not none) == is_attached and after.contents.chunks.size() == 0
 }

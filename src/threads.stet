@@ -8,8 +8,10 @@ import ./board { Board, Draft, key }
 import ./crossing
 import ./post { Body, Post, PostId, Side, Subject, Title }
 import ./reading { Bookmark, PageSize }
+import ./sharing { FileView }
 import ./state { DailyLimit, OverLimit, database }
 import ./unread { Reader }
+import ./uploads { NotAttachable }
 
 // After a long silence, every reply on one side is crossed or unseen with every reply on the other.
 const max_listed = 50
@@ -24,31 +26,43 @@ pub fn add_routes(edit router: http.Router<Text>) {
 
 // ## Writing
 
-data NewThread is Json { title: Title, text: Body }
-data NewReply is Json { text: Body }
+data NewThread is Json { title: Title, text: Body, files: List<Text> = [] }
+data NewReply is Json { text: Body, files: List<Text> = [] }
 data Posted is Json { id: PostId, thread: PostId }
 
 fn start_thread(caller: SignedIn<Text>, request: Request, new: NewThread) -> Response {
-  publish(caller, request, :title(new.title), new.text)
+  publish(caller, request, :title(new.title), new.text, new.files)
 }
 
 fn reply(caller: SignedIn<Text>, request: Request, id: PostId, new: NewReply) -> Response {
-  publish(caller, request, :reply_to(id), new.text)
+  publish(caller, request, :reply_to(id), new.text, new.files)
 }
 
-fn publish(caller: SignedIn<Text>, request: Request, subject: Subject, text: Body) -> Response {
+fn publish(
+  caller: SignedIn<Text>,
+  request: Request,
+  subject: Subject,
+  text: Body,
+  upload_ids: List<Text>,
+) -> Response {
   database.write(request, caller, (state, tx) => {
     author = tx.members.get(tx.user_id) else panic("members are never removed")
-    draft = Draft { subject, author: author.name, written_at: tx.now, text }
+    draft = Draft { subject, author: author.name, written_at: tx.now, text, upload_ids }
     limit = settings.Given<DailyLimit>.get()
-    id = error.found(state.publish(draft, limit)) catch OverLimit(_) {
-      fail error.new(
-        429,
-        "you've reached the limit of {limit.posts} for this UTC day",
-        code: "daily_limit",
-      )
+    published = state.publish(draft, limit) catch e {
+      fail match e {
+        OverLimit(_) => error.new(
+          429,
+          "you've reached the limit of {limit.posts} for this UTC day",
+          code: "daily_limit",
+        )
+        NotAttachable(_) => error.bad_request(
+          "files must be up to five different uploads of your own that no post has"
+        )
+      }
     }
 
+    id = error.found(published)
     Created(Posted { id, thread: state.board.entry(id).thread }).respond()
   })
 }
@@ -69,6 +83,7 @@ data PostView {
   author: Text,
   written_at: Moment,
   text: Text,
+  files: List<FileView>,
   unread: Bool,
   crossed_with: List<PostId>,
   more_crossed: Bool,
@@ -86,7 +101,13 @@ data ThreadView is Json {
   more: Bool,
 }
 
-fn view_of(board: Board, thread: PostId, post: Post, is_unread: Bool) -> PostView {
+fn view_of(
+  board: Board,
+  thread: PostId,
+  post: Post,
+  is_unread: Bool,
+  files: List<FileView>,
+) -> PostView {
   // A reader is told only of real crossings, and of them all unless the post says there are more.
   claim if board.is_whole() {
     every id in result.crossed_with { crossing.is_crossing(board, thread, post, id) }
@@ -127,6 +148,7 @@ fn view_of(board: Board, thread: PostId, post: Post, is_unread: Bool) -> PostVie
     author: post.author,
     written_at: post.written_at,
     text: post.text,
+    files,
     unread: is_unread,
     crossed_with: crossed.first_items(max_listed),
     more_crossed: crossed.size > max_listed,
@@ -147,7 +169,8 @@ fn show_thread(
     page = reading.page(state.board, id, query.after, query.limit)
     read_to = state.bookmarks.of(reader.id, id)
     posts = page.posts.map(post => {
-      view_of(state.board, id, post, unread.is_unread(post, reader, read_to))
+      is_unread = unread.is_unread(post, reader, read_to)
+      view_of(state.board, id, post, is_unread, sharing.views_of(state, post))
     })
 
     ThreadView { id, title, posts, bookmark: page.bookmark, more: page.has_more }

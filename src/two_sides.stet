@@ -3,6 +3,7 @@
 import ./agreement { look_alike }
 import ./board { Draft }
 import ./bundle { Bundle }
+import ./file { File, FileName, FileSize, hash_of }
 import ./link
 import ./post { Number, Post, PostId, Side }
 import ./room { Room, TooSmall }
@@ -92,12 +93,22 @@ proof fn a_bundle_stays_true(before: State, after: State, bundle: Bundle) {
 
 // ## Each change keeps the sides in step
 
+fn upload(edit here: State, there: State, id: Str, owner: Str, name: FileName, bytes: [u8]) {
+  proved require are_in_step(here, there)
+  claim are_in_step(here, there), only_grew(old here, here)
+  claim received_just(old here, here, [])
+
+  size = FileSize.of(bytes.size) else return
+  if here.uploads.rows.has(id) { return }
+  here.add_upload(id, owner, File { name, size, sha256: hash_of(bytes) }, bytes, Moment.epoch())
+}
+
 fn publish(edit here: State, there: State, draft: Draft, limit: DailyLimit) {
   proved require are_in_step(here, there)
   claim are_in_step(here, there), only_grew(old here, here)
   claim received_just(old here, here, [])
 
-  _ = here.publish(draft, limit) catch state.OverLimit(_) {}
+  _ = here.publish(draft, limit) catch _ {}
 }
 
 fn export(edit here: State, there: State, resend: Bool, room: Room) -> Bundle {
@@ -141,7 +152,12 @@ pub data Station { state: State, exported: List<Bundle> = [], carried_in: List<P
 
 // `receive` takes any of the other side's bundles so far, so they may be lost, repeated or come in
 // any order. An import is a `receive` and some `release`s, with anything else in between.
-pub type Event = publish(Draft, DailyLimit) | export(Bool, Room) | receive(Int) | release(Int)
+pub type Event =
+  | upload(id: Text, owner: Text, name: FileName, bytes: List<u8>)
+  | publish(Draft, DailyLimit)
+  | export(Bool, Room)
+  | receive(Int)
+  | release(Int)
 
 pub spec fn Station.was_brought(self, id: PostId) -> Bool {
   any post in @carried_in { post.id == id }
@@ -163,6 +179,7 @@ fn act(edit here: Station, there: Station, event: Event) {
   spec before = here.state
   spec earlier = here.exported
   match event {
+    :upload(id, owner, name, bytes) => upload(edit here.state, there.state, id, owner, name, bytes)
     :publish(draft, limit) => publish(edit here.state, there.state, draft, limit)
     :export(resend, room) => {
       here.exported.push(export(edit here.state, there.state, resend, room)) catch TooSmall(_) {}

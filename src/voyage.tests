@@ -21,6 +21,20 @@ pub fn write(edit state: State, subject: Subject, author: Str = "ann") -> PostId
   state.publish(draft, DailyLimit {}) else panic("the parent isn't on the board")
 }
 
+// Opens a thread with these files.
+pub fn share(edit state: State, files: [List<u8>]) -> PostId {
+  upload_ids = files.map(bytes => upload(edit state, bytes))
+  draft = Draft {
+    subject: :title("Casts"),
+    author: "ann",
+    written_at: Moment.epoch(),
+    text: "Hello",
+    upload_ids,
+  }
+
+  state.publish(draft, DailyLimit {}) else panic("it answers nothing")
+}
+
 pub fn pack(edit state: State, max_posts: Int = 1_000) -> Bundle {
   state.export(resend: false, room: Room { posts: max_posts })
 }
