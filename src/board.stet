@@ -1,6 +1,6 @@
 // The posts that readers can see.
 import server/store
-import ./file { File }
+import ./file { File, FileId }
 import ./post { Body, Count, Place, Post, PostId, Side, Subject, Title }
 import ./spans { Span }
 
@@ -206,6 +206,10 @@ pub proof fn a_reply_follows_what_it_answers(post: Post) {
 pub fn Board.new() -> Board { Board {} }
 
 pub fn Board.has(self, id: PostId) -> Bool { id.number <= @shown.of(id.side) }
+
+pub fn Board.has_file(self, side: Side, id: FileId) -> Bool {
+  @posts.get((side.name, id.number)) is some(entry) and entry.post.file_ids().has(id)
+}
 
 // Returns a post that's known to be on the board.
 pub fn Board.entry(self, id: PostId) -> Entry {

@@ -1,5 +1,6 @@
 // What an operator carries from one side to the other.
 import json { Json }
+import ./file { FileId }
 import ./post { Count, Number, Post, Side }
 import ./spans { Span }
 
@@ -20,6 +21,14 @@ pub data Checkpoint { count: Number, fingerprint: Text }
 
 pub Checkpoint is Json
 
+// Some of the bytes of one of the sender's files, from number `first` on.
+pub data Piece { file: FileId, first: Number, bytes: List<u8> }
+  where 1 <= bytes.size <= file.size - first + 1
+
+pub Piece is Json
+
+pub fn Piece.span(self) -> Span { Span { first: @first, last: @first + @bytes.size - 1 } }
+
 // `sent` is how many posts the sender has exported so far, in this bundle or earlier ones. So even
 // an empty bundle tells the receiver about a lost one. There's a checkpoint before and after each
 // post, unless the sender's release is too old to have them.
@@ -30,6 +39,7 @@ pub data Bundle {
   posts: List<Post>,
   receipt: Receipt,
   checkpoints: List<Checkpoint> = [],
+  pieces: List<Piece> = [],
 }
   where posts.all(
     post => post.id.side == from and post.id.number <= sent and post.seen <= receipt.shown

@@ -86,7 +86,7 @@ test "the next bundle asks for a gap, and the one after fills it" {
     _ = carry(shore, ship)
     expect ship.get("/link").body
       == `{"side":"ship","written":2,"confirmed":2,"to_send":0,"shown":0,"held":0,"missing":[],`
-        + `"diverged":false}`
+        + `"diverged":false,"file_bytes_to_send":0,"file_bytes_coming":0}`
   })
 }
 

@@ -36,6 +36,8 @@ data LinkView is Json {
   held: Int,
   missing: List<Span>,
   diverged: Bool,
+  file_bytes_to_send: Int,
+  file_bytes_coming: Int,
 }
 
 // Any member may see how far behind the two sides are.
@@ -51,6 +53,8 @@ fn show_link(_: SignedIn<Text>, request: http.Request) -> LinkView {
       held: state.link.held.size(),
       missing: state.link.gaps(state.board, here),
       diverged: state.split.is_reported(),
+      file_bytes_to_send: state.outbox.due_bytes(),
+      file_bytes_coming: state.inbox.coming_bytes(state.board.shown.of(here.other())),
     }
   })
 }
@@ -61,15 +65,17 @@ data ExportQuery is http.Query { resend: Bool = false, max_bytes: MaxBytes = 1_0
 
 // If the response is lost, that's just a lost bundle, so this needs no idempotency key.
 fn export_bundle(caller: Staff<Text>, request: http.Request, query: ExportQuery) -> Response {
-  (bundle, due) = database.change(caller, (state, _) => {
+  (bundle, posts_left, bytes_left) = database.change(caller, (state, _) => {
     made = state.export(query.resend, Room { bytes: query.max_bytes })
-    (made, state.link.due_count(state.board, state.here()))
+    (made, state.link.due_count(state.board, state.here()), state.outbox.due_bytes())
   }) catch TooSmall(small) {
     refusal = error.conflict("the next bundle needs a larger max_bytes", code: "too_small")
     return http.coded_errors(request, refusal).header("bytes-needed", "{small.needed}")
   }
 
-  http.json(200, seal.seal(bundle)).header("posts-left", "{due}")
+  http.json(200, seal.seal(bundle))
+    .header("posts-left", "{posts_left}")
+    .header("bytes-left", "{bytes_left}")
 }
 
 data Imported is Json { new: Int, duplicates: Int, appeared: Int, held: Int }

@@ -2,6 +2,7 @@
 import codec
 import json { Json }
 import sha256
+import ./post { Number }
 import ./spans { Span }
 
 pub const max_size = 5_000_000
@@ -20,6 +21,18 @@ pub const max_per_post = 5
 
 // A file's place among its post's files.
 pub type Position = Int where 1 <= it <= max_per_post
+
+// One of a side's files, by its post's number. Files are sent in the order of these fields. A side
+// that loses data may reuse a number, so it's the hash that keeps two files' pieces apart.
+pub data FileId { size: FileSize, number: Number, position: Position, sha256: Text }
+
+pub FileId is Ordered, Json
+
+pub fn File.id(self, number: Number, position: Position) -> FileId {
+  FileId { size: @size, number, position, sha256: @sha256 }
+}
+
+pub fn FileId.travels_unasked(self) -> Bool { @size <= 50_000 }
 
 pub fn hash_of(bytes: [u8]) -> Text { codec.hex(sha256.sha256(bytes)) }
 

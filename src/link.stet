@@ -91,7 +91,7 @@ pub fn Link.resend_unconfirmed(edit self) {
 }
 
 // Posts that were asked for go first, since the other side can't show later ones without them.
-fn Link.next_due(self, written: Count) -> Number? {
+pub fn Link.next_due(self, written: Count) -> Number? {
   if @to_resend.first() is some(span) { return span.first }
   if @sent == written { none } else { @sent + 1 }
 }

@@ -2,7 +2,7 @@
 import codec
 import json { Json }
 import sha256
-import ./file { File, max_per_post }
+import ./file { File, FileId, max_per_post }
 import ./spans { Span }
 
 pub type Side = ship | shore
@@ -72,6 +72,10 @@ pub spec fn Post.follows(self, other: PostId) -> Bool {
 // Whether that other post had reached this one's side, shown or held, when this one was written.
 pub spec fn Post.came_after(self, other: PostId) -> Bool {
   @follows(other) or (other.side != @id.side and spans.covers(@held, other.number))
+}
+
+pub fn Post.file_ids(self) -> List<FileId> {
+  List.filled_by(@files.size, i => @files[i].id(@id.number, i + 1))
 }
 
 // Threads are shown in this order. A post has more predecessors than any one of them has, so it

@@ -1,8 +1,10 @@
-// How much fits in a bundle. Its size is added up as posts go in, without encoding it each time.
+// How much fits in a bundle. Its size is added up as it's filled, without encoding it each time.
 import json
 import ./board { Board }
-import ./bundle { Bundle, Checkpoint }
-import ./post { Count, Post }
+import ./bundle { Bundle, Checkpoint, Piece }
+import ./file { FileId }
+import ./post { Count, Number, Post }
+import ./spans { Span }
 
 // The most that a bundle may have, counting its bytes as it's carried. The defaults let the other
 // side import it in one change.
@@ -47,4 +49,14 @@ pub spec fn Room.takes_no_more(self, bundle: Bundle, board: Board, due: [Int]) -
       + added_size(bundle.posts, next)
       + digits(max(bundle.sent, next.id.number))
     > @bytes
+}
+
+// Returns as much of the span as fits in a piece, and takes that piece's size from what's left.
+// JSON has four characters for each three bytes.
+pub fn fit_piece(edit left: Int, file: FileId, span: Span) -> Span? {
+  smallest = json.encode(Piece { file, first: span.first, bytes: [0] }).size + ",".size
+  if left < smallest { return none }
+  size = min(span.size(), 3 + (left - smallest) / 4 * 3)
+  left -= smallest + (size - 1) / 3 * 4
+  Span { ..span, last: span.first + size - 1 }
 }

@@ -5,6 +5,7 @@ import server/http { Created, Reply, Request, Response, SignedIn }
 import server/jobs
 import server/verbs { Verbs }
 import ./file { File, FileName, FileSize, Position, hash_of, max_size }
+import ./inbox { FileState }
 import ./post { Post, PostId }
 import ./state { State, database }
 
@@ -39,20 +40,18 @@ fn upload(
   })
 }
 
-pub type FileState = here | coming | on_request
-
 pub data FileView { name: Text, size: Int, sha256: Text, received: Int, state: FileState }
 
 pub fn views_of(state: State, post: Post) -> List<FileView> {
-  post.files.map(file => {
-    File { name, size, sha256 } = file
-    is_own = post.id.side == state.here()
+  post.file_ids().map(id => {
+    File { name, size, sha256 } = post.files[id.position - 1]
+    arrival = state.arrival(post.id.side, id)
     FileView {
       name,
       size,
       sha256,
-      received: if is_own { size } else { 0 },
-      state: if is_own { :here } else { :on_request },
+      received: size - arrival.missing_bytes(),
+      state: arrival.state(),
     }
   })
 }
@@ -60,7 +59,7 @@ pub fn views_of(state: State, post: Post) -> List<FileView> {
 fn download(_: SignedIn<Text>, request: Request, id: PostId, n: Position) -> Response {
   (name, bytes) = database.read(request, state => {
     file = error.found(state.file_at(id, n))
-    whole = state.download(id, n, file)
+    whole = state.download(id.side, file.id(id.number, n))
       else fail error.conflict("not all of that file has arrived", code: "not_arrived")
     (file.name, whole)
   })

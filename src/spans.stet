@@ -1,4 +1,4 @@
-// Sets of one side's post numbers, written as ranges.
+// Sets of numbers, written as ranges. They number one side's posts, or the bytes of a file.
 import json { Json }
 import ./post { Count, Number }
 
@@ -79,6 +79,47 @@ pub fn end_of_gap(spans: [Span], from: Number, through: Count) -> Count {
   }
 
   end
+}
+
+// Returns the spans' numbers that are also in `kept`.
+pub fn within(spans: [Span], kept: Span) -> List<Span> {
+  var found = List<Span>()
+  for span in spans {
+    (first, last) = (max(span.first, kept.first), min(span.last, kept.last))
+    if first <= last { found.push(Span { first, last }) }
+  }
+
+  found
+}
+
+// Returns the spans' numbers that aren't in `cut`.
+pub fn without(spans: [Span], cut: Span) -> List<Span> {
+  var found = List<Span>()
+  for span in spans {
+    if span.first < cut.first {
+      found.push(Span { ..span, last: min(span.last, cut.first - 1) })
+    }
+
+    if span.last > cut.last {
+      found.push(Span { ..span, first: max(span.first, cut.last + 1) })
+    }
+  }
+
+  found
+}
+
+// Returns the same numbers in rising order, in as few spans as they take.
+pub fn merged(spans: [Span]) -> List<Span> {
+  var found = List<Span>()
+  for span in spans.sorted_by(span => span.first) {
+    if found.last() is some(run) and span.first <= run.last + 1 {
+      found[found.size - 1] = Span { ..run, last: max(run.last, span.last) }
+    } else {
+      found.push(span)
+    }
+  }
+
+  found
 }
 
 // The spans' numbers, one by one.

@@ -13,3 +13,8 @@ test "the gaps are exactly the numbers that aren't present" (is_present: [Bool; 
   while take_first(edit found) is some(number) { taken.push(number) }
   expect taken == absent
 }
+
+test "spans that touch or overlap are merged, in any order" {
+  given = [(8, 9), (1, 4), (2, 3), (5, 6)].map(((first, last)) => Span { first, last })
+  expect merged(given) == [Span { first: 1, last: 6 }, Span { first: 8, last: 9 }]
+}

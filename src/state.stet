@@ -2,13 +2,15 @@
 import server/saved_state { Tx }
 import server/store
 import ./board { Board, DayKey, Draft, day_key, key }
-import ./bundle { Bundle }
+import ./bundle { Bundle, Piece }
 import ./contents { Contents }
-import ./file { File, Position, all_bytes, hash_of }
+import ./file { File, FileId, Position, all_bytes, hash_of }
+import ./inbox { Arrival, Inbox }
 import ./link { Link, Refusal }
+import ./outbox { Outbox }
 import ./post { Number, Post, PostId, Side }
 import ./room { Room }
-import ./spans
+import ./spans { Span }
 import ./split { Split }
 import ./unread { Bookmarks }
 import ./uploads { Upload, Uploads }
@@ -21,6 +23,8 @@ pub type State {
   pub split: Split = Split.new(),
   pub uploads: Uploads = Uploads.new(),
   pub contents: Contents = Contents.new(),
+  pub outbox: Outbox = Outbox.new(),
+  pub inbox: Inbox = Inbox.new(),
 }
 
 pub State is store.Tables
@@ -118,6 +122,7 @@ pub fn State.publish(edit self, draft: Draft, limit: DailyLimit) -> PostId? {
   prove every n: Number { spans.covers(held, n) == (@link.held.row(n) is not none) }
   id = @board.write(@here(), draft, held, files)
   @uploads.attach(draft.upload_ids, id.number)
+  @outbox.offer(@board.entry(id).post)
   id
 }
 
@@ -126,12 +131,22 @@ pub fn State.file_at(self, id: PostId, position: Position) -> File? {
   (try @board.posts.get(key(id))).post.files.get(position - 1)
 }
 
+// Returns how much is here of a file on the board, given the side that attached it.
+pub fn State.arrival(self, from: Side, id: FileId) -> Arrival {
+  if from == @here() { Arrival { missing: [] } } else { @inbox.of(id) }
+}
+
 // Returns none until the file is whole.
-pub fn State.download(self, id: PostId, position: Position, file: File) -> List<u8>? {
-  if id.side != @here() { return none }
-  bytes = @contents.read(@uploads.id_at(id.number, position), all_bytes(file.size))
-  if hash_of(bytes) != file.sha256 { panic("a file's bytes are the ones that were attached") }
+pub fn State.download(self, from: Side, id: FileId) -> List<u8>? {
+  if @arrival(from, id).state() is not :here { return none }
+  bytes = @read(from, id, all_bytes(id.size))
+  if hash_of(bytes) != id.sha256 { panic("a file's bytes are the ones that were attached") }
   bytes
+}
+
+fn State.read(self, from: Side, id: FileId, span: Span) -> List<u8> {
+  label = if from == @here() { @uploads.id_at(id.number, id.position) } else { inbox.label(id) }
+  @contents.read(label, span)
 }
 
 // With `resend`, the bundle starts again from the first post that isn't confirmed. If the room is
@@ -141,19 +156,31 @@ pub fn State.export(edit self, resend: Bool, room: Room = Room {}) -> Bundle {
   claim if succeeds { result.carried_size() <= room.bytes }
 
   if resend { @link.resend_unconfirmed() }
-  bundle = @link.make_bundle(@board, @here(), room)
+  var bundle = @link.make_bundle(@board, @here(), room)
+  if @link.next_due(@board.shown.of(@here())) is none { @add_files(edit bundle, room) }
   if bundle.carried_size() > room.bytes { panic("a bundle's size is counted as it's filled") }
   bundle
+}
+
+// Fills the room that the bundle's posts have left.
+fn State.add_files(edit self, edit bundle: Bundle, room: Room) {
+  var left = room.bytes - bundle.carried_size()
+  bundle.pieces = @outbox.take_due(edit left).map(((file, span)) => {
+    Piece { file, first: span.first, bytes: @read(@here(), file, span) }
+  })
 }
 
 // Returns why `receive` would refuse the bundle, if it would.
 pub fn State.refusal(self, bundle: Bundle) -> Refusal? { @link.refusal(@board, @here(), bundle) }
 
-// Puts the bundle's new posts in the hold, and returns how many there were.
+// Puts the bundle's new posts in the hold, keeps its pieces, and returns how many posts were new.
 pub fn State.receive(edit self, bundle: Bundle) -> Int {
   claim if (old self).is_valid() { @is_valid() }
 
-  @link.receive(@board, @here(), bundle)
+  new_count = @link.receive(@board, @here(), bundle)
+  for post in bundle.posts { @inbox.want_small_files(post) }
+  for piece in bundle.pieces { @inbox.add(piece, edit @contents) }
+  new_count
 }
 
 // Shows up to `limit` held posts, and returns how many it showed.
@@ -174,7 +201,7 @@ pub State is saved_state.Stored {
 
   fn rules(before: State, after: State, edit tx: Tx) {
     // A new field won't compile until it's listed here.
-    State { side, board, link, bookmarks, split, uploads, contents } = after
+    State { side, board, link, bookmarks, split, uploads, contents, outbox, inbox } = after
 
     kept_side =
       tx.keeps_rule("a copy never changes sides", before.side is none or side == before.side)
@@ -237,6 +264,17 @@ pub State is saved_state.Stored {
     })
 
     tx.guard_rule("a file's bytes stay as they are, unless its upload is discarded", bytes_stay)
+
+    only_attached =
+      outbox.rows.all_changes(before.outbox.rows, (id, _, _) => board.has_file(after.here(), id))
+    tx.guard_rule("only a file on one of this side's posts is sent", only_attached)
+
+    arrivals_stay = inbox.rows.all_changes(before.inbox.rows, (id, _, _) => {
+      (was, now) = (before.inbox.of(id), inbox.of(id))
+      now.missing_bytes() <= was.missing_bytes() and (now.is_wanted or not was.is_wanted)
+    })
+
+    tx.guard_rule("a file stays wanted, and never lacks more than it did", arrivals_stay)
 
     if not tx.skips_proof {
       proved require if before.is_valid() { after.is_valid() }

@@ -12,7 +12,7 @@ const ice = PostId { side: :ship, number: 1 }
 fn broken_by(make_edit: fn(edit State)) -> Text? {
   var before = new_side(:ship), shore = new_side(:shore)
   _ = share(edit before, [[1]])
-  _ = (write(edit shore, :title("Krill")), pack(edit shore), write(edit shore, :title("Whales")))
+  _ = (write(edit shore, :title("Krill")), pack(edit shore), share(edit shore, [[2]]))
   _ = unpack(edit before, pack(edit shore))
   before.split.report()
   _ = upload(edit before, "abc")
@@ -88,4 +88,14 @@ test "an upload that has expired is discarded with its bytes, unless it's attach
   after.discard_upload(id)
   saved_state.run_rules(before, after, edit tx)
   expect (tx.broken_rule is not none) == is_attached and after.contents.chunks.size() == 0
+}
+
+test "only a file on one of this side's posts is sent" {
+  expect broken_by(state => state.outbox.offer(state.link.held.all().values()[0]))
+    == "only a file on one of this side's posts is sent"
+}
+
+test "what has arrived of a file stays" {
+  expect broken_by(state => { state.inbox = Inbox.new() })
+    == "a file stays wanted, and never lacks more than it did"
 }

@@ -1,4 +1,5 @@
 // A side's stored data with no server around it, for the tests of the exchange.
+import random
 import ./board { Draft }
 import ./bundle { Bundle }
 import ./file { File, hash_of }
@@ -7,6 +8,11 @@ import ./room { Room }
 import ./state { DailyLimit, State }
 
 pub fn new_side(side: Side) -> State { State { side } }
+
+pub fn noise(size: Int, seed: u64 = 1) -> List<u8> {
+  var rng = random.new(seed)
+  List.filled_by(size, _ => u8(rng.below(256)))
+}
 
 // Returns the upload's id.
 pub fn upload(edit state: State, bytes: [u8], owner: Str = "ann") -> Text {
