@@ -16,6 +16,10 @@ pub data Receipt {
   newest_imported: Count,
 } where shown <= heard_of, wanted.all(span => shown < span.first and span.last <= heard_of)
 
+pub fn Receipt.lacks(self, number: Number) -> Bool {
+  number > @heard_of or spans.has(@wanted, number)
+}
+
 // The fingerprint of the sender's first `count` posts.
 pub data Checkpoint { count: Number, fingerprint: Text }
 
@@ -29,6 +33,16 @@ pub Piece is Json
 
 pub fn Piece.span(self) -> Span { Span { first: @first, last: @first + @bytes.size - 1 } }
 
+// What the sender lacks of one of the receiver's files. It covers the bytes up to `through`, which
+// is all of them unless the bundle had no room.
+pub data Request { file: FileId, through: Number, missing: List<Span> }
+  where through <= file.size, missing.all(span => span.last <= through)
+
+pub Request is Json
+
+// Whether a list has all that it should. Unlike true and false, these take the same room.
+pub type Extent = full | part
+
 // `sent` is how many posts the sender has exported so far, in this bundle or earlier ones. So even
 // an empty bundle tells the receiver about a lost one. There's a checkpoint before and after each
 // post, unless the sender's release is too old to have them.
@@ -40,6 +54,8 @@ pub data Bundle {
   receipt: Receipt,
   checkpoints: List<Checkpoint> = [],
   pieces: List<Piece> = [],
+  requests: List<Request> = [],  // in the order of their files
+  request_list: Extent = :part,
 }
   where posts.all(
     post => post.id.side == from and post.id.number <= sent and post.seen <= receipt.shown
@@ -51,6 +67,11 @@ pub Bundle is Json
 const envelope_bytes = 101
 
 pub fn Bundle.carried_size(self) -> Int { envelope_bytes + json.encode(self).size }
+
+// Whether the bundle would have a request for this file, if its sender had one to make.
+pub fn Bundle.speaks_for(self, file: FileId) -> Bool {
+  @request_list is :full or (@requests.last() is some(last) and file < last.file)
+}
 
 pub spec fn Bundle.has_one_post_per_number(self) -> Bool {
   every a in @posts, b in @posts {

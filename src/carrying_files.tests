@@ -1,5 +1,5 @@
 // These tests run both servers, and carry files between them.
-import server/scenarios { TestClient, anonymous }
+import server/scenarios { TestClient, anonymous, host, wait }
 import ./crew {
   add_member, carry, column, export_from, import_into, log_in, open_thread, reply, share,
   start_shore, with_ship,
@@ -61,5 +61,23 @@ test "pieces that arrive before their post, or while it's held, are here once it
     expect import_into(shore, slow).int_at("appeared") == 2
     expect progress(shore, casts) == "here 40000"
     expect shore.get("/posts/ship-2/files/1").bytes() == file
+  })
+}
+
+test "a side that goes back to an empty copy gets the post and its file again" {
+  with_ship(() => {
+    (ship, shore) = (log_in("radio"), start_shore())
+    empty = host("shore").edit_disk(disk => copy disk.files)
+    file = noise(40_000)
+    _ = (share(ship, [file]), carry(ship, shore), carry(shore, ship))
+    host("shore").power_loss()
+    host("shore").edit_disk(disk => { disk.files = empty })
+    host("shore").start()
+    wait(1s)
+    expect shore.get("/threads/ship-1").status() == 404
+
+    (first, second) = if each(false, true) { (ship, shore) } else { (shore, ship) }
+    for _ in 0..3 { _ = (carry(first, second), carry(second, first)) }
+    expect shore.get("/posts/ship-1/files/1").bytes() == file
   })
 }

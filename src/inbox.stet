@@ -1,9 +1,10 @@
 // What has arrived of the other side's files, and which of them this side wants.
 import server/store
-import ./bundle { Piece }
+import ./bundle { Extent, Piece, Request }
 import ./contents { Contents }
 import ./file { FileId, all_bytes }
 import ./post { Count, Post }
+import ./room { fit_request }
 import ./spans { Span }
 
 // A small file is wanted once its post has arrived, and a larger one once a member requests it.
@@ -17,11 +18,13 @@ pub fn Arrival.state(self) -> FileState {
   if @missing.is_empty() { :here } else if @is_wanted { :coming } else { :on_request }
 }
 
+// A file is unfinished if it's coming, or if it's a small one whose pieces came before its post.
 pub data ArrivalIndexes { unfinished: store.Index<FileId> }
 
 pub ArrivalIndexes is store.Indexes<FileId, Arrival> {
   fn add_keys(edit self, id: FileId, arrival: Arrival) {
-    if arrival.state() is :coming { @unfinished.add(id) }
+    is_early = id.travels_unasked() and not arrival.is_wanted
+    if is_early or arrival.state() is :coming { @unfinished.add(id) }
   }
 }
 
@@ -45,6 +48,21 @@ pub fn Inbox.coming_bytes(self, shown: Count) -> Int {
   @rows.all_by(it => it.unfinished).to_list().sum(((id, arrival)) => {
     if id.number <= shown and arrival.is_wanted { arrival.missing_bytes() } else { 0 }
   })
+}
+
+// Returns the requests that fit in what's left of a bundle's room, and whether that's all of them.
+// A file that's ahead of its post has one even if it's whole, or it would be sent again with it.
+pub fn Inbox.requests(self, shown: Count, edit left: Int) -> (List<Request>, Extent) {
+  var requests = List<Request>()
+  for row in @rows.all_by(it => it.unfinished) {
+    (id, arrival) = (row.key(), row.value())
+    if id.number <= shown and not arrival.is_wanted { continue }  // Another post took its number.
+    request = fit_request(edit left, id, arrival.missing) else return (requests, :part)
+    requests.push(request)
+    if request.through < id.size { return (requests, :part) }
+  }
+
+  (requests, :full)
 }
 
 pub fn Inbox.want(edit self, id: FileId) {

@@ -1,23 +1,58 @@
 // What's left to send of this side's files.
 import server/store
+import ./board { Board }
+import ./bundle { Bundle, Receipt, Request }
 import ./file { FileId, all_bytes }
-import ./post { Post }
+import ./post { Count, Number, Post, Side }
 import ./room { fit_piece }
 import ./spans { Span }
 
-pub data Transfer { due: List<Span> = [] }
+pub data Sent { span: Span, bundle: Number }
 
+pub data Transfer { due: List<Span> = [], unconfirmed: List<Sent> = [] }
+
+fn Transfer.send(edit self, span: Span, bundle: Number) {
+  @due = spans.without(@due, span)
+  @unconfirmed.push(Sent { span, bundle })
+}
+
+fn Transfer.resend(edit self) {
+  @due = spans.merged(@due + @unconfirmed.map(sent => sent.span))
+  @unconfirmed = []
+}
+
+// What the request lacks becomes due, unless it's in a later bundle than any that had arrived, and
+// so may be on its way. What it doesn't lack is confirmed.
+fn Transfer.after(self, request: Request, newest_imported: Count) -> Transfer {
+  covered = Span { first: 1, last: request.through }
+  var lost = copy request.missing, unconfirmed = List<Sent>()
+  for sent in @unconfirmed {
+    var parts = spans.without([sent.span], covered)
+    if sent.bundle > newest_imported {
+      parts.append(spans.within(request.missing, sent.span))
+      lost = spans.without(lost, sent.span)
+    }
+
+    unconfirmed.append(parts.map(span => Sent { ..sent, span }))
+  }
+
+  Transfer { due: spans.merged(lost + spans.without(@due, covered)), unconfirmed }
+}
+
+// A file has a row until the other side shows its post and wants no more of it.
 pub type Outbox { pub readonly rows: store.Table<FileId, Transfer> = store.Table() }
 
 pub Outbox is store.Tables
 
 pub fn Outbox.new() -> Outbox { Outbox {} }
 
+pub fn Outbox.of(self, id: FileId) -> Transfer { @rows.get(id) else Transfer {} }
+
 pub fn Outbox.due_bytes(self) -> Int {
   @rows.all().values().sum(transfer => transfer.due.sum(span => span.size()))
 }
 
-// Makes the post's small files due.
+// Makes the post's small files due, unless they're already accounted for.
 pub fn Outbox.offer(edit self, post: Post) {
   for id in post.file_ids() {
     if id.travels_unasked() and not @rows.has(id) {
@@ -27,15 +62,46 @@ pub fn Outbox.offer(edit self, post: Post) {
 }
 
 // Chooses the pieces for what's left of a bundle's room.
-pub fn Outbox.take_due(edit self, edit left: Int) -> List<(FileId, Span)> {
+pub fn Outbox.take_due(edit self, bundle: Number, edit left: Int) -> List<(FileId, Span)> {
   var chosen = List<(FileId, Span)>()
   for (id, transfer) in @rows.all().to_list() {
     for due in transfer.due {
       span = fit_piece(edit left, id, due) else return chosen
-      _ = @rows.update(id, row => { row.due = spans.without(row.due, span) })
+      _ = @rows.update(id, row => row.send(span, bundle))
       chosen.push((id, span))
     }
   }
 
   chosen
+}
+
+pub fn Outbox.resend_unconfirmed(edit self) {
+  for (id, transfer) in @rows.all().to_list() {
+    if not transfer.unconfirmed.is_empty() { _ = @rows.update(id, row => row.resend()) }
+  }
+}
+
+// Acts on what the other side's newest bundle says about this side's files.
+pub fn Outbox.take_requests(edit self, board: Board, here: Side, bundle: Bundle) {
+  for request in bundle.requests {
+    if board.has_file(here, request.file) { @answer(request, bundle.receipt) }
+  }
+
+  // That side can't ask for a file until it has the post or a piece.
+  requested = Set.of(bundle.requests.map(request => request.file))
+  for id in @rows.all().keys() {
+    if requested.has(id) or not bundle.speaks_for(id) { continue }
+    is_unknown = id.travels_unasked() and bundle.receipt.lacks(id.number)
+    missing: List<Span> = if is_unknown { [all_bytes(id.size)] } else { [] }
+    @answer(Request { file: id, through: id.size, missing }, bundle.receipt)
+  }
+}
+
+fn Outbox.answer(edit self, request: Request, receipt: Receipt) {
+  transfer = @of(request.file).after(request, receipt.newest_imported)
+  if transfer == Transfer {} and request.file.number <= receipt.shown {
+    @rows.remove(request.file)
+  } else if @rows.get(request.file) != transfer {
+    @rows.put(request.file, transfer)
+  }
 }

@@ -1,4 +1,3 @@
-import ./bundle { Bundle }
 import ./room { Room }
 import ./voyage { new_side, noise, pack, share, unpack, write }
 
@@ -34,4 +33,56 @@ test "pieces of a post that was lost don't get into the next file with its numbe
   casts = share(edit restored, [kept])
   expect unpack(edit shore, pack(edit restored)) == 1
   expect shore.download(:ship, shore.board.entry(casts).post.file_ids()[0]) == kept
+}
+
+test "a lost post is sent again with just the pieces that were lost" {
+  var ship = new_side(:ship), shore = new_side(:shore)
+  _ = share(edit ship, [noise(20_000)])
+  bundles = List.filled_by(3, _ => ship.export(false, Room { bytes: 10_000 }))
+  _ = unpack(edit shore, bundles[1])  // The third is still on its way.
+  request = pack(edit shore)
+  _ = unpack(edit ship, request)
+  again = pack(edit ship)
+  expect again.posts.size == 1 and pieces_in(again) == pieces_in(bundles[0])
+
+  // Neither a repeat nor a new request brings what may be on its way.
+  _ = (unpack(edit ship, request), unpack(edit ship, pack(edit shore)))
+  expect ship.outbox.due_bytes() == 0
+  _ = (
+    unpack(edit shore, again),
+    unpack(edit shore, bundles[2]),
+    unpack(edit ship, pack(edit shore)),
+  )
+  expect ship.outbox.rows.size() == 0
+}
+
+test "a resend covers the unconfirmed pieces, and not those of a held post that have arrived" {
+  var ship = new_side(:ship), shore = new_side(:shore)
+  _ = (share(edit ship, [noise(5)]), pack(edit ship), share(edit ship, [noise(6)]))
+  _ = (unpack(edit shore, pack(edit ship)), unpack(edit ship, pack(edit shore)))
+  _ = share(edit ship, [noise(7), noise(50_001)])
+  expect pieces_in(pack(edit ship)) == "1.1:1-5 3.1:1-7" and pieces_in(pack(edit ship)) == ""
+  again = ship.export(resend: true)
+  expect again.posts.size == 3 and pieces_in(again) == "1.1:1-5 3.1:1-7"
+}
+
+test "a bundle that's full of posts neither asks for a file nor confirms one" {
+  var ship = new_side(:ship), shore = new_side(:shore)
+  _ = share(edit ship, [noise(20_000)])
+  _ = unpack(edit shore, ship.export(false, Room { bytes: 10_000 }))
+  _ = (write(edit shore, :title("Ice")), write(edit shore, :title("Krill")))
+  (due, full) = (ship.outbox.due_bytes(), pack(edit shore, 1))
+  _ = unpack(edit ship, full)
+  expect full.requests == [] and due > 0 and ship.outbox.due_bytes() == due
+}
+
+test "a refused import takes in no piece or request" {
+  var ship = new_side(:ship), shore = new_side(:shore)
+  _ = (share(edit ship, [noise(5)]), share(edit shore, [noise(6)]), pack(edit shore))
+  _ = unpack(edit ship, pack(edit shore))
+  bundle = pack(edit ship)
+  untrue = Bundle { ..bundle, receipt: Receipt { ..bundle.receipt, heard_of: 2 } }
+  expect unpack(edit shore, untrue) fails :diverged
+  expect shore.inbox.rows.size() == 0 and shore.outbox.due_bytes() == 0
+  expect unpack(edit shore, bundle) == 1 and shore.outbox.due_bytes() == 6
 }

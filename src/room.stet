@@ -1,7 +1,7 @@
 // How much fits in a bundle. Its size is added up as it's filled, without encoding it each time.
 import json
 import ./board { Board }
-import ./bundle { Bundle, Checkpoint, Piece }
+import ./bundle { Bundle, Checkpoint, Piece, Request }
 import ./file { FileId }
 import ./post { Count, Number, Post }
 import ./spans { Span }
@@ -59,4 +59,23 @@ pub fn fit_piece(edit left: Int, file: FileId, span: Span) -> Span? {
   size = min(span.size(), 3 + (left - smallest) / 4 * 3)
   left -= smallest + (size - 1) / 3 * 4
   Span { ..span, last: span.first + size - 1 }
+}
+
+// Returns a request for as many of the spans as fit, and takes its size from what's left.
+pub fn fit_request(edit left: Int, file: FileId, missing: [Span]) -> Request? {
+  var size = json.encode(Request { file, through: file.size, missing: [] }).size + ",".size
+  if size > left { return none }
+  for at, span in missing {
+    added = json.encode(span).size + ",".size
+    if size + added > left {
+      last = try missing[..at].last()
+      left -= size
+      return Request { file, through: last.last, missing: missing[..at] }
+    }
+
+    size += added
+  }
+
+  left -= size
+  Request { file, through: file.size, missing }
 }

@@ -149,25 +149,44 @@ fn State.read(self, from: Side, id: FileId, span: Span) -> List<u8> {
   @contents.read(label, span)
 }
 
-// With `resend`, the bundle starts again from the first post that isn't confirmed. If the room is
-// too small, it's the failed change that undoes that.
+// With `resend`, all that isn't confirmed is due again. If the room is too small, the store undoes
+// that with the rest of the failed change.
 pub fn State.export(edit self, resend: Bool, room: Room = Room {}) -> Bundle {
   claim if (old self).is_valid() { @is_valid() }
   claim if succeeds { result.carried_size() <= room.bytes }
 
-  if resend { @link.resend_unconfirmed() }
+  if resend {
+    @link.resend_unconfirmed()
+    @outbox.resend_unconfirmed()
+  }
+
   var bundle = @link.make_bundle(@board, @here(), room)
+
+  // If the other side has lost a post that it once confirmed, it has lost the files too.
+  for post in bundle.posts { @outbox.offer(post) }
   if @link.next_due(@board.shown.of(@here())) is none { @add_files(edit bundle, room) }
   if bundle.carried_size() > room.bytes { panic("a bundle's size is counted as it's filled") }
   bundle
 }
 
-// Fills the room that the bundle's posts have left.
+// Fills the room that the bundle's posts have left. Requests get up to a tenth of the bundle before
+// the pieces do. With no limit, two sides that both had many would never send a piece.
 fn State.add_files(edit self, edit bundle: Bundle, room: Room) {
   var left = room.bytes - bundle.carried_size()
-  bundle.pieces = @outbox.take_due(edit left).map(((file, span)) => {
+  share = min(left, room.bytes / 10)
+  var unused = share
+  _ = @inbox.requests(bundle.receipt.shown, edit unused)
+  reserved = share - unused
+
+  left -= reserved
+  bundle.pieces = @outbox.take_due(bundle.number, edit left).map(((file, span)) => {
     Piece { file, first: span.first, bytes: @read(@here(), file, span) }
   })
+
+  left += reserved
+  (requests, extent) = @inbox.requests(bundle.receipt.shown, edit left)
+  bundle.requests = requests
+  bundle.request_list = extent
 }
 
 // Returns why `receive` would refuse the bundle, if it would.
@@ -177,7 +196,9 @@ pub fn State.refusal(self, bundle: Bundle) -> Refusal? { @link.refusal(@board, @
 pub fn State.receive(edit self, bundle: Bundle) -> Int {
   claim if (old self).is_valid() { @is_valid() }
 
+  is_newest = bundle.number > @link.newest_imported
   new_count = @link.receive(@board, @here(), bundle)
+  if is_newest { @outbox.take_requests(@board, @here(), bundle) }
   for post in bundle.posts { @inbox.want_small_files(post) }
   for piece in bundle.pieces { @inbox.add(piece, edit @contents) }
   new_count
