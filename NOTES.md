@@ -1,7 +1,11 @@
 # Notes
 
 ## Open questions
-None.
+- Does "nobody can tell who asked" cover whoever reads the server's log? No response, bundle or row
+  tells. But the audit log names the caller of every write, so it shows that a member requested some
+  file, though not which. It can only be turned off for all writes, so it's still on.
+- Should uploads have a quota? The ticket gives none, so one member can fill the disk, and then
+  nobody can post until there's room.
 
 ## What must always hold
 1. I never see a post before everything that its author could see when writing it.

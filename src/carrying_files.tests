@@ -1,7 +1,7 @@
 // These tests run both servers, and carry files between them.
 import server/scenarios { TestClient, anonymous, host, wait }
 import ./crew {
-  add_member, carry, column, export_from, import_into, log_in, open_thread, reply, share,
+  add_member, carry, column, export_from, import_into, log_in, mark_read, open_thread, reply, share,
   start_shore, with_ship,
 }
 import ./voyage { noise }
@@ -12,6 +12,10 @@ with scenarios
 fn progress(member: TestClient, thread: Str, n: Int = 1) -> Text {
   (page, file) = (member.get("/threads/{thread}"), "posts.0.files.{n - 1}")
   "{page.text_at("{file}.state")} {page.int_at("{file}.received")}"
+}
+
+fn request(member: TestClient, post: Str, n: Int = 1) -> Int {
+  member.post("/posts/{post}/files/{n}/request", "").status()
 }
 
 // Exports until no file's bytes are left.
@@ -58,10 +62,18 @@ test "pieces that arrive before their post, or while it's held, are here once it
 
     expect shore.get("/link").int_at("held") == 1
     expect shore.get("/posts/ship-2/files/1").status() == 404
+    expect request(shore, casts) == 404
     expect import_into(shore, slow).int_at("appeared") == 2
     expect progress(shore, casts) == "here 40000"
     expect shore.get("/posts/ship-2/files/1").bytes() == file
   })
+}
+
+fn restore_shore(files: Map<Text, List<u8>>) {
+  host("shore").power_loss()
+  host("shore").edit_disk(disk => { disk.files = files })
+  host("shore").start()
+  wait(1s)
 }
 
 test "a side that goes back to an empty copy gets the post and its file again" {
@@ -70,14 +82,107 @@ test "a side that goes back to an empty copy gets the post and its file again" {
     empty = host("shore").edit_disk(disk => copy disk.files)
     file = noise(40_000)
     _ = (share(ship, [file]), carry(ship, shore), carry(shore, ship))
-    host("shore").power_loss()
-    host("shore").edit_disk(disk => { disk.files = empty })
-    host("shore").start()
-    wait(1s)
+    restore_shore(empty)
     expect shore.get("/threads/ship-1").status() == 404
 
     (first, second) = if each(false, true) { (ship, shore) } else { (shore, ship) }
     for _ in 0..3 { _ = (carry(first, second), carry(second, first)) }
     expect shore.get("/posts/ship-1/files/1").bytes() == file
+  })
+}
+
+test "a file of over 50,000 bytes waits for a request, which outlasts a lost bundle" {
+  with_ship(() => {
+    (ship, shore) = (log_in("radio"), start_shore())
+    bo = add_member(shore, "bo")
+    casts = share(ship, [noise(50_000), noise(50_001)])
+    expect request(ship, casts, 2) == 204  // That side has it, so this sends nothing.
+    exported = ship.post("/bundles/export", "")
+    expect exported.header("bytes-left") == "0"
+    _ = (import_into(shore, exported.body), carry(shore, ship), carry(ship, shore))
+    expect progress(bo, casts, 1) == "here 50000" and progress(bo, casts, 2) == "on_request 0"
+    early = bo.get("/posts/ship-1/files/2")
+    expect early.status() == 409 and early.text_at("error") == "not_arrived"
+
+    expect mark_read(bo, casts, "1.0") == 204
+    expect [1, 2, 2, 3].map(n => request(bo, casts, n)) == [204, 204, 204, 404]
+    expect request(anonymous().with_host("shore"), casts, 2) == 401
+    expect progress(bo, casts, 2) == "coming 0"
+    expect bo.get("/link").int_at("file_bytes_coming") == 50_001
+    _ = (export_from(shore), carry(shore, ship))
+    expect ship.get("/link").int_at("file_bytes_to_send") == 50_001
+    expect import_into(shore, export_from(ship)).int_at("new") == 0
+    expect progress(bo, casts, 2) == "here 50001"
+    expect bo.get("/threads?unread=true").int_at("threads.size") == 0
+  })
+}
+
+// Returns the bytes of ship-1's large file, once the shore's request for it has reached the ship.
+fn request_large_file(ship: TestClient, shore: TestClient) -> List<u8> {
+  file = noise(1_500_000)
+  _ = (share(ship, [file]), carry(ship, shore), request(shore, "ship-1"), carry(shore, ship))
+  file
+}
+
+test "a new post and its small file overtake a large one, whose pieces may come in any order" {
+  with_ship(() => {
+    (ship, shore) = (log_in("radio"), start_shore())
+    file = request_large_file(ship, shore)
+    first = export_from(ship, "?max_bytes=100000")
+    winch = share(ship, [noise(10_000)])
+    var bundles = [first] + export_all(ship, 100_000)
+    expect bundles[0].size <= 100_000 and bundles.sum(bundle => bundle.size) <= 2_300_000
+    expect import_into(shore, bundles.remove(1)).int_at("appeared") == 1
+    expect progress(shore, winch) == "here 10000"
+
+    for at, bundle in bundles.reversed() {
+      for _ in 0..2 { expect import_into(shore, bundle).int_at("new") == 0 }
+      if at == bundles.size / 2 {
+        host("shore").power_loss()
+        host("shore").start()
+        wait(1s)
+      }
+    }
+
+    expect progress(shore, "ship-1") == "here 1500000"
+    expect shore.get("/posts/ship-1/files/1").bytes() == file
+  })
+}
+
+test "only the lost pieces of a large file are sent again" {
+  with_ship(() => {
+    (ship, shore) = (log_in("radio"), start_shore())
+    file = request_large_file(ship, shore)
+    bundles = export_all(ship, 100_000)
+    for at, bundle in bundles {
+      if at != 2 and at != bundles.size - 1 { _ = import_into(shore, bundle) }
+    }
+
+    lacking = shore.get("/link").int_at("file_bytes_coming")
+    expect progress(shore, "ship-1") == "coming {1_500_000 - lacking}"
+    expect shore.get("/posts/ship-1/files/1").status() == 409
+    _ = (carry(ship, shore), carry(shore, ship))
+    expect ship.get("/link").int_at("file_bytes_to_send") == lacking and 0 < lacking <= 200_000
+    _ = carry(ship, shore)
+    expect shore.get("/posts/ship-1/files/1").bytes() == file
+  })
+}
+
+test "no response or bundle tells who requested a file, and the log doesn't tell which" {
+  with_ship(() => {
+    (ship, shore) = (log_in("radio"), start_shore())
+    members = [add_member(shore, "ann"), add_member(shore, "bo")]
+    _ = (share(ship, [noise(50_001)]), carry(ship, shore))
+    backup = host("shore").edit_disk(disk => copy disk.files)
+    outcomes = members.map(member => {
+      restore_shore(backup)
+      expect request(member, "ship-1") == 204
+      (shore.get("/threads/ship-1").body, shore.get("/link").body, export_from(shore))
+    })
+
+    expect outcomes[0] == outcomes[1]
+    since = scenarios.checkpoint()
+    _ = request(ship, "ship-1")
+    expect since.was_logged("/request") and not since.was_logged("ship-1")
   })
 }

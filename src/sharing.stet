@@ -12,6 +12,7 @@ import ./state { State, database }
 pub fn add_routes(edit router: http.Router<Text>) {
   router.with(http.Options { max_body: max_size }, group => group.write("POST /files", upload))
   router.read("GET /posts/:id/files/:n", download)
+  router.write("POST /posts/:post/files/:n/request", request_file)
   router.background(
     () => jobs.when_due(
       database,
@@ -65,4 +66,12 @@ fn download(_: SignedIn<Text>, request: Request, id: PostId, n: Position) -> Res
   })
 
   http.user_file_download("application/octet-stream", name, bytes)
+}
+
+// Nothing may tie the file to who asked. So this stores no idempotency key, and the path has no
+// `:id`, which the audit log would show beside the caller.
+fn request_file(caller: SignedIn<Text>, post: PostId, n: Position) {
+  database.change(caller, (state, _) => {
+    if not state.request_file(post, n) { fail error.not_found() }
+  })
 }

@@ -136,6 +136,13 @@ pub fn State.arrival(self, from: Side, id: FileId) -> Arrival {
   if from == @here() { Arrival { missing: [] } } else { @inbox.of(id) }
 }
 
+// Returns false if the board has no such file.
+pub fn State.request_file(edit self, id: PostId, position: Position) -> Bool {
+  file = @file_at(id, position) else return false
+  if id.side != @here() { @inbox.want(file.id(id.number, position)) }
+  true
+}
+
 // Returns none until the file is whole.
 pub fn State.download(self, from: Side, id: FileId) -> List<u8>? {
   if @arrival(from, id).state() is not :here { return none }

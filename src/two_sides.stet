@@ -3,7 +3,7 @@
 import ./agreement { look_alike }
 import ./board { Draft }
 import ./bundle { Bundle }
-import ./file { File, FileName, FileSize, hash_of }
+import ./file { File, FileName, FileSize, Position, hash_of }
 import ./link
 import ./post { Number, Post, PostId, Side }
 import ./room { Room, TooSmall }
@@ -111,6 +111,14 @@ fn publish(edit here: State, there: State, draft: Draft, limit: DailyLimit) {
   _ = here.publish(draft, limit) catch _ {}
 }
 
+fn request_file(edit here: State, there: State, id: PostId, position: Position) {
+  proved require are_in_step(here, there)
+  claim are_in_step(here, there), only_grew(old here, here)
+  claim received_just(old here, here, [])
+
+  _ = here.request_file(id, position)
+}
+
 fn export(edit here: State, there: State, resend: Bool, room: Room) -> Bundle {
   proved require are_in_step(here, there)
   claim are_in_step(here, there), only_grew(old here, here)
@@ -155,6 +163,7 @@ pub data Station { state: State, exported: List<Bundle> = [], carried_in: List<P
 pub type Event =
   | upload(id: Text, owner: Text, name: FileName, bytes: List<u8>)
   | publish(Draft, DailyLimit)
+  | request_file(PostId, Position)
   | export(Bool, Room)
   | receive(Int)
   | release(Int)
@@ -181,6 +190,7 @@ fn act(edit here: Station, there: Station, event: Event) {
   match event {
     :upload(id, owner, name, bytes) => upload(edit here.state, there.state, id, owner, name, bytes)
     :publish(draft, limit) => publish(edit here.state, there.state, draft, limit)
+    :request_file(id, position) => request_file(edit here.state, there.state, id, position)
     :export(resend, room) => {
       here.exported.push(export(edit here.state, there.state, resend, room)) catch TooSmall(_) {}
     }
