@@ -1,4 +1,5 @@
 // These tests run both servers, and carry files between them.
+import tasks
 import server/scenarios { TestClient, anonymous, host, wait }
 import ./crew {
   add_member, carry, column, export_from, import_into, log_in, mark_read, open_thread, reply, share,
@@ -184,5 +185,25 @@ test "no response or bundle tells who requested a file, and the log doesn't tell
     since = scenarios.checkpoint()
     _ = request(ship, "ship-1")
     expect since.was_logged("/request") and not since.was_logged("ship-1")
+  })
+}
+
+test "whatever fails while overlapping pieces arrive, a download is exact or refused" {
+  set_time_limit(120s)
+  with_ship(() => {
+    (ship, shore) = (log_in("radio"), start_shore())
+    (theirs, ours) = (noise(9_000, seed: 1), noise(100, seed: 2))
+    _ = (share(shore, [theirs]), share(ship, [ours]))
+    bundles = export_all(shore, 10_000) + [export_from(shore, "?resend=true&max_bytes=11000")]
+    replies = simulate(() => tasks.map_index(5, i => match i {
+      0..=2 => import_into(ship, bundles[i])
+      3 => ship.post("/bundles/export", "")
+      else => ship.get("/posts/shore-1/files/1")
+    }))
+
+    expect replies[4].end is not :status(200) or replies[4].bytes() == theirs
+    for _ in 0..2 { _ = (carry(ship, shore), carry(shore, ship)) }
+    expect ship.get("/posts/shore-1/files/1").bytes() == theirs
+    expect shore.get("/posts/ship-1/files/1").bytes() == ours
   })
 }

@@ -214,9 +214,9 @@ fn first_content(post_count: Int = 1) -> Text {
     + `}`
 }
 
-fn signed(content: Str) -> Text {
-  signature = codec.hex(sha256.hmac_bytes(crew.voyage_key, content))
-  `{"format":1,"signature":"` + signature + `","bundle":` + content + `}`
+fn signed(content: Str, format: Str = "1", prefix: Str = "") -> Text {
+  signature = codec.hex(sha256.hmac_bytes(crew.voyage_key, prefix + content))
+  `{"format":` + format + `,"signature":"` + signature + `","bundle":` + content + `}`
 }
 
 test "a bundle in format 1 is read, and its posts keep their fingerprint" with scenarios {
@@ -225,6 +225,31 @@ test "a bundle in format 1 is read, and its posts keep their fingerprint" with s
     expect crew.import_into(radio, first_bundle()).int_at("appeared") == 1
     expect radio.post("/bundles/export", "").text_at("bundle.receipt.fingerprint")
       == "193de6d899ca25e9"
+  })
+}
+
+// The bundle after `first_bundle`, in format 2. It has the bytes of the first of its two files.
+fn bundle_with_files() -> Text {
+  abc = `"size":3,"sha256":"ba7816bf8f01cfea414140de5dae2223b00361a396177a9cb410ff61f20015ad"`
+  content = `{"from":"shore","number":2,"sent":2,"posts":[{"id":"shore-2","seen":0,"held":[],`
+    + `"subject":{"title":"Casts"},"author":"bo","written_at":"2027-03-01T08:00:00Z","text":"Two",`
+    + `"files":[{"name":"a.csv",ABC},{"name":"b.csv","size":50001,"sha256":"00"}]}],`
+    + `"receipt":{"shown":0,"heard_of":0,"wanted":[],"fingerprint":"","newest_imported":0},`
+    + `"pieces":[{"file":{"number":2,"position":1,ABC},"first":1,"bytes":"YWJj"}],`
+    + `"requests":[{"file":{"number":9,"position":1,ABC},"through":3,`
+    + `"missing":[{"first":2,"last":3}]}],"request_list":"full"}`
+  signed(content.replace("ABC", abc), format: "2", prefix: "format 2 ")
+}
+
+test "a bundle in format 2 is read, and its request for a file that isn't here is ignored"
+    with scenarios {
+  with_ship(() => {
+    radio = log_in("radio")
+    _ = (crew.import_into(radio, first_bundle()), crew.import_into(radio, bundle_with_files()))
+    expect radio.get("/posts/shore-2/files/1").body == "abc"
+    expect radio.get("/link").int_at("file_bytes_to_send") == 0
+    expect radio.post("/bundles/export", "").text_at("bundle.receipt.fingerprint")
+      == "fc7df0863e569ef0"
   })
 }
 
@@ -386,6 +411,8 @@ fn set_up_member(name: Str) -> Customer {
   _ = add_member(radio, "{name}-spare")
   _ = radio.put("/members/{name}-spare/password", `{"password":"a second password"}`)
   _ = (radio.delete("/members/{name}-spare"), crew.import_into(radio, first_bundle()))
+  _ = (crew.share(member, [copy name.bytes]), crew.import_into(radio, bundle_with_files()))
+  _ = member.post("/posts/shore-2/files/1/request", "")
   Customer { people: [member], staff: [radio], staff_only: ["/members/*", "/bundles/*"] }
 }
 

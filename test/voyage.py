@@ -8,18 +8,21 @@ import hmac
 import http.client
 import json
 import os
+import random
 import subprocess
 import time
+from concurrent.futures import ThreadPoolExecutor
 
 KEY = "the-key-of-this-voyage"
 BACKLOG = int(os.environ.get("BACKLOG", 30_000))
+FILE_POSTS = int(os.environ.get("FILE_POSTS", 1_500))
 
 
 class Server:
     def __init__(self, side, data, port_offset):
         self.port = int(os.environ["PORT"]) + port_offset
         self.env = dict(os.environ, SIDE=side, DATA=data, PORT=str(self.port), BUNDLE_KEY=KEY,
-                        OPERATOR_NAME="radio", OPERATOR_PASSWORD="radio-password")
+                        OPERATOR_NAME="radio", OPERATOR_PASSWORD="radio-password", DAILY_POSTS="1000000")
         self.token = None
 
     def __enter__(self):
@@ -62,12 +65,13 @@ class Server:
     def post(self, path, value):
         return json.loads(self.call("POST", path, json.dumps(value))[0] or "null")
 
-    def export_all(self):
+    def export_all(self, max_bytes=1_000_000):
         bundles = []
         while True:
-            bundle, headers = self.call("POST", "/bundles/export")
+            bundle, headers = self.call("POST", f"/bundles/export?max_bytes={max_bytes}")
+            assert len(bundle) <= max_bytes
             bundles.append(bundle)
-            if headers["posts-left"] == "0":
+            if headers["posts-left"] == headers["bytes-left"] == "0":
                 return bundles
 
     def take_in(self, bundle):
@@ -179,6 +183,51 @@ def long_release():
         assert ship.take_in(shore_bundle(1, [1])) == {"new": 1, "duplicates": 0, "appeared": 3001, "held": 0}
 
 
+def share(side, files):
+    ids = [json.loads(side.call("POST", "/files?name=cast.csv", file)[0])["id"] for file in files]
+    return side.post("/threads", {"title": "Casts", "text": "Hello", "files": ids})["id"]
+
+
+def largest_files():
+    """Five of the largest files. Every other bundle is lost, and the first file's are the smallest."""
+    files = [random.Random(seed).randbytes(5_000_000) for seed in range(5)]
+    with Server("ship", "files-ship", 0) as ship, Server("shore", "files-shore", 1) as shore:
+        post = timed("attaching 25 MB", lambda: share(ship, files))
+        shore.take_in(ship.export_all()[0])
+        for positions, max_bytes in (([1], 10_000), ([2, 3, 4, 5], 100_000)):
+            for n in positions:
+                shore.call("POST", f"/posts/{post}/files/{n}/request")
+            ship.take_in(shore.export_all()[0])
+            due = ship.get("/link")["file_bytes_to_send"]
+            assert due == shore.get("/link")["file_bytes_coming"]
+            bundles = timed(f"exporting {due} bytes, {max_bytes} at a time",
+                            lambda: ship.export_all(max_bytes))
+            assert sum(map(len, bundles)) <= 1.5 * due
+            timed("importing half", lambda: [shore.take_in(bundle) for bundle in bundles[::-2]])
+
+        for side in (ship, shore):
+            side.crash()
+        ship.take_in(shore.export_all()[0])
+        timed("carrying the rest", lambda: [shore.take_in(bundle) for bundle in ship.export_all()])
+        for side in (ship, shore):
+            assert files == timed("downloading 25 MB", lambda: [
+                side.call("GET", f"/posts/{post}/files/{n}")[0] for n in range(1, 6)])
+
+
+def many_files():
+    """Full bundles of the smallest files are all lost once, and then all confirmed at once."""
+    with Server("ship", "many-ship", 0) as ship, Server("shore", "many-shore", 1) as shore:
+        with ThreadPoolExecutor(16) as pool:
+            posts = list(pool.map(lambda _: share(ship, [b"x"] * 5), range(FILE_POSTS)))
+        timed(f"exporting {5 * FILE_POSTS} files", ship.export_all)
+        for sender, receiver in ((ship, shore), (shore, ship)) * 2:
+            timed("a turn of their recovery",
+                  lambda: [receiver.take_in(bundle) for bundle in sender.export_all()])
+        assert shore.get("/link")["file_bytes_coming"] == 0
+        assert shore.call("GET", f"/posts/{posts[-1]}/files/5")[0] == b"x"
+        assert b'"pieces":[]' in ship.call("POST", "/bundles/export?resend=true")[0]
+
+
 def short_key():
     """The server doesn't start with a key that's short enough to guess."""
     env = dict(Server("ship", "short-key", 0).env, BUNDLE_KEY="k" * 15)
@@ -191,3 +240,5 @@ longest_posts()
 long_release()
 long_backlog()
 long_silence()
+largest_files()
+many_files()
