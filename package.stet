@@ -13,6 +13,9 @@ limits src/main.stet
   only src/state may use src/link.Link.receive, src/link.Link.release
   only src/link may use src/board.Board.show
 
+  // A file's bytes leave only in an export, or in a download that has checked their hash.
+  only src/state may use src/contents.Contents.read
+
   // Only an import sets or clears `diverged`.
   only src/exchange may use src/split.Split.report, src/split.Split.clear
 

@@ -78,6 +78,12 @@ pub fn Inbox.want_small_files(edit self, post: Post) {
 
 // Keeps those of the piece's bytes that were missing, whether or not its post has arrived.
 pub fn Inbox.add(edit self, piece: Piece, edit contents: Contents) {
+  claim every id: FileId, n: Int {
+    is_in_piece = id == piece.file and piece.first <= n < piece.first + piece.bytes.size
+    spans.covers(@of(id).missing, n)
+      == (spans.covers((old self).of(id).missing, n) and not is_in_piece)
+  }
+
   arrival = @of(piece.file)
   new = spans.within(arrival.missing, piece.span())
   if new.is_empty() { return }

@@ -3,7 +3,7 @@ import server/store
 import ./board { Board }
 import ./bundle { Bundle, Checkpoint, Receipt }
 import ./post { Count, Number, Post, PostId, Side }
-import ./room { Room, TooSmall, added_size, digits, fixed_size, size_of }
+import ./room { Room, TooSmall, added_size, digits, fixed_size, size_of, size_with }
 import ./spans { Span }
 
 pub type Link {
@@ -92,6 +92,8 @@ pub fn Link.resend_unconfirmed(edit self) {
 
 // Posts that were asked for go first, since the other side can't show later ones without them.
 pub fn Link.next_due(self, written: Count) -> Number? {
+  claim if @sent <= written { (result is none) == (@due(written) == []) }
+
   if @to_resend.first() is some(span) { return span.first }
   if @sent == written { none } else { @sent + 1 }
 }
@@ -150,7 +152,22 @@ fn Link.empty_bundle(self, board: Board, here: Side) -> Bundle {
 }
 
 pub fn Link.make_bundle(edit self, board: Board, here: Side, room: Room = Room {}) -> Bundle {
+  claim if (old self).fits(board, here) { @fits(board, here) }
+  claim if succeeds { result.pieces == [] and result.requests == [] }
+
+  // It fails only if it can't fit the first post that's due, or an empty bundle.
   claim if fails { identical(self, old self) }
+  claim if fails TooSmall(small) and board.is_whole() {
+    empty = @empty_bundle(board, here)
+    small.needed > room.bytes
+      and small.needed
+        == if @next_due(board.shown.of(here)) is some(number) {
+          size_with(empty, board.entry(PostId { side: here, number }).post)
+        } else {
+          empty.carried_size()
+        }
+  }
+
   claim if succeeds {
     result.from == here
       and result.receipt.heard_of == @heard_of

@@ -11,12 +11,23 @@ pub data Sent { span: Span, bundle: Number }
 
 pub data Transfer { due: List<Span> = [], unconfirmed: List<Sent> = [] }
 
+// Whether that byte went in a bundle with a higher number than this.
+spec fn sent_after(pieces: [Sent], bundle: Int, n: Int) -> Bool {
+  any sent in pieces {
+    sent.bundle > bundle and sent.span.first <= n <= sent.span.last
+  }
+}
+
 fn Transfer.send(edit self, span: Span, bundle: Number) {
   @due = spans.without(@due, span)
   @unconfirmed.push(Sent { span, bundle })
 }
 
 fn Transfer.resend(edit self) {
+  claim every n: Int {
+    spans.covers(@due, n) == (spans.covers(old @due, n) or sent_after(old @unconfirmed, 0, n))
+  }
+
   @due = spans.merged(@due + @unconfirmed.map(sent => sent.span))
   @unconfirmed = []
 }
@@ -24,9 +35,24 @@ fn Transfer.resend(edit self) {
 // What the request lacks becomes due, unless it's in a later bundle than any that had arrived, and
 // so may be on its way. What it doesn't lack is confirmed.
 fn Transfer.after(self, request: Request, newest_imported: Count) -> Transfer {
+  claim every n: Number {
+    spans.covers(result.due, n)
+      == if n <= request.through {
+        spans.covers(request.missing, n) and not sent_after(@unconfirmed, newest_imported, n)
+      } else {
+        spans.covers(@due, n)
+      }
+  }
+
   covered = Span { first: 1, last: request.through }
   var lost = copy request.missing, unconfirmed = List<Sent>()
-  for sent in @unconfirmed {
+  for at, sent in @unconfirmed {
+    invariant every n: Int {
+      spans.covers(lost, n)
+        == (spans.covers(request.missing, n)
+          and not sent_after(@unconfirmed[..at], newest_imported, n))
+    }
+
     var parts = spans.without([sent.span], covered)
     if sent.bundle > newest_imported {
       parts.append(spans.within(request.missing, sent.span))

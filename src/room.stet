@@ -39,16 +39,20 @@ pub spec fn size_of(posts: [Post]) -> Int {
   size_of(earlier) + added_size(earlier, last)
 }
 
+// The bundle's size with one more post, and no pieces or requests.
+pub spec fn size_with(bundle: Bundle, next: Post) -> Int {
+  fixed_size(bundle)
+    + size_of(bundle.posts)
+    + added_size(bundle.posts, next)
+    + digits(max(bundle.sent, next.id.number))
+}
+
 // Whether no post is still due, or the next one wouldn't fit in the bundle.
 pub spec fn Room.takes_no_more(self, bundle: Bundle, board: Board, due: [Int]) -> Bool {
   number = due.first() else return true
   if bundle.posts.size >= @posts { return true }
   next = board.posts.row((bundle.from.name, number))?.post else return false
-  fixed_size(bundle)
-      + size_of(bundle.posts)
-      + added_size(bundle.posts, next)
-      + digits(max(bundle.sent, next.id.number))
-    > @bytes
+  size_with(bundle, next) > @bytes
 }
 
 // Returns as much of the span as fits in a piece, and takes that piece's size from what's left.

@@ -83,6 +83,10 @@ pub fn end_of_gap(spans: [Span], from: Number, through: Count) -> Count {
 
 // Returns the spans' numbers that are also in `kept`.
 pub fn within(spans: [Span], kept: Span) -> List<Span> {
+  claim every n: Int {
+    covers(result, n) == (covers(spans, n) and kept.first <= n <= kept.last)
+  }
+
   var found = List<Span>()
   for span in spans {
     (first, last) = (max(span.first, kept.first), min(span.last, kept.last))
@@ -94,6 +98,10 @@ pub fn within(spans: [Span], kept: Span) -> List<Span> {
 
 // Returns the spans' numbers that aren't in `cut`.
 pub fn without(spans: [Span], cut: Span) -> List<Span> {
+  claim every n: Int {
+    covers(result, n) == (covers(spans, n) and not (cut.first <= n <= cut.last))
+  }
+
   var found = List<Span>()
   for span in spans {
     if span.first < cut.first {
@@ -110,8 +118,14 @@ pub fn without(spans: [Span], cut: Span) -> List<Span> {
 
 // Returns the same numbers in rising order, in as few spans as they take.
 pub fn merged(spans: [Span]) -> List<Span> {
+  claim every n: Int { covers(result, n) == covers(spans, n) }
+
+  rising = spans.sorted_by(span => span.first)
   var found = List<Span>()
-  for span in spans.sorted_by(span => span.first) {
+  for at, span in rising {
+    invariant every n: Int { covers(found, n) == covers(rising[..at], n) }
+    invariant every run in found, i in at..rising.size { run.first <= rising[i].first }
+
     if found.last() is some(run) and span.first <= run.last + 1 {
       found[found.size - 1] = Span { ..run, last: max(run.last, span.last) }
     } else {

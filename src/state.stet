@@ -13,7 +13,7 @@ import ./room { Room }
 import ./spans { Span }
 import ./split { Split }
 import ./unread { Bookmarks }
-import ./uploads { Upload, Uploads }
+import ./uploads { NotAttachable, Upload, Uploads }
 
 pub type State {
   pub side: Side? = none,  // This is set at the first start, before any request.
@@ -96,6 +96,14 @@ pub fn State.publish(edit self, draft: Draft, limit: DailyLimit) -> PostId? {
       })
   }
 
+  // It has the files that were asked for, and is refused for them just if they can't be attached.
+  claim if fails NotAttachable(_) { not @uploads.are_attachable(draft.author, draft.upload_ids) }
+  claim if succeeds and result is some(id) {
+    (old @uploads).are_attachable(draft.author, draft.upload_ids)
+      and @board.post_at(id) is some(post)
+      and (old @uploads).have_files(draft.upload_ids, post.files)
+  }
+
   // The limit stops just an author who has reached it, and that changes nothing.
   claim if fails { identical(self, old self) }
   claim if @side is some(here) {
@@ -145,6 +153,8 @@ pub fn State.request_file(edit self, id: PostId, position: Position) -> Bool {
 
 // Returns none until the file is whole.
 pub fn State.download(self, from: Side, id: FileId) -> List<u8>? {
+  claim if result is some(bytes) { hash_of(bytes) == id.sha256 }
+
   if @arrival(from, id).state() is not :here { return none }
   bytes = @read(from, id, all_bytes(id.size))
   if hash_of(bytes) != id.sha256 { panic("a file's bytes are the ones that were attached") }
@@ -161,6 +171,13 @@ fn State.read(self, from: Side, id: FileId, span: Span) -> List<u8> {
 pub fn State.export(edit self, resend: Bool, room: Room = Room {}) -> Bundle {
   claim if (old self).is_valid() { @is_valid() }
   claim if succeeds { result.carried_size() <= room.bytes }
+
+  // Files get no room while a post is waiting, and only other posts keep one waiting.
+  claim if succeeds and (old self).is_valid() {
+    waiting = @link.due(@board.shown.of(result.from))
+    (waiting == [] or (result.pieces == [] and result.requests == []))
+      and room.takes_no_more(result, @board, waiting)
+  }
 
   if resend {
     @link.resend_unconfirmed()
@@ -202,6 +219,8 @@ pub fn State.refusal(self, bundle: Bundle) -> Refusal? { @link.refusal(@board, @
 // Puts the bundle's new posts in the hold, keeps its pieces, and returns how many posts were new.
 pub fn State.receive(edit self, bundle: Bundle) -> Int {
   claim if (old self).is_valid() { @is_valid() }
+  claim if fails { identical(self, old self) }
+  claim if bundle.number <= old @link.newest_imported { identical(@outbox, old @outbox) }
 
   is_newest = bundle.number > @link.newest_imported
   new_count = @link.receive(@board, @here(), bundle)

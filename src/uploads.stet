@@ -36,8 +36,24 @@ pub fn Uploads.remove(edit self, id: Str) { @rows.remove(id) }
 
 pub data NotAttachable {}
 
+pub spec fn Uploads.are_attachable(self, author: Str, ids: [Text]) -> Bool {
+  ids.size <= 5 and every i, id in ids {
+    @rows.row(id) is some(upload)
+      and upload.owner == author
+      and upload.slot is none
+      and every j in 0..i { ids[j] != id }
+  }
+}
+
+pub spec fn Uploads.have_files(self, ids: [Text], files: [File]) -> Bool {
+  files.size == ids.size and every i, id in ids { @rows.row(id)?.file == files[i] }
+}
+
 // Returns the files of these uploads, if the author may attach them all to one post.
 pub fn Uploads.files_for(self, author: Str, ids: [Text]) -> List<File> {
+  claim succeeds == @are_attachable(author, ids)
+  claim if succeeds { @have_files(ids, result) }
+
   if ids.size > max_per_post { fail NotAttachable {} }
   var files = List<File>()
   for at, id in ids {
