@@ -67,8 +67,9 @@
 - A held post's small files are asked for, but don't count in `file_bytes_coming` until it appears.
 - Requests go before this side's own pieces, but take at most a tenth of `max_bytes` from them, so
   that neither can crowd out the other. If they don't all fit, the smallest files are asked for.
-- A piece counts as lost once the other side has imported its bundle or a later one, and still lacks
-  it. As with posts, only that side's newest bundle has a say in what's sent.
+- A piece counts as lost once the other side has imported the first bundle that had it, or a later
+  one, and still lacks it. As with posts, each newer bundle that asks for it makes it due again, and
+  an older one has no say.
 - A side that goes back to a backup forgets the requests made since. Those files are `on_request`
   again, and it keeps any pieces of them that still arrive.
 - A release from before files refuses just the bundles whose posts have files. It skips the pieces

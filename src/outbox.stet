@@ -7,11 +7,12 @@ import ./post { Count, Number, Post, Side }
 import ./room { fit_piece }
 import ./spans { Span }
 
+// `bundle` is the first that these bytes went in.
 pub data Sent { span: Span, bundle: Number }
 
 pub data Transfer { due: List<Span> = [], unconfirmed: List<Sent> = [] }
 
-// Whether that byte went in a bundle with a higher number than this.
+// Whether that byte first went in a bundle with a higher number than this.
 spec fn sent_after(pieces: [Sent], bundle: Int, n: Int) -> Bool {
   any sent in pieces {
     sent.bundle > bundle and sent.span.first <= n <= sent.span.last
@@ -20,7 +21,9 @@ spec fn sent_after(pieces: [Sent], bundle: Int, n: Int) -> Bool {
 
 fn Transfer.send(edit self, span: Span, bundle: Number) {
   @due = spans.without(@due, span)
-  @unconfirmed.push(Sent { span, bundle })
+  var new: List<Span> = [span]
+  for sent in @unconfirmed { new = spans.without(new, sent.span) }
+  @unconfirmed.append(new.map(part => Sent { span: part, bundle }))
 }
 
 fn Transfer.resend(edit self) {
@@ -29,11 +32,10 @@ fn Transfer.resend(edit self) {
   }
 
   @due = spans.merged(@due + @unconfirmed.map(sent => sent.span))
-  @unconfirmed = []
 }
 
-// What the request lacks becomes due, unless it's in a later bundle than any that had arrived, and
-// so may be on its way. What it doesn't lack is confirmed.
+// What the request lacks becomes due, unless it first went in a later bundle than any that had
+// arrived. A post in such a bundle wouldn't be asked for either. What it doesn't lack is confirmed.
 fn Transfer.after(self, request: Request, newest_imported: Count) -> Transfer {
   claim every n: Number {
     spans.covers(result.due, n)
@@ -53,12 +55,8 @@ fn Transfer.after(self, request: Request, newest_imported: Count) -> Transfer {
           and not sent_after(@unconfirmed[..at], newest_imported, n))
     }
 
-    var parts = spans.without([sent.span], covered)
-    if sent.bundle > newest_imported {
-      parts.append(spans.within(request.missing, sent.span))
-      lost = spans.without(lost, sent.span)
-    }
-
+    if sent.bundle > newest_imported { lost = spans.without(lost, sent.span) }
+    parts = spans.within(request.missing, sent.span) + spans.without([sent.span], covered)
     unconfirmed.append(parts.map(span => Sent { ..sent, span }))
   }
 

@@ -45,9 +45,12 @@ test "a lost post is sent again with just the pieces that were lost" {
   again = pack(edit ship)
   expect again.posts.size == 1 and pieces_in(again) == pieces_in(bundles[0])
 
-  // Neither a repeat nor a new request brings what may be on its way.
-  _ = (unpack(edit ship, request), unpack(edit ship, pack(edit shore)))
+  // If that's lost too, a repeat of the request brings nothing, and a new one brings the same.
+  _ = unpack(edit ship, request)
   expect ship.outbox.due_bytes() == 0
+  _ = unpack(edit ship, pack(edit shore))
+  third = pack(edit ship)
+  expect third.posts == again.posts and third.pieces == again.pieces
   _ = (
     unpack(edit shore, again),
     unpack(edit shore, bundles[2]),
