@@ -27,8 +27,9 @@
 ## Other rules
 - An author "could see" every post on their side's board, in any thread, read or not. So one missing
   post holds back all the later ones from its side.
-- The board starts and can be read on a full disk. If an import was cut short, the rest of its posts
-  appear at the next start or import that has room to save them.
+- The board starts and can be read on a full disk, except at a new release's first start. If an
+  import was cut short, the rest of its posts appear at the next start or import that has room to
+  save them.
 - A held post can't be read or answered. Only its count shows, at `GET /link`. It has been
   "received", so a reply that's written meanwhile is unseen with it, and not crossed.
 - Posts are ordered by how many posts their author could see, with the ship's first in a tie, and

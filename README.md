@@ -5,6 +5,7 @@ this HTTP service, and an operator carries bundles of posts between them. A post
 everything that its author could see has arrived, and the next bundle asks for what's missing.
 Readers see late arrivals as unread. Two replies whose authors couldn't see each other's are pointed
 out: as crossed if they passed on the way, or as unseen if one had arrived and was being held back.
+A post may have files, which follow in the room that the posts leave.
 
 ## Running it
 `stet build` writes the program to tmp/main. This runs both sides on one machine:
@@ -41,6 +42,33 @@ curl -H "$shore" 127.0.0.1:8082/bundles/import --data-binary @data/bundle.json
 curl -H "$shore" 127.0.0.1:8082/threads/ship-1
 ```
 
+Send a file. This one is over 50,000 bytes, so it travels only once someone ashore asks for it:
+
+```sh
+carry() {  # from, to
+  curl -s -H "$1" -X POST "$2/bundles/export?max_bytes=100000" |
+    curl -H "$3" "$4/bundles/import" --data-binary @-
+}
+head -c 60000 /dev/urandom > data/cast14.bin
+id=$(curl -s -H "$ship" '127.0.0.1:8081/files?name=cast14.bin' --data-binary @data/cast14.bin |
+  sed 's/.*"id":"\([^"]*\)".*/\1/')
+curl -H "$ship" 127.0.0.1:8081/posts/ship-1/replies --json '{"text": "Cast", "files": ["'$id'"]}'
+carry "$ship" 127.0.0.1:8081 "$shore" 127.0.0.1:8082  # the post
+
+curl -H "$shore" -X POST 127.0.0.1:8082/posts/ship-2/files/1/request
+carry "$shore" 127.0.0.1:8082 "$ship" 127.0.0.1:8081  # the request
+carry "$ship" 127.0.0.1:8081 "$shore" 127.0.0.1:8082  # the file
+curl -s -H "$shore" 127.0.0.1:8082/posts/ship-2/files/1 | cmp - data/cast14.bin
+```
+
+**Storage is limited only by the disk.** Members have no quota, and an attached file is kept for
+good. Files' bytes are in the data folder and not in memory, and the store holds 50 to 350 MB of that
+disk in reserve. Once it's full, uploads and posts get 507.
+
+**Upgrade both sides before anyone attaches a file.** A release from before files refuses a bundle
+whose posts have them, as `unknown_format`, so later posts wait until it's upgraded. Nor can it open
+a data folder that this release has started on.
+
 ## The API
 Bodies are JSON, and a failure is `{"error": code, "message": …}`. Every route but `/login` and
 `/healthz` needs a bearer token. A post's id is its side and number, such as `ship-12`, and a thread
@@ -50,19 +78,23 @@ has the id of its first post.
 |-|-|
 | `POST /login` `{name, password}` | Returns a `token`. `POST /logout` ends it |
 | `POST /password` `{password, new_password}` | Changes your password, and returns a new token |
-| `POST /threads` `{title, text}` | Starts a thread. A title has up to 200 characters, and a text up to 20,000 bytes |
-| `POST /posts/:id/replies` `{text}` | Answers any post. With an `idempotency-key` header, either kind of post is safe to retry |
+| `POST /files?name=` | Takes 1 to 5,000,000 raw bytes, and returns an `id`, with the `name`, `size` and `sha256`. A name has up to 100 characters, and no slash, backslash or control character. An upload that isn't attached is discarded after 24 hours |
+| `POST /threads` `{title, text, files}` | Starts a thread. A title has up to 200 characters, and a text up to 20,000 bytes. `files` is optional, and has up to five ids of your own uploads that no post has |
+| `POST /posts/:id/replies` `{text, files}` | Answers any post. With an `idempotency-key` header, either kind of post is safe to retry |
 | `GET /threads?unread=&from=&limit=` | Threads, latest first, each with its `unread` count and your `read_to` bookmark. Pass `next` as `from` for the next page, and `unread=true` for just those with something new |
-| `GET /threads/:id?after=&limit=` | Posts in order, each with `reply_to`, `unread`, `crossed_with` and `unseen_with`. Those lists stop at 50, with `more_crossed` or `more_unseen`. While there's `more`, pass `bookmark` as `after`. Pass `read_to` to start where you left off |
+| `GET /threads/:id?after=&limit=` | Posts in order, each with `reply_to`, `files`, `unread`, `crossed_with` and `unseen_with`. Those lists stop at 50, with `more_crossed` or `more_unseen`. While there's `more`, pass `bookmark` as `after`. Pass `read_to` to start where you left off |
 | `POST /threads/:id/read` `{bookmark}` | Marks as read the pages up to that bookmark. What has arrived since stays unread |
-| `GET /link` | This side's posts that are `written`, `confirmed` and `to_send`, and the other's that are `shown`, `held` and `missing`. `diverged` is true from when this side refuses an import for that reason, until one succeeds with `new` posts |
+| `GET /posts/:id/files/:n` | Downloads a post's file, counting from 1. Until it's whole, that's 409 `not_arrived` |
+| `POST /posts/:id/files/:n/request` | Asks the other side for a file. One of up to 50,000 bytes comes unasked |
+| `GET /link` | This side's posts that are `written`, `confirmed` and `to_send`, and the other's that are `shown`, `held` and `missing`. `diverged` is true from when this side refuses an import for that reason, until one succeeds with `new` posts. `file_bytes_to_send` is what's due to go of this side's files, and `file_bytes_coming` what its `coming` ones lack |
 
-A page has 50 items, or up to 200 with `limit`.
+A page has 50 items, or up to 200 with `limit`. Each of a post's `files` has its `name`, `size` and
+`sha256`, the bytes `received` on this side, and a `state`: `here`, `coming` or `on_request`.
 
 | Operator | |
 |-|-|
-| `POST /bundles/export` | Returns the next bundle: what the other side asked for, then new posts, and a request for this side's gaps. It's full at 1,000 posts or about 1 MB, so export again while the `posts-left` header isn't 0 |
-| `POST /bundles/export?resend=true` | Also sends again all that isn't confirmed. Use it when you know that a bundle was lost, to save a round trip. It starts over each time, so fetch any `posts-left` without it |
+| `POST /bundles/export?max_bytes=` | Returns the next bundle: what the other side asked for, then new posts, and a request for this side's gaps. Once no post is waiting, files and requests for them get the rest, smallest first. It's full at 1,000 posts or `max_bytes` (10,000 to 1,000,000, the default), so export again while the `posts-left` or `bytes-left` header isn't 0. If the first post can't fit, that's 409 `too_small`, and `bytes-needed` says what would do |
+| `POST /bundles/export?resend=true` | Also sends again all that isn't confirmed. Use it when you know that a bundle was lost, to save a round trip. It starts over each time, so fetch what's left without it |
 | `POST /bundles/import` | Takes a bundle's exact bytes. Returns how many posts were `new` or `duplicates`, how many `appeared`, and how many are still `held` |
 | `POST /members` `{name, password}` | Adds a member on this side |
 | `DELETE /members/:name` | Shuts out a member, or an operator who was added before you. Their posts stay |
@@ -79,6 +111,8 @@ program made from an empty folder. That nothing panics or loops forever is only 
 ### Proved of each side, whatever bundles it's given
 - A new post has the author and the words that it was given. It records exactly what was on its
   side's board, and what was being held back.
+- It has the files of the uploads that it named, in order. It's refused for them just if they aren't
+  up to five different ones of its author's, none marked as attached.
 - The daily limit stops a post just when its author's count for that UTC day has reached it, and
   then nothing changes. Each post on the board adds one to the count for its own side, author and
   day, and to no other.
@@ -92,10 +126,16 @@ program made from an empty folder. That nothing panics or loops forever is only 
   posts, or disagrees with this side about what was posted. A refusal takes in nothing from it.
   Otherwise the very posts that it carried are shown or held from then on.
 - Once a bundle is imported, importing it again, however much later, adds no post and doesn't change
-  what's to be sent or asked for.
+  what's to be sent, or which posts are asked for.
 - A bundle asks for exactly the posts that are known of and haven't arrived. It carries what the
   other side's newest bundle asked for and then the new posts, and leaves some for the next only if
   it's full. Its JSON reads back as it was written.
+- Files' bytes and requests get no room while a post is waiting, and play no part in whether a post
+  fits. An export is refused only if its first post, or an empty bundle, doesn't fit. That a post's
+  size is counted to the byte is only tested.
+- A piece takes just its own bytes off what its own file lacks. A request makes due just the bytes
+  that it says are missing, apart from those recorded as first sent after the last bundle that its
+  side had. Keeping that record, and which requests a bundle has, are only tested.
 - A reply's `crossed_with` has only replies in its thread of which, by what each records, neither
   side had received the other. Its `unseen_with` has only other replies there of which neither
   author could see the other's. No reply is in both lists.
@@ -136,13 +176,22 @@ tested.
 Each change is checked against `State.rules` before it's saved: a copy keeps its side, posts stay on
 the board or in the hold, a post appears only with its predecessors, a bundle's checkpoint stays
 until the board reaches it, a refusal as `diverged` stays counted once it's saved, and a bookmark is
-its member's and covers only what has appeared.
+its member's and covers only what has appeared. An upload lasts until it expires, or for good once
+it's attached, a file's bytes never change, only attached files are sent, and a file that's arriving
+stays wanted and never lacks more than it did.
+
+Every download is checked against its post's `sha256`, and every bundle against its `max_bytes`. One
+that failed would get 500.
 
 ### Only tested
 - That posts are in order from one page to the next and never come twice, that the list of threads
   is in order, that a post stops being unread once it's marked, and that the counts of posts and
   unread ones are right. Random voyages compare those with a plain model.
 - That a side which loses only the other's posts gets them again. Those voyages include that.
+- That every wanted file does arrive and download, that smaller ones go first, and that nothing is
+  sent again but what's missing. Random voyages with losses and restores compare `received`, `state`
+  and downloads with a model of each byte.
+- That no response or bundle tells who requested a file.
 - That a damaged or forged bundle is refused.
 - When `diverged` is set and cleared, and that a refusal changes nothing else.
 - That a retry isn't counted or stopped by the daily limit, and that the count outlasts a restart
@@ -150,5 +199,5 @@ its member's and covers only what has appeared.
 - That nobody else can tell what a member has read, from a response or from a bundle.
 - Sign-in and roles, requests that overlap or meet a crash, a power loss or a full disk, and
   starting on a full disk.
-- test/voyage.py runs the built program with the longest posts, checks the size of its bundles, and
-  kills it while it releases 30,000 held posts.
+- test/voyage.py runs the built program with the longest posts and the largest files, checks the
+  size of its bundles, and kills it while it releases 30,000 held posts.
