@@ -1,6 +1,6 @@
 import json
 import tasks
-import server/scenarios { anonymous, power_loss, start, wait }
+import server/scenarios { anonymous, power_loss, set_disk_fault, start, wait }
 import ./crew {
   add_member, column, export_from, import_into, log_in, open_thread, post_with, reply, send_file,
   share, start_shore, with_ship,
@@ -93,5 +93,17 @@ test "a bundle is in format 2 just if its posts have files, and can't be passed 
     expect bundle.starts_with(`{"format":2,`)
     expect import_into(shore, bundle.replace(`"format":2`, `"format":1`)).contains("bad_signature")
     expect import_into(shore, bundle).int_at("new") == 1
+  })
+}
+
+test "a full disk stops uploads and posts, but not downloads" {
+  with_ship(() => {
+    ann = add_member(log_in("radio"), "ann")
+    _ = share(ann, [copy "abc".bytes])
+    power_loss()
+    set_disk_fault(:full)
+    start([])
+    expect send_file(ann, "abc").status() == 507 and post_with(ann, []).status() == 507
+    expect ann.get("/posts/ship-1/files/1").body == "abc"
   })
 }
