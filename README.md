@@ -155,8 +155,8 @@ of order.
   their order or how often they came.
 - Once each side has imported all of the other's posts, they have the same posts in the same
   threads, with the same titles and the same places to sort by.
-- Whatever was lost, one bundle tells of it, one asks for it and the third brings it, or as much as
-  fits.
+- Whatever posts were lost, one bundle tells of them, one asks for them and the third brings them,
+  or as many as fit, unless an export is refused as `too_small`.
 - Every crossed or unseen reply is listed, unless that list has 50 and says that there are more.
   Apart from that limit, two replies mark each other in the same way, on both exchanged boards.
 
