@@ -1,11 +1,9 @@
 # Notes
 
 ## Open questions
-- Does "nobody can tell who asked" cover whoever reads the server's log? No response, bundle or row
-  tells. But the audit log names the caller of every write, so it shows that a member requested some
-  file, though not which. It can only be turned off for all writes, so it's still on.
-- Should uploads have a quota? The ticket gives none, so one member can fill the disk, and then
-  nobody can post until there's room.
+- Should `first` put a post's files ahead of waiting posts too? Its ticket says that they go "first in
+  the bundle", but posts would then wait for a file's bytes, which rule 11 forbids. So they go ahead
+  of other files only, and like those get no room while a post is waiting.
 
 ## What must always hold
 1. I never see a post before everything that its author could see when writing it.
@@ -23,6 +21,7 @@
     repeated or restored from a backup.
 11. No post ever waits for a file's bytes, to be exported or to appear.
 12. No bundle is larger than its `max_bytes`.
+13. Every wanted file arrives if bundles keep being carried, whichever posts are named as `first`.
 
 ## Other rules
 - An author "could see" every post on their side's board, in any thread, read or not. So one missing
@@ -64,10 +63,15 @@
 - Bundles are signed, and not encrypted.
 - A post that's refused leaves its uploads free for another. Uploads don't count toward the daily
   limit.
+- "Nobody can tell who asked" for a file covers responses, bundles and stored data. The server's log
+  may show that a member requested some file, though not which.
+- Uploads have no quota, since the operator adds every member and can shut one out.
 - Two files with the same bytes are requested and carried separately.
 - A held post's small files are asked for, but don't count in `file_bytes_coming` until it appears.
 - Requests go before this side's own pieces, but take at most a tenth of `max_bytes` from them, so
   that neither can crowd out the other. If they don't all fit, the smallest files are asked for.
+- `first` changes only the order of the files' bytes that are due, so requests keep that share. An
+  empty `first` gets 400, and a bad one gets its 400 or 404 even if the export would be `too_small`.
 - A piece counts as lost once the other side has imported the first bundle that had it, or a later
   one, and still lacks it. As with posts, each newer bundle that asks for it makes it due again, and
   an older one has no say.
