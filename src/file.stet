@@ -22,8 +22,9 @@ pub const max_per_post = 5
 // A file's place among its post's files.
 pub type Position = Int where 1 <= it <= max_per_post
 
-// One of a side's files, by its post's number. Files are sent in the order of these fields. A side
-// that loses data may reuse a number, so it's the hash that keeps two files' pieces apart.
+// One of a side's files, by its post's number. Files are sent in the order of these fields, unless
+// the operator puts some first. A side that loses data may reuse a number, so it's the hash that
+// keeps two files' pieces apart.
 pub data FileId { size: FileSize, number: Number, position: Position, sha256: Text }
 
 pub FileId is Ordered, Json

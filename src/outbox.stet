@@ -85,11 +85,17 @@ pub fn Outbox.offer(edit self, post: Post) {
   }
 }
 
-// Chooses the pieces for what's left of a bundle's room.
-pub fn Outbox.take_due(edit self, bundle: Number, edit left: Int) -> List<(FileId, Span)> {
+// Chooses the pieces for what's left of a bundle's room: those of `first` in its order, and then
+// the others, smallest file first. By the time that a file comes up again, nothing of it is due.
+pub fn Outbox.take_due(
+  edit self,
+  first: [FileId],
+  bundle: Number,
+  edit left: Int,
+) -> List<(FileId, Span)> {
   var chosen = List<(FileId, Span)>()
-  for (id, transfer) in @rows.all().to_list() {
-    for due in transfer.due {
+  for id in first + @rows.all().keys() {
+    for due in @of(id).due {
       span = fit_piece(edit left, id, due) else return chosen
       _ = @rows.update(id, row => row.send(span, bundle))
       chosen.push((id, span))

@@ -1,4 +1,6 @@
+import ./post { PostId }
 import ./room { Room }
+import ./state { State }
 import ./voyage { new_side, noise, pack, share, unpack, write }
 
 // Returns each piece's post, position and bytes.
@@ -15,6 +17,48 @@ test "files wait for every post, and then go by size, number and position" {
   _ = (share(edit ship, [noise(9), noise(5), noise(5)]), share(edit ship, [noise(5), noise(2)]))
   expect pieces_in(pack(edit ship, 1)) == "" and ship.outbox.due_bytes() == 26
   expect pieces_in(pack(edit ship, 1)) == "2.2:1-2 1.2:1-5 1.3:1-5 2.1:1-5 1.1:1-9"
+}
+
+fn files_of(side: State, post: PostId) -> List<FileId> { side.board.entry(post).post.file_ids() }
+
+test "files that are put first keep their post's order, and the rest still go by size" {
+  var ship = new_side(:ship)
+  _ = share(edit ship, [noise(9), noise(5)])
+  chart = share(edit ship, [noise(7), noise(50_001), noise(2), noise(8)])
+  first = files_of(ship, chart)
+  expect pieces_in(ship.export(false, first: first)) == "2.1:1-7 2.3:1-2 2.4:1-8 1.2:1-5 1.1:1-9"
+
+  // They're on their way, and nobody has asked for the large one.
+  expect pieces_in(ship.export(false, first: first)) == ""
+  expect pieces_in(ship.export(true, first: first)) == "2.1:1-7 2.3:1-2 2.4:1-8 1.2:1-5 1.1:1-9"
+}
+
+test "no post waits for a file that's put first" {
+  var ship = new_side(:ship)
+  chart = share(edit ship, [noise(50_000)])
+  first = files_of(ship, chart)
+  for _ in 0..100 { _ = write(edit ship, :title("Winch is down")) }
+  var usual = copy ship
+  room = each(Room { bytes: 10_000 }, Room { posts: 30, bytes: 10_000 })
+  while ship.link.due_count(ship.board, :ship) > 0 {
+    expect ship.export(false, room, first) == usual.export(false, room)
+  }
+}
+
+test "requests keep their share beside a file that's put first" {
+  var ship = new_side(:ship), shore = new_side(:shore)
+  for _ in 0..each(1, 10) { _ = share(edit shore, List.filled(5, noise(20_000))) }
+  _ = unpack(edit ship, shore.export(false, Room { bytes: 10_000 }))
+  chart = share(edit ship, [noise(50_000), noise(20_000)])
+  first = files_of(ship, chart)
+  var usual = copy ship
+  bundle = ship.export(false, Room { bytes: 10_000 }, first)
+  expect bundle.requests == usual.export(false, Room { bytes: 10_000 }).requests
+  expect bundle.requests != [] and bundle.pieces.map(piece => piece.file) == [first[0]]
+
+  // Base64 may leave three bytes, and each list is counted with one comma too many.
+  lists = 2 + bundle.requests.size
+  expect 10_000 - 3 - lists <= bundle.carried_size() <= 10_000
 }
 
 test "pieces use the room that's left" {

@@ -167,8 +167,9 @@ fn State.read(self, from: Side, id: FileId, span: Span) -> List<u8> {
 }
 
 // With `resend`, all that isn't confirmed is due again. If the room is too small, the store undoes
-// that with the rest of the failed change.
-pub fn State.export(edit self, resend: Bool, room: Room = Room {}) -> Bundle {
+// that with the rest of the failed change. The files in `first` go ahead of other files, and not of
+// posts.
+pub fn State.export(edit self, resend: Bool, room: Room = Room {}, first: [FileId] = []) -> Bundle {
   claim if (old self).is_valid() { @is_valid() }
   claim if succeeds { result.carried_size() <= room.bytes }
 
@@ -188,14 +189,14 @@ pub fn State.export(edit self, resend: Bool, room: Room = Room {}) -> Bundle {
 
   // If the other side has lost a post that it once confirmed, it has lost the files too.
   for post in bundle.posts { @outbox.offer(post) }
-  if @link.next_due(@board.shown.of(@here())) is none { @add_files(edit bundle, room) }
+  if @link.next_due(@board.shown.of(@here())) is none { @add_files(edit bundle, room, first) }
   if bundle.carried_size() > room.bytes { panic("a bundle's size is counted as it's filled") }
   bundle
 }
 
 // Fills the room that the bundle's posts have left. Requests get up to a tenth of the bundle before
 // the pieces do. With no limit, two sides that both had many would never send a piece.
-fn State.add_files(edit self, edit bundle: Bundle, room: Room) {
+fn State.add_files(edit self, edit bundle: Bundle, room: Room, first: [FileId]) {
   var left = room.bytes - bundle.carried_size()
   share = min(left, room.bytes / 10)
   var unused = share
@@ -203,7 +204,7 @@ fn State.add_files(edit self, edit bundle: Bundle, room: Room) {
   reserved = share - unused
 
   left -= reserved
-  bundle.pieces = @outbox.take_due(bundle.number, edit left).map(((file, span)) => {
+  bundle.pieces = @outbox.take_due(first, bundle.number, edit left).map(((file, span)) => {
     Piece { file, first: span.first, bytes: @read(@here(), file, span) }
   })
 

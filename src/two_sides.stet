@@ -3,7 +3,7 @@
 import ./agreement { look_alike }
 import ./board { Draft }
 import ./bundle { Bundle }
-import ./file { File, FileName, FileSize, Position, hash_of }
+import ./file { File, FileId, FileName, FileSize, Position, hash_of }
 import ./link
 import ./post { Number, Post, PostId, Side }
 import ./room { Room, TooSmall }
@@ -119,13 +119,19 @@ fn request_file(edit here: State, there: State, id: PostId, position: Position) 
   _ = here.request_file(id, position)
 }
 
-fn export(edit here: State, there: State, resend: Bool, room: Room) -> Bundle {
+fn export(
+  edit here: State,
+  there: State,
+  resend: Bool,
+  room: Room,
+  first: [FileId] = [],
+) -> Bundle {
   proved require are_in_step(here, there)
   claim are_in_step(here, there), only_grew(old here, here)
   claim if succeeds { could_have_sent(here, result) }
   claim received_just(old here, here, [])
 
-  here.export(resend, room)
+  here.export(resend, room, first)
 }
 
 fn receive(edit here: State, there: State, bundle: Bundle) {
@@ -164,7 +170,7 @@ pub type Event =
   | upload(id: Text, owner: Text, name: FileName, bytes: List<u8>)
   | publish(Draft, DailyLimit)
   | request_file(PostId, Position)
-  | export(Bool, Room)
+  | export(Bool, Room, first: List<FileId>)
   | receive(Int)
   | release(Int)
 
@@ -191,8 +197,10 @@ fn act(edit here: Station, there: Station, event: Event) {
     :upload(id, owner, name, bytes) => upload(edit here.state, there.state, id, owner, name, bytes)
     :publish(draft, limit) => publish(edit here.state, there.state, draft, limit)
     :request_file(id, position) => request_file(edit here.state, there.state, id, position)
-    :export(resend, room) => {
-      here.exported.push(export(edit here.state, there.state, resend, room)) catch TooSmall(_) {}
+    :export(resend, room, first) => {
+      here.exported.push(
+        export(edit here.state, there.state, resend, room, first)
+      ) catch TooSmall(_) {}
     }
     :release(limit) => release(edit here.state, there.state, limit)
     :receive(index) => if there.exported.get(index) is some(bundle) {
