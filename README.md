@@ -95,6 +95,7 @@ A page has 50 items, or up to 200 with `limit`. Each of a post's `files` has its
 |-|-|
 | `POST /bundles/export?max_bytes=` | Returns the next bundle: what the other side asked for, then new posts, and a request for this side's gaps. Once no post is waiting, files and requests for them get the rest, smallest first. It's full at 1,000 posts or `max_bytes` (10,000 to 1,000,000, the default), so export again while the `posts-left` or `bytes-left` header isn't 0. If the first post can't fit, that's 409 `too_small`, and `bytes-needed` says what would do |
 | `POST /bundles/export?resend=true` | Also sends again all that isn't confirmed. Use it when you know that a bundle was lost, to save a round trip. It starts over each time, so fetch what's left without it |
+| `POST /bundles/export?first=shore-2` | Puts what's due of that post's files ahead of all other files, in the post's order, for this one export. Waiting posts still go before them, and requests keep their share. It makes nothing due, so a large file still has to be requested. Repeat it while the `first-bytes-left` header, which counts what's still due of those files, isn't 0. A post that wasn't written on this side gets 404, and anything but a post's id 400 |
 | `POST /bundles/import` | Takes a bundle's exact bytes. Returns how many posts were `new` or `duplicates`, how many `appeared`, and how many are still `held` |
 | `POST /members` `{name, password}` | Adds a member on this side |
 | `DELETE /members/:name` | Shuts out a member, or an operator who was added before you. Their posts stay |

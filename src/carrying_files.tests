@@ -2,22 +2,12 @@
 import tasks
 import server/scenarios { TestClient, anonymous, host, wait }
 import ./crew {
-  add_member, carry, column, export_from, import_into, log_in, mark_read, open_thread, reply, share,
-  start_shore, with_ship,
+  add_member, carry, column, export_from, import_into, log_in, mark_read, open_thread, progress,
+  reply, request, share, start_shore, with_ship,
 }
 import ./voyage { noise }
 
 with scenarios
-
-// Returns the state of one of a thread's files, and how much of it has been received.
-fn progress(member: TestClient, thread: Str, n: Int = 1) -> Text {
-  (page, file) = (member.get("/threads/{thread}"), "posts.0.files.{n - 1}")
-  "{page.text_at("{file}.state")} {page.int_at("{file}.received")}"
-}
-
-fn request(member: TestClient, post: Str, n: Int = 1) -> Int {
-  member.post("/posts/{post}/files/{n}/request", "").status()
-}
 
 // Exports until no file's bytes are left.
 fn export_all(operator: TestClient, max_bytes: Int) -> List<Text> {

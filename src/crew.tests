@@ -92,3 +92,13 @@ pub fn post_with(author: TestClient, upload_ids: List<Text>) -> Reply {
 pub fn share(author: TestClient, files: [List<u8>]) -> Text {
   post_with(author, files.map(bytes => send_file(author, bytes).text_at("id"))).text_at("id")
 }
+
+// Returns the state of one of a thread's files, and how much of it has been received.
+pub fn progress(member: TestClient, thread: Str, n: Int = 1) -> Text {
+  (page, file) = (member.get("/threads/{thread}"), "posts.0.files.{n - 1}")
+  "{page.text_at("{file}.state")} {page.int_at("{file}.received")}"
+}
+
+pub fn request(member: TestClient, post: Str, n: Int = 1) -> Int {
+  member.post("/posts/{post}/files/{n}/request", "").status()
+}

@@ -7,7 +7,7 @@ import server/saved_state
 import server/verbs { Verbs }
 import ./bundle { Bundle }
 import ./link { Refusal }
-import ./post { Side }
+import ./post { PostId, Side }
 import ./room { Room, TooSmall }
 import ./seal
 import ./spans { Span }
@@ -61,21 +61,29 @@ fn show_link(_: SignedIn<Text>, request: http.Request) -> LinkView {
 
 type MaxBytes = Int where 10_000 <= it <= 1_000_000
 
-data ExportQuery is http.Query { resend: Bool = false, max_bytes: MaxBytes = 1_000_000 }
+data ExportQuery { resend: Bool = false, max_bytes: MaxBytes = 1_000_000, first: PostId? = none }
+
+// An empty `first` is refused, or a slip in the operator's script would spend the link on other
+// files.
+ExportQuery is http.Query { null_is_none = false }
 
 // If the response is lost, that's just a lost bundle, so this needs no idempotency key.
 fn export_bundle(caller: Staff<Text>, request: http.Request, query: ExportQuery) -> Response {
-  (bundle, posts_left, bytes_left) = database.change(caller, (state, _) => {
-    made = state.export(query.resend, Room { bytes: query.max_bytes })
-    (made, state.link.due_count(state.board, state.here()), state.outbox.due_bytes())
+  (bundle, posts_left, bytes_left, first_bytes_left) = database.change(caller, (state, _) => {
+    first = if query.first is some(id) { error.found(state.own_files(id)) } else { [] }
+    made = state.export(query.resend, Room { bytes: query.max_bytes }, first)
+    posts_due = state.link.due_count(state.board, state.here())
+    (made, posts_due, state.outbox.due_bytes(), state.outbox.due_bytes_of(first))
   }) catch TooSmall(small) {
     refusal = error.conflict("the next bundle needs a larger max_bytes", code: "too_small")
     return http.coded_errors(request, refusal).header("bytes-needed", "{small.needed}")
   }
 
-  http.json(200, seal.seal(bundle))
+  response = http.json(200, seal.seal(bundle))
     .header("posts-left", "{posts_left}")
     .header("bytes-left", "{bytes_left}")
+  if query.first is none { return response }
+  response.header("first-bytes-left", "{first_bytes_left}")
 }
 
 data Imported is Json { new: Int, duplicates: Int, appeared: Int, held: Int }

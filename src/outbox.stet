@@ -12,6 +12,8 @@ pub data Sent { span: Span, bundle: Number }
 
 pub data Transfer { due: List<Span> = [], unconfirmed: List<Sent> = [] }
 
+fn Transfer.due_bytes(self) -> Int { @due.sum(span => span.size()) }
+
 // Whether that byte first went in a bundle with a higher number than this.
 spec fn sent_after(pieces: [Sent], bundle: Int, n: Int) -> Bool {
   any sent in pieces {
@@ -72,9 +74,9 @@ pub fn Outbox.new() -> Outbox { Outbox {} }
 
 pub fn Outbox.of(self, id: FileId) -> Transfer { @rows.get(id) else Transfer {} }
 
-pub fn Outbox.due_bytes(self) -> Int {
-  @rows.all().values().sum(transfer => transfer.due.sum(span => span.size()))
-}
+pub fn Outbox.due_bytes(self) -> Int { @rows.all().values().sum(transfer => transfer.due_bytes()) }
+
+pub fn Outbox.due_bytes_of(self, ids: [FileId]) -> Int { ids.sum(id => @of(id).due_bytes()) }
 
 // Makes the post's small files due, unless they're already accounted for.
 pub fn Outbox.offer(edit self, post: Post) {

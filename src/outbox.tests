@@ -19,7 +19,9 @@ test "files wait for every post, and then go by size, number and position" {
   expect pieces_in(pack(edit ship, 1)) == "2.2:1-2 1.2:1-5 1.3:1-5 2.1:1-5 1.1:1-9"
 }
 
-fn files_of(side: State, post: PostId) -> List<FileId> { side.board.entry(post).post.file_ids() }
+fn files_of(side: State, post: PostId) -> List<FileId> {
+  side.own_files(post) else panic("that side wrote it")
+}
 
 test "files that are put first keep their post's order, and the rest still go by size" {
   var ship = new_side(:ship)

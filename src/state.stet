@@ -139,6 +139,12 @@ pub fn State.file_at(self, id: PostId, position: Position) -> File? {
   (try @board.posts.get(key(id))).post.files.get(position - 1)
 }
 
+// Returns none unless this side wrote the post.
+pub fn State.own_files(self, id: PostId) -> List<FileId>? {
+  if id.side != @here() { return none }
+  (try @board.posts.get(key(id))).post.file_ids()
+}
+
 // Returns how much is here of a file on the board, given the side that attached it.
 pub fn State.arrival(self, from: Side, id: FileId) -> Arrival {
   if from == @here() { Arrival { missing: [] } } else { @inbox.of(id) }
