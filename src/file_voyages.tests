@@ -4,10 +4,10 @@ import random
 import server/saved_state
 import ./bundle { Bundle }
 import ./file { FileId }
-import ./post { PostId, Side }
+import ./post { Number, PostId, Side }
 import ./room { Room }
 import ./state { State }
-import ./voyage { new_side, noise, share, unpack }
+import ./voyage { files_of, new_side, noise, share, unpack }
 
 // What a backup has: a side's data, and what the model knows of the other side's files there.
 data Folder {
@@ -41,13 +41,57 @@ fn Station.request(edit self, id: FileId) {
   if is_shown { @now.requested.add(id) }
 }
 
-fn Station.export(edit self, resend: Bool = false) -> Bundle {
-  bundle = @now.state.export(resend, Room { bytes: 10_000 })
-  if @now.state.link.due_count(@now.state.board, bundle.from) > 0 {
+// Returns the number of one of this side's posts, if it has any.
+fn Station.any_post(self, edit rng: random.Rng) -> Number? {
+  (try rng.choice(@attached.keys())).number
+}
+
+fn Station.export(edit self, resend: Bool = false, first: Number? = none) -> Bundle {
+  (side, room) = (@now.state.here(), Room { bytes: 10_000 })
+  files = first.map(number => files_of(@now.state, PostId { side, number })) else []
+  var usual = copy @now.state
+  bundle = @now.state.export(resend, room, files)
+  if @now.state.link.due_count(@now.state.board, side) > 0 {
     expect bundle.pieces == [] and bundle.requests == []
   }
 
+  // No file gets a piece while one whose turn is earlier has bytes due.
+  turns = bundle.pieces.map(piece => turn_of(piece.file, first))
+  expect turns.is_sorted()
+  for id, _ in @attached {
+    if turns.any(turn => turn_of(id, first) < turn) { expect @now.state.outbox.of(id).due == [] }
+  }
+
+  // Naming a post changes just which of the due bytes go now.
+  if first is not none {
+    ordinary = usual.export(resend, room)
+    expect bundle.posts == ordinary.posts
+    if @now.state.outbox.due_bytes_of(files) == 0 and not turns.any(turn => turn.0 == 0) {
+      expect bundle == ordinary
+    }
+
+    for id, _ in @attached {
+      expect sent_or_due(@now.state, bundle, id) == sent_or_due(usual, ordinary, id)
+    }
+  }
+
   bundle
+}
+
+// The named post's files go by position, and then the others by size, number and position.
+fn turn_of(id: FileId, first: Number?) -> (Int, Int, Int) {
+  (if id.number == first { 0 } else { id.size }, id.number, id.position)
+}
+
+// Returns how many times each of the file's bytes is in the bundle, or is still due.
+fn sent_or_due(state: State, bundle: Bundle, id: FileId) -> List<u8> {
+  var counts = List.filled(id.size, u8(0))
+  sent = bundle.pieces.filter(piece => piece.file == id).map(piece => piece.span())
+  for span in sent + state.outbox.of(id).due {
+    for edit count in counts[span.first - 1..span.last] { count += 1 }
+  }
+
+  counts
 }
 
 // Returns how many of the bundle's bytes had already arrived.
@@ -90,7 +134,10 @@ fn Station.step(edit self, there: Station, edit rng: random.Rng) {
       noise([1, 3_000, 20_000, 50_001][rng.below(4)], seed: u64(rng.below(2)))
     }))
     2..=4 => @request(rng.choice(there.attached.keys()) else return)
-    5..=11 => @exported.push(@export(resend: rng.below(8) == 0))
+    5..=11 => {
+      first = if rng.below(2) == 0 { @any_post(edit rng) } else { none }
+      @exported.push(@export(resend: rng.below(8) == 0, first: first))
+    }
     12..=18 => _ = @take_in(rng.choice(there.exported.last_items(4)) else return)
     else => {
       @now = copy @backup
@@ -104,10 +151,11 @@ fn Station.step(edit self, there: Station, edit rng: random.Rng) {
 }
 
 // Carries bundles by turns until there's nothing to send. Once each side has heard what the other
-// has, which takes two rounds after a restore, no byte is carried that isn't missing.
-fn finish(edit ship: Station, edit shore: Station) {
+// has, which takes two rounds after a restore, no byte is carried that isn't missing. Every
+// bundle of the ship's names the same post as `first`, if there is one.
+fn finish(edit ship: Station, edit shore: Station, first: Number? = none) {
   for round in 0..200 {
-    out = ship.export()
+    out = ship.export(first: first)
     expect shore.take_in(out) == 0 or round < 2
     back = shore.export()
     expect ship.take_in(back) == 0 or round < 2
@@ -142,7 +190,8 @@ test "in any voyage, a download is exact or refused, and each wanted file arrive
     shore.check(ship)
   }
 
-  finish(edit ship, edit shore)
+  first = if rng.below(2) == 0 { ship.any_post(edit rng) } else { none }
+  finish(edit ship, edit shore, first)
 }
 
 test "files still arrive when both sides have more requests than a bundle holds" {
@@ -152,7 +201,7 @@ test "files still arrive when both sides have more requests than a bundle holds"
     shore.attach(List.filled(5, noise(1_000)))
   }
 
-  finish(edit ship, edit shore)
+  finish(edit ship, edit shore, first: each(none, some(20)))
 }
 
 test "a file still arrives when it has more gaps than a bundle can list" {

@@ -1,7 +1,5 @@
-import ./post { PostId }
 import ./room { Room }
-import ./state { State }
-import ./voyage { new_side, noise, pack, share, unpack, write }
+import ./voyage { files_of, new_side, noise, pack, share, unpack, write }
 
 // Returns each piece's post, position and bytes.
 fn pieces_in(bundle: Bundle) -> Text {
@@ -17,10 +15,6 @@ test "files wait for every post, and then go by size, number and position" {
   _ = (share(edit ship, [noise(9), noise(5), noise(5)]), share(edit ship, [noise(5), noise(2)]))
   expect pieces_in(pack(edit ship, 1)) == "" and ship.outbox.due_bytes() == 26
   expect pieces_in(pack(edit ship, 1)) == "2.2:1-2 1.2:1-5 1.3:1-5 2.1:1-5 1.1:1-9"
-}
-
-fn files_of(side: State, post: PostId) -> List<FileId> {
-  side.own_files(post) else panic("that side wrote it")
 }
 
 test "files that are put first keep their post's order, and the rest still go by size" {

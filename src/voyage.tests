@@ -2,7 +2,7 @@
 import random
 import ./board { Draft }
 import ./bundle { Bundle }
-import ./file { File, hash_of }
+import ./file { File, FileId, hash_of }
 import ./post { PostId, Side, Subject }
 import ./room { Room }
 import ./state { DailyLimit, State }
@@ -39,6 +39,10 @@ pub fn share(edit state: State, files: [List<u8>]) -> PostId {
   }
 
   state.publish(draft, DailyLimit {}) else panic("it answers nothing")
+}
+
+pub fn files_of(side: State, post: PostId) -> List<FileId> {
+  side.own_files(post) else panic("that side wrote it")
 }
 
 pub fn pack(edit state: State, max_posts: Int = 1_000) -> Bundle {
