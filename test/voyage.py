@@ -214,6 +214,31 @@ def largest_files():
                 side.call("GET", f"/posts/{post}/files/{n}")[0] for n in range(1, 6)])
 
 
+def largest_files_first():
+    """Five of the largest files go ahead of a smaller one, in full bundles, and a kill interrupts them."""
+    files = [random.Random(seed).randbytes(5_000_000) for seed in range(5)]
+    with Server("ship", "first-ship", 0) as ship, Server("shore", "first-shore", 1) as shore:
+        photo, post = share(ship, [files[0][:800_000]]), share(ship, files)
+        shore.take_in(ship.export_all()[0])
+        for path in [f"{photo}/files/1"] + [f"{post}/files/{n}" for n in range(1, 6)]:
+            shore.call("POST", f"/posts/{path}/request")
+        ship.take_in(shore.export_all()[0])
+
+        def carry_first():
+            bundle, headers = ship.call("POST", f"/bundles/export?first={post}")
+            assert len(bundle) <= 1_000_000
+            shore.take_in(bundle)
+            return int(headers["first-bytes-left"]), int(headers["bytes-left"])
+
+        left = timed("carrying 25 MB first", lambda: [carry_first() for _ in range(33)])
+        assert all(first > 0 and total == first + 800_000 for first, total in left)
+        ship.crash()
+        assert carry_first()[0] == 0
+        assert files == [shore.call("GET", f"/posts/{post}/files/{n}")[0] for n in range(1, 6)]
+        assert carry_first() == (0, 0)
+        assert shore.call("GET", f"/posts/{photo}/files/1")[0] == files[0][:800_000]
+
+
 def many_files():
     """Full bundles of the smallest files are all lost once, and then all confirmed at once."""
     with Server("ship", "many-ship", 0) as ship, Server("shore", "many-shore", 1) as shore:
@@ -241,4 +266,5 @@ long_release()
 long_backlog()
 long_silence()
 largest_files()
+largest_files_first()
 many_files()
