@@ -87,6 +87,15 @@ pub fn Outbox.offer(edit self, post: Post) {
   }
 }
 
+fn Outbox.due_files(self) -> List<FileId> {
+  var ids = List<FileId>()
+  for row in @rows.all() {
+    if not row.value().due.is_empty() { ids.push(row.key()) }
+  }
+
+  ids
+}
+
 // Chooses the pieces for what's left of a bundle's room: those of `first` in its order, and then
 // the others, smallest file first. By the time that a file comes up again, nothing of it is due.
 pub fn Outbox.take_due(
@@ -96,7 +105,7 @@ pub fn Outbox.take_due(
   edit left: Int,
 ) -> List<(FileId, Span)> {
   var chosen = List<(FileId, Span)>()
-  for id in first + @rows.all().keys() {
+  for id in first + @due_files() {
     for due in @of(id).due {
       span = fit_piece(edit left, id, due) else return chosen
       _ = @rows.update(id, row => row.send(span, bundle))
