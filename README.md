@@ -137,6 +137,9 @@ program made from an empty folder. That nothing panics or loops forever is only 
 - A piece takes just its own bytes off what its own file lacks. A request makes due just the bytes
   that it says are missing, apart from those recorded as first sent after the last bundle that its
   side had. Keeping that record, and which requests a bundle has, are only tested.
+- Whatever is put `first`, choosing a bundle's pieces makes no byte due, takes only bytes that were,
+  and leaves all the rest due. While any of a file that's put first is left, only it and those listed
+  before it get pieces. Finding the named post's files, and using all the room, are only tested.
 - A reply's `crossed_with` has only replies in its thread of which, by what each records, neither
   side had received the other. Its `unseen_with` has only other replies there of which neither
   author could see the other's. No reply is in both lists.
@@ -189,9 +192,10 @@ that failed would get 500.
   is in order, that a post stops being unread once it's marked, and that the counts of posts and
   unread ones are right. Random voyages compare those with a plain model.
 - That a side which loses only the other's posts gets them again. Those voyages include that.
-- That every wanted file does arrive and download, that smaller ones go first, and that nothing is
-  sent again but what's missing. Random voyages with losses and restores compare `received`, `state`
-  and downloads with a model of each byte.
+- That every wanted file does arrive and download, whichever posts are named as `first`, that smaller
+  ones otherwise go first, and that nothing is sent again but what's missing. Random voyages with
+  losses and restores compare `received`, `state` and downloads with a model of each byte.
+- That requests keep their share beside `first`, and that `first-bytes-left` is right.
 - That no response or bundle tells who requested a file.
 - That a damaged or forged bundle is refused.
 - When `diverged` is set and cleared, and that a refusal changes nothing else.

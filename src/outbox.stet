@@ -96,6 +96,25 @@ fn Outbox.due_files(self) -> List<FileId> {
   ids
 }
 
+spec fn Outbox.is_due(self, id: FileId, n: Int) -> Bool {
+  @rows.row(id) is some(transfer) and spans.covers(transfer.due, n)
+}
+
+spec fn carries(pieces: [(FileId, Span)], id: FileId, n: Int) -> Bool {
+  any piece in pieces { piece.0 == id and piece.1.first <= n <= piece.1.last }
+}
+
+// Whether the pieces were all due before, and what's due now is just the rest.
+spec fn Outbox.gave_up(self, before: Outbox, pieces: [(FileId, Span)]) -> Bool {
+  every id: FileId, n: Int {
+    if carries(pieces, id, n) {
+      before.is_due(id, n) and not @is_due(id, n)
+    } else {
+      @is_due(id, n) == before.is_due(id, n)
+    }
+  }
+}
+
 // Chooses the pieces for what's left of a bundle's room: those of `first` in its order, and then
 // the others, smallest file first. By the time that a file comes up again, nothing of it is due.
 pub fn Outbox.take_due(
@@ -104,12 +123,40 @@ pub fn Outbox.take_due(
   bundle: Number,
   edit left: Int,
 ) -> List<(FileId, Span)> {
+  // Whatever is put first, no byte becomes due, and none stops being due without being taken.
+  claim @gave_up(old self, result)
+
+  // While any of a file in `first` is left, just it and those before it get pieces.
+  claim every i in 0..first.size, n: Int {
+    if @is_due(first[i], n) {
+      every piece in result { first[..i + 1].has(piece.0) }
+    }
+  }
+
   var chosen = List<(FileId, Span)>()
-  for id in first + @due_files() {
-    for due in @of(id).due {
+  ids = first + @due_files()
+  for at, id in ids {
+    invariant @gave_up(old self, chosen)
+    invariant every i in 0..at, n: Int { not @is_due(ids[i], n) }
+    invariant every piece in chosen { ids[..at].has(piece.0) }
+
+    dues = @of(id).due
+    for done, due in dues {
+      invariant @gave_up(old self, chosen)
+      invariant every i in 0..at, n: Int { not @is_due(ids[i], n) }
+      invariant every piece in chosen { ids[..at + 1].has(piece.0) }
+      invariant every n: Int {
+        if @is_due(id, n) { spans.covers(dues[done..], n) }
+      }
+
+      invariant every n: Int {
+        if spans.covers(dues, n) { (old self).is_due(id, n) }
+      }
+
       span = fit_piece(edit left, id, due) else return chosen
       _ = @rows.update(id, row => row.send(span, bundle))
       chosen.push((id, span))
+      if span != due { return chosen }  // It was cut to fill the bundle.
     }
   }
 
