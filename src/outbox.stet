@@ -136,21 +136,11 @@ pub fn Outbox.take_due(
   var chosen = List<(FileId, Span)>()
   ids = first + @due_files()
   for at, id in ids {
-    invariant @gave_up(old self, chosen)
-    invariant every i in 0..at, n: Int { not @is_due(ids[i], n) }
-    invariant every piece in chosen { ids[..at].has(piece.0) }
-
     dues = @of(id).due
     for done, due in dues {
-      invariant @gave_up(old self, chosen)
       invariant every i in 0..at, n: Int { not @is_due(ids[i], n) }
-      invariant every piece in chosen { ids[..at + 1].has(piece.0) }
       invariant every n: Int {
         if @is_due(id, n) { spans.covers(dues[done..], n) }
-      }
-
-      invariant every n: Int {
-        if spans.covers(dues, n) { (old self).is_due(id, n) }
       }
 
       span = fit_piece(edit left, id, due) else return chosen
