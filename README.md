@@ -112,8 +112,9 @@ program made from an empty folder. That nothing panics or loops forever is only 
 ### Proved of each side, whatever bundles it's given
 - A new post has the author and the words that it was given. It records exactly what was on its
   side's board, and what was being held back.
-- It has the files of the uploads that it named, in order. It's refused for them just if they aren't
-  up to five different ones of its author's, none marked as attached.
+- It has the files of the uploads that it named, in order. They have to be up to five different
+  uploads of its author's that aren't marked as used, and any such list will do. That posting marks
+  them, so that no second post gets them, is only tested.
 - The daily limit stops a post just when its author's count for that UTC day has reached it, and
   then nothing changes. Each post on the board adds one to the count for its own side, author and
   day, and to no other.
@@ -131,24 +132,29 @@ program made from an empty folder. That nothing panics or loops forever is only 
 - A bundle asks for exactly the posts that are known of and haven't arrived. It carries what the
   other side's newest bundle asked for and then the new posts, and leaves some for the next only if
   it's full. Its JSON reads back as it was written.
-- Files' bytes and requests get no room while a post is waiting, and play no part in whether a post
-  fits. An export is refused only if its first post, or an empty bundle, doesn't fit. That a post's
-  size is counted to the byte is only tested.
-- A piece takes just its own bytes off what its own file lacks. A request makes due just the bytes
-  that it says are missing, apart from those recorded as first sent after the last bundle that its
-  side had. Keeping that record, and which requests a bundle has, are only tested.
-- Whatever is put `first`, choosing a bundle's pieces makes no byte due, takes only bytes that were,
-  and leaves all the rest due. While any of a file that's put first is left, only it and those listed
-  before it get pieces. Finding the named post's files, and using all the room, are only tested.
-- A reply's `crossed_with` has only replies in its thread of which, by what each records, neither
-  side had received the other. Its `unseen_with` has only other replies there of which neither
-  author could see the other's. No reply is in both lists.
+- Files' bytes and requests get no room while a post is waiting, and never push a post out of a
+  bundle. Choosing the posts ends in `too_small` only if the first one, or an empty bundle, doesn't
+  fit. That sizes are counted to the byte, and that files never cause a refusal, are only tested.
+- Two replies are marked as crossed only if they're in one thread, and each records that its side
+  hadn't received the other. They're marked as unseen only if they're in one thread, and neither
+  author could see the other's. No pair is marked as both.
 - A page has only its thread's posts, in order, and its bookmark passes over no post that it left
   out. Without `more`, it reaches the end of the thread.
 - No bookmark covers a post from the other side before it appears. A member moves only their own,
   and marking a thread never moves its bookmark back.
-- The role that's chosen for a new operator is above everyone else's. That an operator can act only
-  on lower roles, so that nobody can shut out the newest, is only tested.
+- The rank that's worked out for a new operator is above everyone else's. That they get it, and that
+  nobody can then shut them out, is only tested.
+
+### Proved of single steps in carrying a file
+That exports and imports use these steps and keep their results is only tested, and so is that any
+bytes get sent at all.
+- When a piece arrives, just its own bytes stop being missing, and only from its own file.
+- The answer to a request is just the bytes that it says are missing, less those on record as still
+  on their way. Keeping that record, and which requests a bundle has, are only tested.
+- A bundle's pieces are chosen only from bytes that are due, and just the rest stay due, whatever is
+  put `first`.
+- While any of a file that's put first is still due, only it and those listed before it are chosen.
+  Finding the named post's files is only tested.
 
 ### Proved of the two sides together, while neither loses data
 src/two_sides.stet covers any run of posts, exports and imports, with bundles lost, repeated or out
@@ -159,19 +165,21 @@ of order.
   their order or how often they came.
 - Once each side has imported all of the other's posts, they have the same posts in the same
   threads, with the same titles and the same places to sort by.
-- Whatever posts were lost, one bundle tells of them, one asks for them and the third brings them,
-  or as many as fit, unless an export is refused as `too_small`.
+- Whatever posts were lost, three bundles by turns bring them back, or as many as fit: one tells of
+  them, one asks for them and one carries them. That's if each is imported before the next is made,
+  and no export is refused as `too_small`.
 - Every crossed or unseen reply is listed, unless that list has 50 and says that there are more.
   Apart from that limit, two replies mark each other in the same way, on both exchanged boards.
 
 ### Where the proofs stop
 **They stop where a post's number has been reused.** A side that goes back to a backup from before
-some of its exported posts gives their numbers to new ones. The first list still holds then, but it
-goes by numbers. It's only tested that a post still never appears without the very posts that its
+some of its exported posts gives their numbers to new ones. The first two lists still hold then, but
+go by numbers. It's only tested that a post still never appears without the very posts that its
 author saw, and that boards which can't agree end in a refused import. Both sides need a release
 whose bundles have `checkpoints` for that. Nothing repairs such a split but the lost data or a new
-board, since a post's id never changes. Members can see it at `GET /link`, and can still post,
-though what they write may never be carried over.
+board, since a post's id never changes. `GET /link` shows it only on a side that has refused an
+import, so the other side's members may not know. Members can still post, though what they write may
+never be carried over.
 
 They also stop short of HTTP: that each route passes the right values and sends the answer is only
 tested.
@@ -184,8 +192,8 @@ its member's and covers only what has appeared. An upload lasts until it expires
 it's attached, a file's bytes never change, only attached files are sent, and a file that's arriving
 stays wanted and never lacks more than it did.
 
-Every download is checked against its post's `sha256`, and every bundle against its `max_bytes`. One
-that failed would get 500.
+Every download is checked against its post's `sha256`, and every bundle against its `max_bytes`, with
+a fixed allowance for its signature. One that failed would get 500.
 
 ### Only tested
 - That posts are in order from one page to the next and never come twice, that the list of threads
@@ -193,15 +201,17 @@ that failed would get 500.
   unread ones are right. Random voyages compare those with a plain model.
 - That a side which loses only the other's posts gets them again. Those voyages include that.
 - That every wanted file does arrive and download, whichever posts are named as `first`, that smaller
-  ones otherwise go first, and that nothing is sent again but what's missing. Random voyages with
-  losses and restores compare `received`, `state` and downloads with a model of each byte.
+  ones otherwise go first, and that without `resend`, only what the other side last said it lacks is
+  sent again. Random voyages with losses and restores compare `received`, `state` and downloads with
+  a model of each byte.
 - That requests keep their share beside `first`, and that `first-bytes-left` is right.
 - That no response or bundle tells who requested a file.
 - That a damaged or forged bundle is refused.
 - When `diverged` is set and cleared, and that a refusal changes nothing else.
 - That a retry isn't counted or stopped by the daily limit, and that the count outlasts a restart
   and a new password.
-- That nobody else can tell what a member has read, from a response or from a bundle.
+- That no response or bundle tells anyone else what a member has read. The server's log does show
+  which threads they mark as read.
 - Sign-in and roles, requests that overlap or meet a crash, a power loss or a full disk, and
   starting on a full disk.
 - test/voyage.py runs the built program with the longest posts and the largest files, checks the
