@@ -43,3 +43,58 @@ All of it was on the built program, unless it says otherwise.
 6. **Should a post with files hold up earlier posts, while the other side isn't upgraded?** ship-1,
    "Winch is down", has no file, and ship-2 has one. They share every bundle that carries them, so
    the old release refuses both. README.md warns only that later posts wait.
+
+## 2027-01-08, a second review, of 51ffc1b
+
+**One bug was found.** It takes damage to the disk to bring it about. Four more gaps follow it.
+
+### Bug: one damaged file stops posts from being exported
+**Input.**
+1. The ship opens ship-1 with a chart of 400,000 random bytes, and it's carried ashore. It also
+   uploads five files of 5,000,000 bytes, so that the store moves the chart out of its journal.
+2. Wait two seconds, and stop the ship. Find the chart's bytes 1,000 to 1,031 in
+   `DATA/store/*.table`, flip one bit of them, and start it again. The chart's download gets 500, as
+   it should, and a new post, ship-2, is still carried ashore.
+3. A member ashore requests the chart, and that bundle is carried aboard.
+4. The ship writes ship-3, "Winch is down", with no file, and exports.
+
+**The right answer** is a bundle that has ship-3, though the chart can't be sent. Rule 11 in NOTES.md
+says that no post ever waits for a file's bytes, to be exported or to appear.
+
+**The program** answered 500 `damaged` to all of 40 exports, over a restart and 40 imports. They
+included `max_bytes` 10,000, `resend=true` and `first=ship-3`. The post never came ashore, while
+`/healthz` said ok and posting still got 201. A post leaves only when later ones overflow its bundle,
+so the newest always stays behind. The error doesn't say which file it is, and no route takes a
+request back. Without the flipped bit, all 40 exports got 200.
+
+### What else was tried
+All of it was on the built program, and showed no bug.
+- 300 random voyages whose restores may lose a side's own posts. No post appeared without the very
+  posts that its author saw, and no download was wrong. In 202 the boards ended alike, and in the
+  other 98 an import was refused as `diverged`.
+- Posts, uploads, retries under one key, exports, imports and readers, all at once on both sides.
+  The daily limit held exactly, and each reader met each of 801 posts once, as unread.
+- The journal's files and a table cut short, emptied, removed or given a flipped bit. The start or the
+  one download was refused, or nothing was lost. Also a data folder that was reached by a link,
+  opened twice, or replaced while in use.
+- Strangers and members at the operator's routes, odd operators' names and bundle keys, and a retry
+  after a new password or being shut out.
+- Upgrades from 31cf1e9 and 6cb36e9, one side at a time, with held posts and a bundle of over 1 MB.
+- 100,000 small files lost and resent (no export or import over 0.3 s), and 600 MB of files carried
+  with `STET_MEMORY=256M`. With that limit, posting got 507 `memory` after 8,610 of the longest
+  posts, so README.md's "limited only by the disk" is true only of files' bytes.
+
+Nothing that needs the clock moved was tried, such as an upload's expiry or the next UTC day.
+
+### For the owner to decide
+1. **Should one long post stop a short link altogether?** The ship lacks shore-1 and holds shore-2.
+   It writes a post of 12,000 bytes, and then "Winch is down". Every export at 10,000 bytes gets
+   `too_small`, as README.md says. But the request for shore-1 can't leave either, so the shore's
+   next five posts were all held aboard, until the shore used `resend=true`.
+2. **Should shutting a member out stop their files?** Within the default daily limit, ann wrote 200
+   posts with five files of 40,000 bytes each, and was shut out. All 40 MB stayed due, and nothing
+   cancels them. Someone else's file of 45,000 bytes then took 540 links of 100,000, without `first`.
+3. **Should a mistyped `max_bytes` be refused?** With `?max-bytes=10000`, or `{"max_bytes": 10000}`
+   as the body, an export gets 200 and a bundle of about 989,000 bytes, whose posts count as sent.
+4. **Should README.md warn that a restore lets people back in?** relief shuts out radio, and the ship
+   goes back to a backup from before that. radio's password works again, and their old token exports.
