@@ -1,4 +1,5 @@
 // These tests run both servers, and bits go bad on the ship's disk.
+import random
 import sim
 import server/scenarios { Reply, TestClient, kill, start, wait }
 import ./crew {
@@ -85,5 +86,61 @@ test "a small file that's damaged stops neither its own post nor the next" {
     exported = send(ship, shore)
     expect column(exported, "bundle.posts", "id") == "ship-1 ship-2"
     expect exported.header("damaged-files") == "ship-1/1" and exported.header("bytes-left") == "0"
+  })
+}
+
+// Sends bundles until no file's bytes are left, and returns the files that they said were damaged.
+fn send_all(ship: TestClient, shore: TestClient, options: Str, resend: Bool) -> Set<Text> {
+  var named = Set<Text>()
+  for count in 0..20 {
+    exported = send(ship, shore, "{options}&resend={resend and count == 0}")
+    expect exported.header("posts-left") == "0"
+    if reports_damage(exported) {
+      for name in exported.header("damaged-files").split(',') {
+        expect not named.has(name)
+        named.add(name)
+      }
+    }
+
+    if exported.header("bytes-left") == "0" { return named }
+  }
+
+  panic("a file stays due")
+}
+
+test "whichever files are damaged, just they are named, and all else arrives" (seed: u64) {
+  set_time_limit(120s)
+  with_ship(() => {
+    var rng = random.new(seed)
+    (ship, shore) = (log_in("radio"), start_shore())
+    files = List.filled_by(6, i => noise([100, 9_000, 70_000][rng.below(3)], seed: u64(i)))
+
+    // Two spare uploads keep these away from the store's own rows, without which it can't start.
+    _ = crew.send_file(ship, noise(20_000, seed: 6))
+    for pair in files.chunks(2) { _ = share(ship, pair) }
+    _ = crew.send_file(ship, noise(20_000, seed: 7))
+
+    // With `resend`, the first bundle was lost while its files could still be read.
+    resend = rng.below(2) == 0
+    if resend { _ = crew.export_from(ship) }
+    hit = files.filter(_ => rng.below(3) == 0)
+    damage(hit.map(file => spot(file, [1, file.size - 16][rng.below(2)])))
+
+    first = if rng.below(2) == 0 { "&first=ship-{1 + rng.below(3)}" } else { "" }
+    options = "?max_bytes={[40_000, 1_000_000][rng.below(2)]}{first}"
+    var named = send_all(ship, shore, options, resend)
+    for i in 0..6 { expect request(shore, "ship-{1 + i / 2}", 1 + i % 2) == 204 }
+    _ = (carry(shore, ship), open_thread(ship, "Winch is down"))
+    named.add_all(send_all(ship, shore, options, resend: false))
+
+    // The disk keeps small files together, so one bit may damage several.
+    expect shore.get("/link").int_at("shown") == 4
+    for i, file in files {
+      (post, n) = ("ship-{1 + i / 2}", 1 + i % 2)
+      is_readable = ship.get("/posts/{post}/files/{n}").status() == 200
+      expect named.has("{post}/{n}") == not is_readable and not (is_readable and hit.has(file))
+      download = shore.get("/posts/{post}/files/{n}")
+      expect if is_readable { download.bytes() == file } else { download.status() == 409 }
+    }
   })
 }
