@@ -19,7 +19,7 @@
 9. One member's daily limit never stops another's post, or an import.
 10. A download is exactly the bytes that the author attached, or is refused, whatever was lost,
     repeated or restored from a backup.
-11. No post ever waits for a file's bytes, to be exported or to appear.
+11. No post ever waits for a file's bytes, even a damaged file's, to be exported or to appear.
 12. No bundle is larger than its `max_bytes`.
 13. Every wanted file arrives if bundles keep being carried, whichever posts are named as `first`.
 
@@ -75,6 +75,9 @@
 - A piece counts as lost once the other side has imported the first bundle that had it, or a later
   one, and still lacks it. As with posts, each newer bundle that asks for it makes it due again, and
   an older one has no say.
+- An export looks for damage only in the bytes that are next to go, so a file's earlier pieces may
+  arrive, and other files get its room. A side that wants the file goes on asking, so it's named
+  again after each such import. A disk that's only slow gets 503, and isn't damage.
 - A side that goes back to a backup forgets the requests made since. Those files are `on_request`
   again, and it keeps any pieces of them that still arrive.
 - A release from before files refuses just the bundles whose posts have files. It skips the pieces

@@ -105,6 +105,12 @@ Carry a bundle each way at every link, even with no new posts, since that's how 
 noticed. An import is refused with 400 if the file is damaged or has another key, and with 409 if
 it's this side's own or the sides have `diverged` (NOTES.md).
 
+**An export leaves out a file that it finds damaged on the disk,** and carries all else as usual. Its
+`damaged-files` header names the first 20, as in `ship-1/1,ship-4/2`, and is absent if there are
+none. Such a file isn't due, or counted in `bytes-left`, until the other side asks again or you use
+`resend`. If it can be read by then, it arrives. Mend it soon, by stopping the server and copying
+the damaged file in `DATA/store` from a backup, since the store in time stops saving files' bytes.
+
 ## What's proved, and what's only tested
 The proofs take the store's word for its tables. They cover calls that return, on data that this
 program made from an empty folder. That nothing panics or loops forever is only tested.
@@ -205,6 +211,7 @@ a fixed allowance for its signature. One that failed would get 500.
   sent again. Random voyages with losses and restores compare `received`, `state` and downloads with
   a model of each byte.
 - That requests keep their share beside `first`, and that `first-bytes-left` is right.
+- That a damaged file stops no post or other file, and is named. Scenes flip bits on the disk.
 - That no response or bundle tells who requested a file.
 - That a damaged or forged bundle is refused.
 - When `diverged` is set and cleared, and that a refusal changes nothing else.

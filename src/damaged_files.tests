@@ -1,6 +1,7 @@
 // These tests run both servers, and bits go bad on the ship's disk.
 import random
 import sim
+import tasks
 import server/scenarios { Reply, TestClient, kill, start, wait }
 import ./crew {
   carry, column, import_into, log_in, open_thread, request, share, start_shore, with_ship,
@@ -86,6 +87,38 @@ test "a small file that's damaged stops neither its own post nor the next" {
     exported = send(ship, shore)
     expect column(exported, "bundle.posts", "id") == "ship-1 ship-2"
     expect exported.header("damaged-files") == "ship-1/1" and exported.header("bytes-left") == "0"
+  })
+}
+
+test "the first 20 damaged files are named, and exports that overlap leave them all out" {
+  with_ship(() => {
+    (ship, shore) = (log_in("radio"), start_shore())
+    files = List.filled_by(25, i => noise(9_000, seed: u64(i)))
+    for five in files.chunks(5) { _ = share(ship, five) }
+    damage(files[..22].map(file => spot(file)))
+
+    exports = tasks.map_index(each(1, 3), _ => send(ship, shore))
+    expect exports.all(exported => exported.header("bytes-left") == "0")
+    named = exports.filter(reports_damage).map(exported => exported.header("damaged-files"))
+    expect named.has(List.filled_by(20, i => "ship-{1 + i / 5}/{1 + i % 5}").join(","))
+    for n in 3..=5 {
+      expect shore.get("/posts/ship-5/files/{n}").bytes() == files[19 + n]
+    }
+  })
+}
+
+test "a damaged file that's asked for at every link takes no room from a larger one" {
+  with_ship(() => {
+    (ship, shore) = (log_in("radio"), start_shore())
+    (photo, casts) = (noise(20_000, seed: 1), noise(26_000, seed: 2))
+    _ = share(ship, [photo, casts])
+    damage([spot(photo)])
+    for _ in 0..4 {
+      expect send(ship, shore, "?max_bytes=10000").header("damaged-files") == "ship-1/1"
+      _ = carry(shore, ship)
+    }
+
+    expect shore.get("/posts/ship-1/files/2").bytes() == casts
   })
 }
 

@@ -10,7 +10,12 @@ import ./spans { Span }
 // `bundle` is the first that these bytes went in.
 pub data Sent { span: Span, bundle: Number }
 
-pub data Transfer { due: List<Span> = [], unconfirmed: List<Sent> = [] }
+// `unreadable` is what was due when the file was found to be damaged.
+pub data Transfer {
+  due: List<Span> = [],
+  unconfirmed: List<Sent> = [],
+  unreadable: List<Span> = [],
+}
 
 fn Transfer.due_bytes(self) -> Int { @due.sum(span => span.size()) }
 
@@ -30,10 +35,14 @@ fn Transfer.send(edit self, span: Span, bundle: Number) {
 
 fn Transfer.resend(edit self) {
   claim every n: Int {
-    spans.covers(@due, n) == (spans.covers(old @due, n) or sent_after(old @unconfirmed, 0, n))
+    spans.covers(@due, n)
+      == (spans.covers(old @due, n)
+        or spans.covers(old @unreadable, n)
+        or sent_after(old @unconfirmed, 0, n))
   }
 
-  @due = spans.merged(@due + @unconfirmed.map(sent => sent.span))
+  @due = spans.merged(@due + @unreadable + @unconfirmed.map(sent => sent.span))
+  @unreadable = []
 }
 
 // What the request lacks becomes due, unless it first went in a later bundle than any that had
@@ -62,7 +71,11 @@ fn Transfer.after(self, request: Request, newest_imported: Count) -> Transfer {
     unconfirmed.append(parts.map(span => Sent { ..sent, span }))
   }
 
-  Transfer { due: spans.merged(lost + spans.without(@due, covered)), unconfirmed }
+  Transfer {
+    due: spans.merged(lost + spans.without(@due, covered)),
+    unconfirmed,
+    unreadable: spans.without(@unreadable, covered),
+  }
 }
 
 // A file has a row until the other side shows its post and wants no more of it.
@@ -153,9 +166,19 @@ pub fn Outbox.take_due(
   chosen
 }
 
+// Makes nothing of a damaged file due, until it's asked for again or there's a resend.
+pub fn Outbox.set_aside(edit self, id: FileId) {
+  claim every other: FileId, n: Int {
+    @is_due(other, n) == (other != id and (old self).is_due(other, n))
+  }
+
+  _ = @rows.update(id, row => { row.unreadable.append(replace(edit row.due, [])) })
+}
+
 pub fn Outbox.resend_unconfirmed(edit self) {
   for (id, transfer) in @rows.all().to_list() {
-    if not transfer.unconfirmed.is_empty() { _ = @rows.update(id, row => row.resend()) }
+    if transfer.unconfirmed.is_empty() and transfer.unreadable.is_empty() { continue }
+    _ = @rows.update(id, row => row.resend())
   }
 }
 
@@ -170,6 +193,7 @@ pub fn Outbox.take_requests(edit self, board: Board, here: Side, bundle: Bundle)
   for id in @rows.all().keys() {
     if requested.has(id) or not bundle.speaks_for(id) { continue }
     is_unknown = id.travels_unasked() and bundle.receipt.lacks(id.number)
+    if is_unknown and not @of(id).unreadable.is_empty() { continue }  // It has to be asked for.
     missing: List<Span> = if is_unknown { [all_bytes(id.size)] } else { [] }
     @answer(Request { file: id, through: id.size, missing }, bundle.receipt)
   }

@@ -129,3 +129,22 @@ test "a refused import takes in no piece or request" {
   expect shore.inbox.rows.size() == 0 and shore.outbox.due_bytes() == 0
   expect unpack(edit shore, bundle) == 1 and shore.outbox.due_bytes() == 6
 }
+
+test "a damaged file is due again only once it's asked for, or with a resend" {
+  var ship = new_side(:ship), shore = new_side(:shore)
+  casts = share(edit ship, [noise(5), noise(6)])
+  damaged = [files_of(ship, casts)[0]]
+  bundle = ship.export(false, damaged: damaged)
+  expect pieces_in(bundle) == "1.2:1-6"
+  _ = unpack(edit ship, pack(edit shore))  // It doesn't know of the post yet.
+  expect ship.outbox.due_bytes() == 0
+
+  _ = (unpack(edit shore, bundle), unpack(edit ship, pack(edit shore)))
+  expect ship.outbox.due_bytes() == 5
+  expect pieces_in(ship.export(true, damaged: damaged)) == "" and ship.outbox.due_bytes() == 0
+
+  // The shore hasn't had that last bundle, and needn't.
+  resend = each(false, true)
+  if not resend { _ = unpack(edit ship, pack(edit shore)) }
+  expect pieces_in(ship.export(resend)) == "1.1:1-5"
+}

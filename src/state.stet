@@ -174,8 +174,14 @@ fn State.read(self, from: Side, id: FileId, span: Span) -> List<u8> {
 
 // With `resend`, all that isn't confirmed is due again. If the room is too small, the store undoes
 // that with the rest of the failed change. The files in `first` go ahead of other files, and not of
-// posts.
-pub fn State.export(edit self, resend: Bool, room: Room = Room {}, first: [FileId] = []) -> Bundle {
+// posts. Those in `damaged` are left out.
+pub fn State.export(
+  edit self,
+  resend: Bool,
+  room: Room = Room {},
+  first: [FileId] = [],
+  damaged: [FileId] = [],
+) -> Bundle {
   claim if (old self).is_valid() { @is_valid() }
   claim if succeeds { result.carried_size() <= room.bytes }
 
@@ -186,19 +192,44 @@ pub fn State.export(edit self, resend: Bool, room: Room = Room {}, first: [FileI
       and room.takes_no_more(result, @board, waiting)
   }
 
+  var bundle = @start_bundle(resend, room, damaged)
+  if @link.next_due(@board.shown.of(@here())) is none { @add_files(edit bundle, room, first) }
+  if bundle.carried_size() > room.bytes { panic("a bundle's size is counted as it's filled") }
+  bundle
+}
+
+// Returns a bundle that has only its posts so far, and settles which files' bytes are due.
+fn State.start_bundle(edit self, resend: Bool, room: Room, damaged: [FileId]) -> Bundle {
   if resend {
     @link.resend_unconfirmed()
     @outbox.resend_unconfirmed()
   }
 
-  var bundle = @link.make_bundle(@board, @here(), room)
+  bundle = @link.make_bundle(@board, @here(), room)
 
   // If the other side has lost a post that it once confirmed, it has lost the files too.
   for post in bundle.posts { @outbox.offer(post) }
-  if @link.next_due(@board.shown.of(@here())) is none { @add_files(edit bundle, room, first) }
-  if bundle.carried_size() > room.bytes { panic("a bundle's size is counted as it's filled") }
+  for id in damaged { @outbox.set_aside(id) }
   bundle
 }
+
+// Returns the bytes that such an export would choose from, in its order, without reading any.
+pub fn State.bytes_in_line(
+  self,
+  resend: Bool,
+  room: Room,
+  first: [FileId],
+  damaged: [FileId],
+) -> List<(FileId, Span)> {
+  var trial = copy self, unlimited = Int.max_value()
+
+  // allow(lost-edit): This is a dry run.
+  number = trial.start_bundle(resend, room, damaged).number
+  trial.outbox.take_due(first, number, edit unlimited)
+}
+
+// Reads some of this side's bytes, only so that the store stops the task if they're damaged.
+pub fn State.try_reading(self, id: FileId, span: Span) -> Int { @read(@here(), id, span).size }
 
 // Fills the room that the bundle's posts have left. Requests get up to a tenth of the bundle before
 // the pieces do. With no limit, two sides that both had many would never send a piece.

@@ -125,13 +125,14 @@ fn export(
   resend: Bool,
   room: Room,
   first: [FileId] = [],
+  damaged: [FileId] = [],
 ) -> Bundle {
   proved require are_in_step(here, there)
   claim are_in_step(here, there), only_grew(old here, here)
   claim if succeeds { could_have_sent(here, result) }
   claim received_just(old here, here, [])
 
-  here.export(resend, room, first)
+  here.export(resend, room, first, damaged)
 }
 
 fn receive(edit here: State, there: State, bundle: Bundle) {
@@ -170,7 +171,7 @@ pub type Event =
   | upload(id: Text, owner: Text, name: FileName, bytes: List<u8>)
   | publish(Draft, DailyLimit)
   | request_file(PostId, Position)
-  | export(Bool, Room, first: List<FileId>)
+  | export(Bool, Room, first: List<FileId>, damaged: List<FileId>)
   | receive(Int)
   | release(Int)
 
@@ -197,9 +198,9 @@ fn act(edit here: Station, there: Station, event: Event) {
     :upload(id, owner, name, bytes) => upload(edit here.state, there.state, id, owner, name, bytes)
     :publish(draft, limit) => publish(edit here.state, there.state, draft, limit)
     :request_file(id, position) => request_file(edit here.state, there.state, id, position)
-    :export(resend, room, first) => {
+    :export(resend, room, first, damaged) => {
       here.exported.push(
-        export(edit here.state, there.state, resend, room, first)
+        export(edit here.state, there.state, resend, room, first, damaged)
       ) catch TooSmall(_) {}
     }
     :release(limit) => release(edit here.state, there.state, limit)
