@@ -1,9 +1,12 @@
 // These tests run both servers, on a link that's too short for one of the ship's posts.
 import json
+import random
 import server/scenarios { Reply, TestClient }
 import ./crew {
-  carry, column, export_from, import_into, log_in, open_thread, start_shore, with_ship,
+  carry, column, export_from, import_into, log_in, open_thread, request, share, start_shore,
+  with_ship,
 }
+import ./voyage { noise }
 
 with scenarios
 
@@ -38,5 +41,48 @@ test "a post that's too long for the link doesn't stop the request for a lost on
 
     expect export(ship, "&requests_only=true&resend=false").status() == 200
     expect column(ship.post("/bundles/export", ""), "bundle.posts", "id") == "ship-1 ship-2"
+  })
+}
+
+test "whatever waits aboard and was lost ashore, the shore's posts and files get through" (
+  seed: u64,
+) {
+  set_time_limit(120s)
+  with_ship(() => {
+    var rng = random.new(seed)
+    (ship, shore) = (log_in("radio"), start_shore())
+    for _ in 0..1 + rng.below(4) {
+      match rng.below(4) {
+        0 => _ = share(ship, [noise(100)])
+        1 => _ = export_from(ship)  // It's lost, so the shore will ask for its posts.
+        else => write_letters(ship, 1 + rng.below(20_000))
+      }
+    }
+
+    files = List.filled_by(1 + rng.below(3), i => noise(100, seed: u64(i)))
+    for file in files {
+      _ = share(shore, [file])
+      bundle = export_from(shore)
+      if rng.below(2) == 0 { _ = import_into(ship, bundle) }
+    }
+
+    chart = share(shore, [noise(50_001)])
+    for _ in 0..3 {
+      _ = (carry(shore, ship), request(ship, chart))
+      before = ship.get("/link")
+      asking = export(ship, "&requests_only=true")
+      expect asking.status() == 200 and import_into(shore, asking.body).status() == 200
+
+      // What's due stays due, and is counted.
+      expect asking.json_at("bundle.posts") == "[]" and asking.json_at("bundle.pieces") == "[]"
+      expect ship.get("/link").body == before.body
+      expect asking.header("posts-left") == before.json_at("to_send")
+      expect asking.header("bytes-left") == before.json_at("file_bytes_to_send")
+    }
+
+    expect shore.get("/link").int_at("confirmed") == files.size + 1
+    for i, file in files + [noise(50_001)] {
+      expect ship.get("/posts/shore-{i + 1}/files/1").bytes() == file
+    }
   })
 }
