@@ -96,6 +96,7 @@ A page has 50 items, or up to 200 with `limit`. Each of a post's `files` has its
 | `POST /bundles/export?max_bytes=` | Returns the next bundle: what the other side asked for, then new posts, and a request for this side's gaps. Once no post is waiting, files and requests for them get the rest, smallest first. It's full at 1,000 posts or `max_bytes` (10,000 to 1,000,000, the default), so export again while the `posts-left` or `bytes-left` header isn't 0. If the first post can't fit, that's 409 `too_small`, and `bytes-needed` says what would do |
 | `POST /bundles/export?resend=true` | Also sends again all that isn't confirmed. Use it when you know that a bundle was lost, to save a round trip. It starts over each time, so fetch what's left without it |
 | `POST /bundles/export?first=shore-2` | Puts what's due of that post's files ahead of all other files, in the post's order, for this one export. Waiting posts still go before them, and requests keep their share. It makes nothing due, so a large file still has to be requested. Repeat it while the `first-bytes-left` header, which counts what's still due of those files, isn't 0. A post that wasn't written on this side gets 404, and anything but a post's id 400 |
+| `POST /bundles/export?requests_only=true` | Returns a bundle with no posts and no files' bytes, for a link that's too short for the next post. It confirms what has arrived, and asks for missing posts and for as many wanted files as fit. What's due stays due, and the headers count it. It's `too_small` only if an empty bundle is, and gets 400 with `resend=true` or `first` |
 | `POST /bundles/import` | Takes a bundle's exact bytes. Returns how many posts were `new` or `duplicates`, how many `appeared`, and how many are still `held` |
 | `POST /members` `{name, password}` | Adds a member on this side |
 | `DELETE /members/:name` | Shuts out a member, or an operator who was added before you. Their posts stay |
@@ -135,12 +136,15 @@ program made from an empty folder. That nothing panics or loops forever is only 
   Otherwise the very posts that it carried are shown or held from then on.
 - Once a bundle is imported, importing it again, however much later, adds no post and doesn't change
   what's to be sent, or which posts are asked for.
-- A bundle asks for exactly the posts that are known of and haven't arrived. It carries what the
-  other side's newest bundle asked for and then the new posts, and leaves some for the next only if
-  it's full. Its JSON reads back as it was written.
-- Files' bytes and requests get no room while a post is waiting, and never push a post out of a
-  bundle. Choosing the posts ends in `too_small` only if the first one, or an empty bundle, doesn't
-  fit. That sizes are counted to the byte, and that files never cause a refusal, are only tested.
+- A bundle asks for exactly the posts that are known of and haven't arrived. An ordinary one carries
+  what the other side's newest bundle asked for and then the new posts, and leaves some for the next
+  only if it's full. Its JSON reads back as it was written.
+- Files' bytes and requests get no room in an ordinary bundle while a post is waiting, and never
+  push a post out of one. Choosing the posts ends in `too_small` only if the first one, or an empty
+  bundle, doesn't fit. That sizes are counted to the byte, and that files never cause a refusal, are
+  only tested.
+- A `requests_only` bundle has no posts or files' bytes, and all that was due stays due. It's refused
+  only if an empty bundle doesn't fit.
 - Two replies are marked as crossed only if they're in one thread, and each records that its side
   hadn't received the other. They're marked as unseen only if they're in one thread, and neither
   author could see the other's. No pair is marked as both.

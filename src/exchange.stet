@@ -64,7 +64,12 @@ fn show_link(_: SignedIn<Text>, request: http.Request) -> LinkView {
 
 type MaxBytes = Int where 10_000 <= it <= 1_000_000
 
-data ExportQuery { resend: Bool = false, max_bytes: MaxBytes = 1_000_000, first: PostId? = none }
+data ExportQuery {
+  resend: Bool = false,
+  max_bytes: MaxBytes = 1_000_000,
+  first: PostId? = none,
+  requests_only: Bool = false,
+}
 
 // An empty `first` is refused, or a slip in the operator's script would spend the link on other
 // files.
@@ -80,8 +85,18 @@ const max_damaged_named = 20
 
 // If the response is lost, that's just a lost bundle, so this needs no idempotency key.
 fn export_bundle(caller: Staff<Text>, request: http.Request, query: ExportQuery) -> Response {
+  if query.requests_only and (query.resend or query.first is not none) {
+    fail error.bad_request("requests_only can't go with resend or first")
+  }
+
   made = export_readable(caller, query) catch TooSmall(small) {
-    refusal = error.conflict("the next bundle needs a larger max_bytes", code: "too_small")
+    advice: error.Sentence = if query.requests_only {
+      "even an empty bundle needs a larger max_bytes"
+    } else {
+      "the next bundle needs a larger max_bytes, or requests_only=true to leave out its posts"
+    }
+
+    refusal = error.conflict(advice, code: "too_small")
     return http.coded_errors(request, refusal).header("bytes-needed", "{small.needed}")
   }
 
@@ -139,7 +154,12 @@ fn explain_stop(stop: StopReport) -> error.Error {
 fn export_without(damaged: [FileId], caller: Staff<Text>, query: ExportQuery) -> Exported {
   database.change(caller, (state, _) => {
     first = query.first_files(state)
-    bundle = state.export(query.resend, query.room(), first, damaged)
+    bundle = if query.requests_only {
+      state.export_requests(query.room())
+    } else {
+      state.export(query.resend, query.room(), first, damaged)
+    }
+
     Exported {
       bundle,
       posts_left: state.link.due_count(state.board, state.here()),

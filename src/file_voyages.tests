@@ -129,7 +129,7 @@ fn Station.check(self, there: Station) {
 
 fn Station.step(edit self, there: Station, edit rng: random.Rng) {
   before = copy @now.state
-  match rng.below(20) {
+  match rng.below(22) {
     0 | 1 => @attach(List.filled_by(1 + rng.below(2), _ => {
       noise([1, 3_000, 20_000, 50_001][rng.below(4)], seed: u64(rng.below(2)))
     }))
@@ -139,6 +139,7 @@ fn Station.step(edit self, there: Station, edit rng: random.Rng) {
       @exported.push(@export(resend: rng.below(8) == 0, first: first))
     }
     12..=18 => _ = @take_in(rng.choice(there.exported.last_items(4)) else return)
+    19 | 20 => @exported.push(@now.state.export_requests(Room { bytes: 1_000 }))
     else => {
       @now = copy @backup
       return

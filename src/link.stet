@@ -138,7 +138,7 @@ fn checkpoints_around(posts: [Post], board: Board, here: Side) -> List<Checkpoin
   counts.keys().map(count => Checkpoint { count, fingerprint: board.fingerprint(here, count) })
 }
 
-fn Link.empty_bundle(self, board: Board, here: Side) -> Bundle {
+pub fn Link.empty_bundle(self, board: Board, here: Side) -> Bundle {
   shown = board.shown.of(here.other())
   receipt = Receipt {
     shown,
@@ -233,6 +233,14 @@ pub fn Link.make_bundle(edit self, board: Board, here: Side, room: Room = Room {
   @bundles_made += 1
   checkpoints = checkpoints_around(posts, board, here)
   Bundle { ..empty, sent: @sent, posts, checkpoints }
+}
+
+// Makes a bundle that only confirms and asks, whatever posts are waiting.
+pub fn Link.make_empty_bundle(edit self, board: Board, here: Side, room: Room) -> Bundle {
+  empty = @empty_bundle(board, here)
+  if empty.carried_size() > room.bytes { fail TooSmall { needed: empty.carried_size() } }
+  @bundles_made += 1
+  empty
 }
 
 // ## Importing

@@ -1,5 +1,5 @@
 import ./state { State }
-import ./voyage { new_side, pack, unpack, write }
+import ./voyage { new_side, pack, share, unpack, write }
 
 fn try_export(state: State, room: Room) -> Bundle {
   var trial = copy state
@@ -36,4 +36,16 @@ test "even an empty bundle needs its room" {
   }
 
   panic("it was too large")
+}
+
+test "a bundle of requests needs only an empty one's room, and may use all that it has" {
+  var ship = new_side(:ship), shore = new_side(:shore)
+  for _ in 0..20 { _ = share(edit shore, List.filled(5, [1])) }
+  _ = (write(edit shore, :title("Ice")), unpack(edit ship, pack(edit shore, 20)))
+  size = ship.link.empty_bundle(ship.board, :ship).carried_size()
+  _ = write(edit ship, :title("Winch is down"))
+
+  expect ship.export_requests(Room { bytes: size - 1 }) fails TooSmall { .. }
+  expect ship.export_requests(Room { bytes: size }).number == 1
+  expect 9_800 < ship.export_requests(Room { bytes: 10_000 }).carried_size() <= 10_000
 }

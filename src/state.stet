@@ -8,7 +8,7 @@ import ./file { File, FileId, Position, all_bytes, hash_of }
 import ./inbox { Arrival, Inbox }
 import ./link { Link, Refusal }
 import ./outbox { Outbox }
-import ./post { Number, Post, PostId, Side }
+import ./post { Count, Number, Post, PostId, Side }
 import ./room { Room }
 import ./spans { Span }
 import ./split { Split }
@@ -194,7 +194,7 @@ pub fn State.export(
 
   var bundle = @start_bundle(resend, room, damaged)
   if @link.next_due(@board.shown.of(@here())) is none { @add_files(edit bundle, room, first) }
-  if bundle.carried_size() > room.bytes { panic("a bundle's size is counted as it's filled") }
+  room.check(bundle)
   bundle
 }
 
@@ -245,7 +245,35 @@ fn State.add_files(edit self, edit bundle: Bundle, room: Room, first: [FileId]) 
     Piece { file, first: span.first, bytes: @read(@here(), file, span) }
   })
 
-  left += reserved
+  @add_requests(edit bundle, left + reserved)
+}
+
+// Makes a bundle with no posts or pieces, whose room is all for requests.
+pub fn State.export_requests(edit self, room: Room) -> Bundle {
+  claim if (old self).is_valid() { @is_valid() }
+
+  // No waiting post stops it, and it confirms and asks for the same posts as any other bundle.
+  claim if @side is some(here) {
+    empty = (old @link).empty_bundle(@board, here)
+    if succeeds { result.receipt == empty.receipt } else { empty.carried_size() > room.bytes }
+  }
+
+  // It carries no post or piece, and what's due stays due.
+  claim if succeeds {
+    result.posts == [] and result.pieces == [] and result.carried_size() <= room.bytes
+  }
+
+  claim every written: Count { @link.due(written) == (old @link).due(written) }
+  claim identical(@outbox, old @outbox)
+
+  var bundle = @link.make_empty_bundle(@board, @here(), room)
+  @add_requests(edit bundle, room.bytes - bundle.carried_size())
+  room.check(bundle)
+  bundle
+}
+
+fn State.add_requests(self, edit bundle: Bundle, room_left: Int) {
+  var left = room_left
   (requests, extent) = @inbox.requests(bundle.receipt.shown, edit left)
   bundle.requests = requests
   bundle.request_list = extent

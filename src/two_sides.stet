@@ -135,6 +135,15 @@ fn export(
   here.export(resend, room, first, damaged)
 }
 
+fn export_requests(edit here: State, there: State, room: Room) -> Bundle {
+  proved require are_in_step(here, there)
+  claim are_in_step(here, there), only_grew(old here, here)
+  claim if succeeds { could_have_sent(here, result) }
+  claim received_just(old here, here, [])
+
+  here.export_requests(room)
+}
+
 fn receive(edit here: State, there: State, bundle: Bundle) {
   proved require are_in_step(here, there), could_have_sent(there, bundle)
   claim succeeds
@@ -172,6 +181,7 @@ pub type Event =
   | publish(Draft, DailyLimit)
   | request_file(PostId, Position)
   | export(Bool, Room, first: List<FileId>, damaged: List<FileId>)
+  | export_requests(Room)
   | receive(Int)
   | release(Int)
 
@@ -202,6 +212,9 @@ fn act(edit here: Station, there: Station, event: Event) {
       here.exported.push(
         export(edit here.state, there.state, resend, room, first, damaged)
       ) catch TooSmall(_) {}
+    }
+    :export_requests(room) => {
+      here.exported.push(export_requests(edit here.state, there.state, room)) catch TooSmall(_) {}
     }
     :release(limit) => release(edit here.state, there.state, limit)
     :receive(index) => if there.exported.get(index) is some(bundle) {
@@ -347,7 +360,14 @@ spec fn nothing_is_stranded(here: State, there: State, from: Side) -> Bool {
 
 // Whatever was lost before, one bundle tells of it, one asks for it, and one brings it. If that one
 // is full, the rest are due for the next. It fails only if an export has too little room.
-pub fn recover(edit here: State, edit there: State, from: Side, room: Room) -> Bundle {
+// With `requests_only`, the one that asks has no posts.
+pub fn recover(
+  edit here: State,
+  edit there: State,
+  from: Side,
+  room: Room,
+  requests_only: Bool = false,
+) -> Bundle {
   proved require are_in_step(here, there), there.side == from
   claim succeeds or fails TooSmall
   claim if succeeds {
@@ -359,17 +379,21 @@ pub fn recover(edit here: State, edit there: State, from: Side, room: Room) -> B
   receive(edit here, there, news)
   prove here.link.heard_of == there.link.sent
 
-  ask(edit here, edit there, from, room)
+  ask(edit here, edit there, from, room, requests_only)
   bring(edit here, edit there, from, room)
 }
 
-fn ask(edit here: State, edit there: State, from: Side, room: Room) {
+fn ask(edit here: State, edit there: State, from: Side, room: Room, requests_only: Bool) {
   proved require are_in_step(here, there), there.side == from, here.link.heard_of == there.link.sent
   claim succeeds or fails TooSmall
   claim are_in_step(here, there), there.side == from
   claim if succeeds { nothing_is_stranded(here, there, from) }
 
-  request = export(edit here, there, false, room)
+  request = if requests_only {
+    export_requests(edit here, there, room)
+  } else {
+    export(edit here, there, false, room)
+  }
 
   // A fresh bundle is the newest, so its request is acted on.
   prove request.number > there.link.newest_imported
