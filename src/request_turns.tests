@@ -1,7 +1,12 @@
 // The ship wants more files than one bundle can ask for, while it's sending a file of its own.
+import random
 import server/scenarios
+import ./bundle { Bundle, Piece }
 import ./crew { carry, export_from, import_into, log_in, request, start_shore, with_ship }
-import ./voyage { noise }
+import ./file { FileId }
+import ./room { Room }
+import ./state { State }
+import ./voyage { files_of, new_side, noise, pack, share, unpack }
 
 test "a chart's request doesn't wait for 30 photos, even after lost bundles" with scenarios {
   set_time_limit(120s)
@@ -38,4 +43,69 @@ test "a chart's request doesn't wait for 30 photos, even after lost bundles" wit
       expect ship.get("/posts/shore-{1 + i / 5}/files/{1 + i % 5}").bytes() == file
     }
   })
+}
+
+// The shore posts a small file, and all its bytes are lost but for a few, which leave these gaps.
+fn want_file(edit ship: State, edit shore: State, size: Int, gaps: Int = 1) -> FileId {
+  post = share(edit shore, [List.filled(size, u8(0))])
+  file = files_of(shore, post)[0]
+  pieces = List.filled_by(gaps - 1, i => Piece { file, first: 2 * i + 2, bytes: [0] })
+  _ = unpack(edit ship, Bundle { ..pack(edit shore), pieces })
+  file
+}
+
+// Returns a ship that always has more of its own to send than `ask` has room for.
+fn busy_ship() -> State {
+  var ship = new_side(:ship)
+  _ = share(edit ship, [noise(10_000)])
+  ship
+}
+
+fn ask(edit ship: State) -> Bundle { ship.export(resend: true, room: Room { bytes: 10_000 }) }
+
+// Nothing that's asked for is ever sent, so no request can be waiting for a file to arrive.
+test "each request is heard within a bundle for each file before it, and stays heard" (seed: u64) {
+  var rng = random.new(seed), ship = busy_ship(), shore = new_side(:shore)
+  var deadlines = Map<FileId, Int>(), heard = Set<FileId>()
+  (at_first, at_each_link) = (1 + rng.below(20), rng.below(7))
+  for link in 0..at_first + 4 {
+    for _ in 0..if link == 0 { at_first } else { at_each_link } {
+      file = want_file(edit ship, edit shore, 200 + rng.below(3), [1, 1, 1, 3, 60][rng.below(5)])
+      deadlines[file] = link + deadlines.size + 2
+    }
+
+    bundle = if rng.below(4) == 0 {
+      ship.export_requests(Room { bytes: 1_500 })
+    } else {
+      ask(edit ship)
+    }
+
+    _ = unpack(edit shore, bundle)
+    for file, deadline in deadlines {
+      if shore.outbox.of(file).due.is_empty() {
+        expect link < deadline and not heard.has(file)
+      } else {
+        heard.add(file)
+      }
+
+      // Every release takes a file as unwanted if it's left out, and is before the list's last.
+      if not bundle.requests.any(made => made.file == file) {
+        expect bundle.request_list is :part
+          and bundle.requests.last() is some(last)
+          and last.file < file
+      }
+    }
+  }
+}
+
+test "every request is heard when bundles are lost at regular intervals" {
+  var ship = busy_ship(), shore = new_side(:shore)
+  (count, period) = (each(6..22), each(2..5))
+  for _ in 0..count { _ = want_file(edit ship, edit shore, 200) }
+  for _ in 0..3 * count {
+    for _ in 1..period { _ = ask(edit ship) }
+    _ = unpack(edit shore, ask(edit ship))
+  }
+
+  expect shore.outbox.due_bytes() == 200 * count
 }
