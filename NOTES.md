@@ -21,7 +21,8 @@
     repeated or restored from a backup.
 11. No post ever waits for a file's bytes, even a damaged file's, to be exported or to appear.
 12. No bundle is larger than its `max_bytes`.
-13. Every wanted file arrives if bundles keep being carried, whichever posts are named as `first`.
+13. Every wanted file that can be read arrives if bundles keep being carried, whichever posts are
+    named as `first`. Its request doesn't wait for other files to arrive.
 
 ## Other rules
 - An author "could see" every post on their side's board, in any thread, read or not. So one missing
@@ -69,7 +70,11 @@
 - Two files with the same bytes are requested and carried separately.
 - A held post's small files are asked for, but don't count in `file_bytes_coming` until it appears.
 - Requests go before this side's own pieces, but take at most a tenth of `max_bytes` from them, so
-  that neither can crowd out the other. If they don't all fit, the smallest files are asked for.
+  that neither can crowd out the other.
+- If requests don't all fit, they take turns, and a newly wanted file joins the back of the line. One
+  that's waiting isn't taken as withdrawn. The smallest wanted file is asked for each time, and is
+  the only one if posts leave no room for two. Meanwhile a larger file that has arrived isn't
+  confirmed, so `resend` may send some of it again.
 - `first` changes only the order of the files' bytes that are due, so requests keep that share. An
   empty `first` gets 400, and a bad one gets its 400 or 404 even if the export would be `too_small`.
 - A piece counts as lost once the other side has imported the first bundle that had it, or a later

@@ -93,7 +93,7 @@ A page has 50 items, or up to 200 with `limit`. Each of a post's `files` has its
 
 | Operator | |
 |-|-|
-| `POST /bundles/export?max_bytes=` | Returns the next bundle: what the other side asked for, then new posts, and a request for this side's gaps. Once no post is waiting, files and requests for them get the rest, smallest first. It's full at 1,000 posts or `max_bytes` (10,000 to 1,000,000, the default), so export again while the `posts-left` or `bytes-left` header isn't 0. If the first post can't fit, that's 409 `too_small`, and `bytes-needed` says what would do |
+| `POST /bundles/export?max_bytes=` | Returns the next bundle: what the other side asked for, then new posts, and a request for this side's gaps. Once no post is waiting, files get the rest, smallest first, beside requests for files, which take turns if they don't all fit. It's full at 1,000 posts or `max_bytes` (10,000 to 1,000,000, the default), so export again while the `posts-left` or `bytes-left` header isn't 0. If the first post can't fit, that's 409 `too_small`, and `bytes-needed` says what would do |
 | `POST /bundles/export?resend=true` | Also sends again all that isn't confirmed. Use it when you know that a bundle was lost, to save a round trip. It starts over each time, so fetch what's left without it |
 | `POST /bundles/export?first=shore-2` | Puts what's due of that post's files ahead of all other files, in the post's order, for this one export. Waiting posts still go before them, and requests keep their share. It makes nothing due, so a large file still has to be requested. Repeat it while the `first-bytes-left` header, which counts what's still due of those files, isn't 0. A post that wasn't written on this side gets 404, and anything but a post's id 400 |
 | `POST /bundles/export?requests_only=true` | Returns a bundle with no posts and no files' bytes, for a link that's too short for the next post. It confirms what has arrived, and asks for missing posts and for as many wanted files as fit. What's due stays due, and the headers count it. It's `too_small` only if an empty bundle is, and gets 400 with `resend=true` or `first` |
@@ -214,6 +214,7 @@ a fixed allowance for its signature. One that failed would get 500.
   ones otherwise go first, and that without `resend`, only what the other side last said it lacks is
   sent again. Random voyages with losses and restores compare `received`, `state` and downloads with
   a model of each byte.
+- That requests take turns, whatever is lost, and that one that's waiting isn't taken as withdrawn.
 - That requests keep their share beside `first`, and that `first-bytes-left` is right.
 - That a damaged file stops no post or other file, and is named. Scenes flip bits on the disk.
 - That no response or bundle tells who requested a file.

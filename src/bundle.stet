@@ -54,7 +54,7 @@ pub data Bundle {
   receipt: Receipt,
   checkpoints: List<Checkpoint> = [],
   pieces: List<Piece> = [],
-  requests: List<Request> = [],  // in the order of their files
+  requests: List<Request> = [],
   request_list: Extent = :part,
 }
   where posts.all(
@@ -68,7 +68,8 @@ const envelope_bytes = 101
 
 pub fn Bundle.carried_size(self) -> Int { envelope_bytes + json.encode(self).size }
 
-// Whether the bundle would have a request for this file, if its sender had one to make.
+// Whether the bundle would have a request for this file, if its sender had one to make. Earlier
+// releases go by this too. The order of the requests before the last doesn't matter.
 pub fn Bundle.speaks_for(self, file: FileId) -> Bool {
   @request_list is :full or (@requests.last() is some(last) and file < last.file)
 }

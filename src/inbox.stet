@@ -1,4 +1,5 @@
 // What has arrived of the other side's files, and which of them this side wants.
+import random
 import server/store
 import ./bundle { Extent, Piece, Request }
 import ./contents { Contents }
@@ -8,7 +9,8 @@ import ./room { fit_request }
 import ./spans { Span }
 
 // A small file is wanted once its post has arrived, and a larger one once a member requests it.
-pub data Arrival { missing: List<Span>, is_wanted: Bool = false }
+// When requests don't all fit in a bundle, those with the lowest `turn` go.
+pub data Arrival { missing: List<Span>, is_wanted: Bool = false, turn: Count = 0 }
 
 pub fn Arrival.missing_bytes(self) -> Int { @missing.sum(span => span.size()) }
 
@@ -19,17 +21,21 @@ pub fn Arrival.state(self) -> FileState {
 }
 
 // A file is unfinished if it's coming, or if it's a small one whose pieces came before its post.
-pub data ArrivalIndexes { unfinished: store.Index<FileId> }
+pub data ArrivalIndexes { unfinished: store.Index<FileId>, by_turn: store.Index<Int> }
 
 pub ArrivalIndexes is store.Indexes<FileId, Arrival> {
   fn add_keys(edit self, id: FileId, arrival: Arrival) {
     is_early = id.travels_unasked() and not arrival.is_wanted
-    if is_early or arrival.state() is :coming { @unfinished.add(id) }
+    if is_early or arrival.state() is :coming {
+      @unfinished.add(id)
+      @by_turn.add(arrival.turn)
+    }
   }
 }
 
 pub type Inbox {
   pub readonly rows: store.Table<FileId, Arrival, store.InMemory, ArrivalIndexes> = store.Table(),
+  pub readonly turns_taken: Count = 0,
 }
 
 pub Inbox is store.Tables
@@ -37,7 +43,7 @@ pub Inbox is store.Tables
 pub fn Inbox.new() -> Inbox { Inbox {} }
 
 pub fn Inbox.of(self, id: FileId) -> Arrival {
-  @rows.get(id) else Arrival { missing: [all_bytes(id.size)] }
+  @rows.get(id) else Arrival { missing: [all_bytes(id.size)], turn: @turns_taken }
 }
 
 // The label of the file's contents.
@@ -51,11 +57,38 @@ pub fn Inbox.coming_bytes(self, shown: Count) -> Int {
 }
 
 // Returns the requests that fit in what's left of a bundle's room, and whether that's all of them.
-// A file that's ahead of its post has one even if it's whole, or it would be sent again with it.
+// If it isn't, they take turns. The smallest file's then ends the list, in up to half of the room,
+// so that the other side takes none of those that are waiting as withdrawn (`Bundle.speaks_for`).
 pub fn Inbox.requests(self, shown: Count, edit left: Int) -> (List<Request>, Extent) {
+  whole = left
+  (by_size, extent) = fit_requests(@rows.all_by(it => it.unfinished), shown, edit left)
+  if extent is :full or by_size.is_empty() { return (by_size, extent) }
+
+  smallest = by_size[0].file
+  missing = @of(smallest).missing
+  var unused = whole / 2
+  if fit_request(edit unused, smallest, missing) is none { return (by_size, :part) }
+  reserved = whole / 2 - unused
+
+  left = whole - reserved
+  (others, _) = fit_requests(@rows.all_by(it => it.by_turn), shown, edit left, except: smallest)
+  left += reserved
+  last = fit_request(edit left, smallest, missing) else panic("it has room reserved")
+  (others + [last], :part)
+}
+
+// A file that's ahead of its post has a request even if it's whole, or it would be sent again with
+// that post.
+fn fit_requests<I: store.SavedKey>(
+  take rows: store.Iter<FileId, Arrival, store.InMemory, store.ByIndex<I>>,
+  shown: Count,
+  edit left: Int,
+  except: FileId? = none,
+) -> (List<Request>, Extent) {
   var requests = List<Request>()
-  for row in @rows.all_by(it => it.unfinished) {
+  for row in take rows {
     (id, arrival) = (row.key(), row.value())
+    if id == except { continue }
     if id.number <= shown and not arrival.is_wanted { continue }  // Another post took its number.
     request = fit_request(edit left, id, arrival.missing) else return (requests, :part)
     requests.push(request)
@@ -63,6 +96,18 @@ pub fn Inbox.requests(self, shown: Count, edit left: Int) -> (List<Request>, Ext
   }
 
   (requests, :full)
+}
+
+// Sends the requests that have had their turn to the back of the line. Some go one turn further
+// than others, or a file could keep landing in bundles that are lost at regular intervals.
+pub fn Inbox.end_turn(edit self, requests: [Request]) {
+  @turns_taken += 1
+  var rng = random.new(u64(@turns_taken))
+  for at, request in requests {
+    if at > 0 and request.through < request.file.size { continue }  // The others cut it short.
+    turn = @turns_taken + rng.below(2)
+    _ = @rows.update(request.file, arrival => { arrival.turn = turn })
+  }
 }
 
 pub fn Inbox.want(edit self, id: FileId) {

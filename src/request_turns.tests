@@ -47,10 +47,12 @@ test "a chart's request doesn't wait for 30 photos, even after lost bundles" wit
 
 // The shore posts a small file, and all its bytes are lost but for a few, which leave these gaps.
 fn want_file(edit ship: State, edit shore: State, size: Int, gaps: Int = 1) -> FileId {
+  outbox = copy shore.outbox
   post = share(edit shore, [List.filled(size, u8(0))])
   file = files_of(shore, post)[0]
   pieces = List.filled_by(gaps - 1, i => Piece { file, first: 2 * i + 2, bytes: [0] })
   _ = unpack(edit ship, Bundle { ..pack(edit shore), pieces })
+  shore.outbox = outbox  // So a file is due just if its request has been heard.
   file
 }
 

@@ -272,9 +272,10 @@ pub fn State.export_requests(edit self, room: Room) -> Bundle {
   bundle
 }
 
-fn State.add_requests(self, edit bundle: Bundle, room_left: Int) {
+fn State.add_requests(edit self, edit bundle: Bundle, room_left: Int) {
   var left = room_left
   (requests, extent) = @inbox.requests(bundle.receipt.shown, edit left)
+  if extent is :part { @inbox.end_turn(requests) }
   bundle.requests = requests
   bundle.request_list = extent
 }
@@ -388,6 +389,14 @@ pub State is saved_state.Stored {
     })
 
     tx.guard_rule("a file stays wanted, and never lacks more than it did", arrivals_stay)
+
+    turns_come = before.inbox.turns_taken <= inbox.turns_taken
+      and inbox.rows.all_new_values(
+        before.inbox.rows,
+        arrival => arrival.turn,
+        turn => turn <= inbox.turns_taken + 1,
+      )
+    tx.guard_rule("no request goes further back than the end of the line", turns_come)
 
     if not tx.skips_proof {
       proved require if before.is_valid() { after.is_valid() }

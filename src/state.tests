@@ -99,3 +99,9 @@ test "what has arrived of a file stays" {
   expect broken_by(state => { state.inbox = Inbox.new() })
     == "a file stays wanted, and never lacks more than it did"
 }
+
+test "a request's turn is never past the end of the line" {
+  expect broken_by(state => inbox.put_off(edit state.inbox, 1)) is none
+  expect broken_by(state => inbox.put_off(edit state.inbox, 2))
+    == "no request goes further back than the end of the line"
+}
