@@ -193,6 +193,20 @@ test "nobody else can tell what Ann has read, even from a bundle" with scenarios
   })
 }
 
+test "the log shows that Ann marked a thread as read, and not which" with scenarios {
+  with_ship(() => {
+    radio = log_in("radio")
+    (ann, ice) = (add_member(radio, "ann"), open_thread(radio, "Ice"))
+    since = scenarios.checkpoint()
+    bookmark = ann.get("/threads/{ice}").text_at("bookmark")
+    expect mark_read(ann, ice, bookmark) == 204
+    expect column(ann.get("/threads/{ice}"), "posts", "unread") == "false"
+    expect since.was_logged("/read")
+      and not since.was_logged(ice)
+      and not since.was_logged(bookmark)
+  })
+}
+
 // A bundle from the shore in format 1, written out so that a change to the format is noticed.
 fn first_bundle() -> Text { signed(first_content()) }
 
