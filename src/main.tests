@@ -207,6 +207,32 @@ test "the log shows that Ann marked a thread as read, and not which" with scenar
   })
 }
 
+// Returns what's logged while someone reads and marks a thread, without times or requests' numbers.
+fn log_of_reading(reader: TestClient, thread: Str, bookmark: Str) -> List<Text> {
+  wait(1m)  // Some lines are written in batches.
+  since = scenarios.checkpoint()
+  _ = (reader.get("/threads?unread=true"), reader.get("/threads/{thread}?after={bookmark}"))
+  _ = (reader.get("/posts/{thread}/files/1"), crew.request(reader, thread))
+  retrying = reader.with_header("idempotency-key", "read-{thread}")
+  for client in [reader, retrying, retrying] { _ = mark_read(client, thread, bookmark) }
+  wait(1m)
+  since.log_lines().map(line => {
+    line.words().filter(word => word.size < 13 or not word[0].is_digit()).join(" ")
+  })
+}
+
+test "the log is the same whichever thread is read, even if that's refused" with scenarios {
+  with_ship(() => {
+    radio = log_in("radio")
+    ann = add_member(radio, "ann")
+    (ice, krill) = (crew.share(radio, [[1]]), crew.share(radio, [[2]]))
+    if each(false, true) { expect radio.delete("/members/ann").status() == 204 }
+    (one, other) = each(("1.0", "2.0"), ("8.0", "9.0"), ("start", "end"))
+    logged = log_of_reading(ann, ice, one)
+    expect not logged.is_empty() and logged == log_of_reading(ann, krill, other)
+  })
+}
+
 // A bundle from the shore in format 1, written out so that a change to the format is noticed.
 fn first_bundle() -> Text { signed(first_content()) }
 
