@@ -23,6 +23,7 @@
 12. No bundle is larger than its `max_bytes`.
 13. Every wanted file that can be read arrives if bundles keep being carried, whichever posts are
     named as `first`. Its request doesn't wait for other files to arrive.
+14. Nobody else can tell which threads I've read, even from the server's log.
 
 ## Other rules
 - An author "could see" every post on their side's board, in any thread, read or not. So one missing
@@ -43,8 +44,9 @@
   earlier. A thread that gets a post while you're paging through the list may move to a page that
   you've passed.
 - Posts can't be edited or deleted.
-- Accounts and bookmarks stay on their side, and nobody else can tell what you've read. The same
-  name on the two sides is two people.
+- Accounts and bookmarks stay on their side. The same name on the two sides is two people.
+- The server's log may show that a member marked some thread as read, and shows which post they
+  answered.
 - A name is never freed. An operator can set a member's password, and so could post as them.
 - An operator can shut out, or set the password of, just those operators who were added before
   them. One who's let back in has their old place. Operators from before this rule share the first

@@ -222,8 +222,7 @@ a fixed allowance for its signature. One that failed would get 500.
 - When `diverged` is set and cleared, and that a refusal changes nothing else.
 - That a retry isn't counted or stopped by the daily limit, and that the count outlasts a restart
   and a new password.
-- That no response or bundle tells anyone else what a member has read. The server's log does show
-  which threads they mark as read.
+- That no response, bundle or line of the server's log tells anyone else what a member has read.
 - Sign-in and roles, requests that overlap or meet a crash, a power loss or a full disk, and
   starting on a full disk.
 - test/voyage.py runs the built program with the longest posts and the largest files, checks the

@@ -60,11 +60,7 @@ fn main() {
   daily_limit = read_daily_limit()
 
   // The longest post fits, even if JSON escapes each of its bytes.
-  http_config = http.Config {
-    max_body: 131_072,
-    staff_role: accounts.first_operator_role,
-    logged_params: ["id"],
-  }
+  http_config = http.Config { max_body: 131_072, staff_role: accounts.first_operator_role }
 
   // Check the settings first, since opening the data may upgrade it, and that can't be undone.
   http_config.validate(host)

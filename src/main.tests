@@ -207,18 +207,19 @@ test "the log shows that Ann marked a thread as read, and not which" with scenar
   })
 }
 
-// Returns what's logged while someone reads and marks a thread, without times or requests' numbers.
-fn log_of_reading(reader: TestClient, thread: Str, bookmark: Str) -> List<Text> {
-  wait(1m)  // Some lines are written in batches.
+// Returns the words that are logged while someone reads and marks a thread, without times or
+// requests' numbers. They're sorted, since each core logs its refusals in a batch, some time later.
+fn log_of_reading(reader: TestClient, thread: Str, bookmark: Str) -> Text {
+  wait(1m)
   since = scenarios.checkpoint()
   _ = (reader.get("/threads?unread=true"), reader.get("/threads/{thread}?after={bookmark}"))
   _ = (reader.get("/posts/{thread}/files/1"), crew.request(reader, thread))
   retrying = reader.with_header("idempotency-key", "read-{thread}")
   for client in [reader, retrying, retrying] { _ = mark_read(client, thread, bookmark) }
   wait(1m)
-  since.log_lines().map(line => {
-    line.words().filter(word => word.size < 13 or not word[0].is_digit()).join(" ")
-  })
+  log = since.log_lines().join(" ").replace("audit: ", "")
+  words = log.words().filter(word => word.size < 13 or not word[0].is_digit())
+  words.sorted().join(" ")
 }
 
 test "the log is the same whichever thread is read, even if that's refused" with scenarios {

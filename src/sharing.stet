@@ -68,8 +68,8 @@ fn download(_: SignedIn<Text>, request: Request, id: PostId, n: Position) -> Res
   http.user_file_download("application/octet-stream", name, bytes)
 }
 
-// Nothing may tie the file to who asked. So this stores no idempotency key, and the path has no
-// `:id`, which the audit log would show beside the caller.
+// Nothing may tie the file to who asked. So this stores no idempotency key, and the route has no
+// `logged_params`, which the audit log would show beside the caller.
 fn request_file(caller: SignedIn<Text>, post: PostId, n: Position) {
   database.change(caller, (state, _) => {
     if not state.request_file(post, n) { fail error.not_found() }

@@ -18,7 +18,12 @@ const max_listed = 50
 
 pub fn add_routes(edit router: http.Router<Text>) {
   router.write("POST /threads", start_thread)
-  router.write("POST /posts/:id/replies", reply)
+
+  // The log may show what a member answers, which everyone can see, but never what they read.
+  router.with(http.Options { logged_params: ["id"] }, group => {
+    group.write("POST /posts/:id/replies", reply)
+  })
+
   router.read("GET /threads", list_threads)
   router.read("GET /threads/:id", show_thread)
   router.write("POST /threads/:id/read", mark_read)
