@@ -43,6 +43,11 @@ pub fn open_thread(author: TestClient, title: Str) -> Text {
   author.post("/threads", new_thread(title)).text_at("id")
 }
 
+pub fn write_letters(author: TestClient, count: Int) {
+  thread = json.object().put("title", "Log").put("text", "a".repeat(count)).finish()
+  expect author.post("/threads", thread).status() == 201
+}
+
 pub fn send_reply(author: TestClient, to: Str, text: Str) -> Reply {
   author.post("/posts/{to}/replies", json.object().put("text", text).finish())
 }

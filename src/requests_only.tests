@@ -1,19 +1,13 @@
 // These tests run both servers, on a link that's too short for one of the ship's posts.
-import json
 import random
 import server/scenarios { Reply, TestClient }
 import ./crew {
   carry, column, export_from, import_into, log_in, open_thread, request, share, start_shore,
-  with_ship,
+  with_ship, write_letters,
 }
 import ./voyage { noise }
 
 with scenarios
-
-fn write_letters(author: TestClient, count: Int) {
-  thread = json.object().put("title", "Log").put("text", "a".repeat(count)).finish()
-  expect author.post("/threads", thread).status() == 201
-}
 
 fn export(ship: TestClient, options: Str = "") -> Reply {
   ship.post("/bundles/export?max_bytes=10000{options}", "")
