@@ -104,7 +104,8 @@ A page has 50 items, or up to 200 with `limit`. Each of a post's `files` has its
 
 Carry a bundle each way at every link, even with no new posts, since that's how a lost one is
 noticed. An import is refused with 400 if the file is damaged or has another key, and with 409 if
-it's this side's own or the sides have `diverged` (NOTES.md).
+it's this side's own or the sides have `diverged` (NOTES.md). An export gets 400, and changes nothing,
+if it has an unknown option, which the answer names, or any body but an empty one or `{}`.
 
 **An export leaves out a file that it finds damaged on the disk,** and carries all else as usual. Its
 `damaged-files` header names the first 20, as in `ship-1/1,ship-4/2`, and is absent if there are
@@ -218,7 +219,7 @@ a fixed allowance for its signature. One that failed would get 500.
 - That requests keep their share beside `first`, and that `first-bytes-left` is right.
 - That a damaged file stops no post or other file, and is named. Scenes flip bits on the disk.
 - That no response or bundle tells who requested a file.
-- That a damaged or forged bundle is refused.
+- That a damaged or forged bundle is refused, and so is an export with an unknown option or a body.
 - When `diverged` is set and cleared, and that a refusal changes nothing else.
 - That a retry isn't counted or stopped by the daily limit, and that the count outlasts a restart
   and a new password.

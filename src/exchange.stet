@@ -2,6 +2,7 @@
 import error
 import json { Json }
 import tasks { StopReport }
+import url
 import server/http { Response, SignedIn, Staff }
 import server/rules
 import server/saved_state
@@ -75,6 +76,34 @@ data ExportQuery {
 // files.
 ExportQuery is http.Query { null_is_none = false }
 
+// The library would skip any other name, and a body.
+const export_options: [Str] = ["resend", "max_bytes", "first", "requests_only"]
+
+// Fails unless the export can heed all that the operator gave it.
+fn read_options(
+  request: http.Request,
+  given: http.Later<ExportQuery>,
+  body: http.Body,
+) -> ExportQuery {
+  (_, query_text) = request.target().cut('?')
+  for option in url.parse_query(query_text else "") {
+    if not export_options.has(option.name) {
+      fail error.with_field(error.bad_request("an export has no such option"), option.name)
+    }
+  }
+
+  if not body.bytes.is_empty() and body.bytes.trim() != `{}`.bytes {
+    fail error.bad_request("an export takes its options in the query, and has no body")
+  }
+
+  query = given.read()
+  if query.requests_only and (query.resend or query.first is not none) {
+    fail error.bad_request("requests_only can't go with resend or first")
+  }
+
+  query
+}
+
 fn ExportQuery.room(self) -> Room { Room { bytes: @max_bytes } }
 
 fn ExportQuery.first_files(self, state: State) -> List<FileId> {
@@ -84,11 +113,13 @@ fn ExportQuery.first_files(self, state: State) -> List<FileId> {
 const max_damaged_named = 20
 
 // If the response is lost, that's just a lost bundle, so this needs no idempotency key.
-fn export_bundle(caller: Staff<Text>, request: http.Request, query: ExportQuery) -> Response {
-  if query.requests_only and (query.resend or query.first is not none) {
-    fail error.bad_request("requests_only can't go with resend or first")
-  }
-
+fn export_bundle(
+  caller: Staff<Text>,
+  request: http.Request,
+  given: http.Later<ExportQuery>,
+  body: http.Body,
+) -> Response {
+  query = read_options(request, given, body)
   made = export_readable(caller, query) catch TooSmall(small) {
     advice: error.Sentence = if query.requests_only {
       "even an empty bundle needs a larger max_bytes"
