@@ -1,10 +1,5 @@
 # Notes
 
-## Open questions
-- Should `first` put a post's files ahead of waiting posts too? Its ticket says that they go "first in
-  the bundle", but posts would then wait for a file's bytes, which rule 11 forbids. So they go ahead
-  of other files only, and like those get no room while a post is waiting.
-
 ## What must always hold
 1. I never see a post before everything that its author could see when writing it.
 2. Importing a bundle twice, or bundles out of order, does no harm.
