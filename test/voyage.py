@@ -12,6 +12,7 @@ import random
 import subprocess
 import time
 from concurrent.futures import ThreadPoolExecutor
+from pathlib import Path
 
 KEY = "the-key-of-this-voyage"
 BACKLOG = int(os.environ.get("BACKLOG", 30_000))
@@ -31,6 +32,9 @@ class Server:
         return self
 
     def __exit__(self, *_):
+        self.stop()
+
+    def stop(self):
         self.process.terminate()
         assert self.process.wait(30) == 0, "the server didn't stop cleanly"
 
@@ -253,6 +257,65 @@ def many_files():
         assert b'"pieces":[]' in ship.call("POST", "/bundles/export?resend=true")[0]
 
 
+def many_requests():
+    """More files are wanted than the largest bundle can ask for, and none of them is sent."""
+    with Server("ship", "turns-ship", 0) as ship, Server("shore", "turns-shore", 1) as shore:
+        with ThreadPoolExecutor(16) as pool:
+            posts = list(pool.map(lambda _: share(shore, [b"x"] * 5), range(FILE_POSTS)))
+
+        # The files' bytes wait for this post, and are lost with it.
+        shore.post("/threads", {"title": "Log", "text": "\x01" * 20_000})
+        while ship.get("/link")["shown"] < len(posts):
+            ship.take_in(shore.call("POST", "/bundles/export?max_bytes=100000")[0])
+        shore.export_all()
+        ship.take_in(shore.export_all()[0])  # A later bundle shows that they're lost.
+
+        for _ in range(1 + FILE_POSTS // 1000):
+            bundle, _ = timed("a full bundle of requests",
+                              lambda: ship.call("POST", "/bundles/export?requests_only=true"))
+            assert len(bundle) <= 1_000_000
+            shore.take_in(bundle)
+        assert shore.get("/link")["file_bytes_to_send"] == 5 * FILE_POSTS
+
+
+def damaged_files():
+    """200 small files and one of the largest are damaged, and one export gets past all that are due."""
+    files = [random.Random(seed).randbytes(50_000 if seed < 200 else 5_000_000) for seed in range(206)]
+    with Server("ship", "damage-ship", 0) as ship, Server("shore", "damage-shore", 1) as shore:
+        posts = [share(ship, [file]) for file in files]
+        shore.take_in(ship.export_all()[0])
+        for post in posts[200:202]:
+            shore.call("POST", f"/posts/{post}/files/1/request")
+        ship.take_in(shore.export_all()[0])
+
+        # The last few files push the others out of the journal, and into the store's tables.
+        def tables():
+            return {path: path.read_bytes() for path in Path("damage-ship/store").glob("*.table")}
+
+        spots = [file[-32:] for file in files[:200]] + [files[200][1000:1032]]
+        deadline = time.monotonic() + 60
+        while not any(spots[-1] in table for table in tables().values()):
+            assert time.monotonic() < deadline, "the files stayed in the journal"
+            time.sleep(0.1)
+        time.sleep(2)
+        ship.stop()
+        for path, table in tables().items():
+            for spot in spots:
+                table = table.replace(spot, bytes([spot[0] ^ 1]) + spot[1:])
+            path.write_bytes(table)
+        ship.start()
+
+        ship.post("/threads", {"title": "Winch is down", "text": "Hello"})
+        bundle, headers = timed("an export past the damaged files",
+                                lambda: ship.call("POST", "/bundles/export?resend=true&first=ship-201"))
+        assert shore.take_in(bundle)["appeared"] == 1 and 999_000 < len(bundle) <= 1_000_000
+        named = headers["damaged-files"].split(",")
+        assert len(named) == 20 and named[0] == "ship-201/1" and headers["first-bytes-left"] == "0"
+        for bundle in ship.export_all():
+            shore.take_in(bundle)
+        assert shore.call("GET", "/posts/ship-202/files/1")[0] == files[201]
+
+
 def short_key():
     """The server doesn't start with a key that's short enough to guess."""
     env = dict(Server("ship", "short-key", 0).env, BUNDLE_KEY="k" * 15)
@@ -268,3 +331,5 @@ long_silence()
 largest_files()
 largest_files_first()
 many_files()
+many_requests()
+damaged_files()
