@@ -70,8 +70,8 @@
   that neither can crowd out the other.
 - If requests don't all fit, they take turns, and a newly wanted file joins the back of the line. One
   that's waiting isn't taken as withdrawn. The smallest wanted file is asked for each time, and is
-  the only one if posts leave no room for two. Meanwhile a larger file that has arrived isn't
-  confirmed, so `resend` may send some of it again.
+  the only one if posts leave no room for two. A file that has arrived is confirmed only by a
+  bundle that asks for all the smaller ones, so until then `resend` may send it again.
 - `first` changes only the order of the files' bytes that are due, so requests keep that share. An
   empty `first` gets 400, and a bad one gets its 400 or 404 even if the export would be `too_small`.
 - A piece counts as lost once the other side has imported the first bundle that had it, or a later

@@ -40,6 +40,8 @@ pub data Request { file: FileId, through: Number, missing: List<Span> }
 
 pub Request is Json
 
+pub fn Request.is_whole(self) -> Bool { @through == @file.size }
+
 // Whether a list has all that it should. Unlike true and false, these take the same room.
 pub type Extent = full | part
 

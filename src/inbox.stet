@@ -57,8 +57,7 @@ pub fn Inbox.coming_bytes(self, shown: Count) -> Int {
 }
 
 // Returns the requests that fit in what's left of a bundle's room, and whether that's all of them.
-// If it isn't, they take turns. The smallest file's then ends the list, in up to half of the room,
-// so that the other side takes none of those that are waiting as withdrawn (`Bundle.speaks_for`).
+// If it isn't, they take turns. The smallest file's always goes, and has up to half of the room.
 pub fn Inbox.requests(self, shown: Count, edit left: Int) -> (List<Request>, Extent) {
   whole = left
   (by_size, extent) = fit_requests(@rows.all_by(it => it.unfinished), shown, edit left)
@@ -73,8 +72,13 @@ pub fn Inbox.requests(self, shown: Count, edit left: Int) -> (List<Request>, Ext
   left = whole - reserved
   (others, _) = fit_requests(@rows.all_by(it => it.by_turn), shown, edit left, except: smallest)
   left += reserved
-  last = fit_request(edit left, smallest, missing) else panic("it has room reserved")
-  (others + [last], :part)
+  own = fit_request(edit left, smallest, missing) else panic("it has room reserved")
+
+  // The other side takes a file as unwanted if it's left out, and is smaller than the list's last
+  // (`Bundle.speaks_for`). So that's the largest before which none is left out.
+  asked = Set.of(others.filter(other => other.is_whole()).map(other => other.file))
+  last = by_size[by_size[1..].find_where(next => not asked.has(next.file)) else (by_size.size - 1)]
+  ((others + [own]).sorted_by(request => request.file == last.file), :part)
 }
 
 // A file that's ahead of its post has a request even if it's whole, or it would be sent again with
@@ -92,7 +96,7 @@ fn fit_requests<I: store.SavedKey>(
     if id.number <= shown and not arrival.is_wanted { continue }  // Another post took its number.
     request = fit_request(edit left, id, arrival.missing) else return (requests, :part)
     requests.push(request)
-    if request.through < id.size { return (requests, :part) }
+    if not request.is_whole() { return (requests, :part) }
   }
 
   (requests, :full)
@@ -104,7 +108,7 @@ pub fn Inbox.end_turn(edit self, requests: [Request]) {
   @turns_taken += 1
   var rng = random.new(u64(@turns_taken))
   for at, request in requests {
-    if at > 0 and request.through < request.file.size { continue }  // The others cut it short.
+    if at > 0 and not request.is_whole() { continue }  // The others cut it short.
     turn = @turns_taken + rng.below(2)
     _ = @rows.update(request.file, arrival => { arrival.turn = turn })
   }

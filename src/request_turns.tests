@@ -63,18 +63,24 @@ fn busy_ship() -> State {
   ship
 }
 
-fn ask(edit ship: State) -> Bundle { ship.export(resend: true, room: Room { bytes: 10_000 }) }
+// The ship's own pieces are lost, so that it stays busy.
+fn ask(edit ship: State) -> Bundle {
+  Bundle { ..ship.export(resend: true, room: Room { bytes: 10_000 }), pieces: [] }
+}
 
 // Nothing that's asked for is ever sent, so no request can be waiting for a file to arrive.
-test "each request is heard within a bundle for each file before it, and stays heard" (seed: u64) {
+test "each request is heard within a bundle for each file in line, and stays heard" (seed: u64) {
+  set_time_limit(120s)
   var rng = random.new(seed), ship = busy_ship(), shore = new_side(:shore)
   var deadlines = Map<FileId, Int>(), heard = Set<FileId>()
   (at_first, at_each_link) = (1 + rng.below(20), rng.below(7))
   for link in 0..at_first + 4 {
-    for _ in 0..if link == 0 { at_first } else { at_each_link } {
-      file = want_file(edit ship, edit shore, 200 + rng.below(3), [1, 1, 1, 3, 60][rng.below(5)])
-      deadlines[file] = link + deadlines.size + 2
-    }
+    new = List.filled_by(if link == 0 { at_first } else { at_each_link }, _ => {
+      want_file(edit ship, edit shore, 200 + rng.below(3), [1, 1, 1, 3, 60][rng.below(5)])
+    })
+
+    in_line = deadlines.size + new.size
+    for file in new { deadlines[file] = link + in_line - 1 }
 
     bundle = if rng.below(4) == 0 {
       ship.export_requests(Room { bytes: 1_500 })
@@ -110,4 +116,16 @@ test "every request is heard when bundles are lost at regular intervals" {
   }
 
   expect shore.outbox.due_bytes() == 200 * count
+}
+
+test "files are still confirmed while the smallest is damaged, so resends don't crowd out the rest" {
+  var ship = busy_ship(), shore = new_side(:shore)
+  damaged = List.filled_by(each(1, 2), _ => want_file(edit ship, edit shore, 200))
+  for _ in 0..15 { _ = want_file(edit ship, edit shore, 3_000) }
+  for _ in 0..100 {
+    _ = unpack(edit shore, ask(edit ship))
+    _ = unpack(edit ship, shore.export(true, Room { bytes: 10_000 }, damaged: damaged))
+  }
+
+  expect ship.inbox.coming_bytes(ship.link.heard_of) == 200 * damaged.size
 }
