@@ -7,6 +7,7 @@ import ./file { File, FileId, FileName, FileSize, Position, hash_of }
 import ./link
 import ./post { Number, Post, PostId, Side }
 import ./room { Room, TooSmall }
+import ./spans
 import ./state { DailyLimit, State }
 
 spec fn has_fingerprint(state: State, side: Side, count: Number, fingerprint: Str) -> Bool {
@@ -74,6 +75,16 @@ spec fn received_just(before: State, after: State, posts: [Post]) -> Bool {
   }
 }
 
+// Whether the bundle asks for exactly the posts that are known of and haven't arrived.
+spec fn asks_for_gaps(state: State, bundle: Bundle) -> Bool {
+  bundle.receipt.heard_of == state.link.heard_of and every id: PostId {
+    if id.side != bundle.from {
+      spans.covers(bundle.receipt.wanted, id.number)
+        == (id.number <= state.link.heard_of and not has_received(state, id))
+    }
+  }
+}
+
 proof fn a_bundle_stays_true(before: State, after: State, bundle: Bundle) {
   require before.is_valid(),
     after.is_valid(),
@@ -129,8 +140,12 @@ fn export(
 ) -> Bundle {
   proved require are_in_step(here, there)
   claim are_in_step(here, there), only_grew(old here, here)
-  claim if succeeds { could_have_sent(here, result) }
-  claim received_just(old here, here, [])
+  claim if succeeds {
+    could_have_sent(here, result) and result.number > there.link.newest_imported
+  }
+
+  claim received_just(old here, here, []), here.link.heard_of == old here.link.heard_of
+  claim if succeeds { asks_for_gaps(here, result) }
 
   here.export(resend, room, first, damaged)
 }
@@ -138,8 +153,12 @@ fn export(
 fn export_requests(edit here: State, there: State, room: Room) -> Bundle {
   proved require are_in_step(here, there)
   claim are_in_step(here, there), only_grew(old here, here)
-  claim if succeeds { could_have_sent(here, result) }
-  claim received_just(old here, here, [])
+  claim if succeeds {
+    could_have_sent(here, result) and result.number > there.link.newest_imported
+  }
+
+  claim received_just(old here, here, []), here.link.heard_of == old here.link.heard_of
+  claim if succeeds { asks_for_gaps(here, result) }
 
   here.export_requests(room)
 }
@@ -149,6 +168,10 @@ fn receive(edit here: State, there: State, bundle: Bundle) {
   claim succeeds
   claim are_in_step(here, there), only_grew(old here, here)
   claim received_just(old here, here, bundle.posts)
+  claim here.link.sent == old here.link.sent
+  claim if bundle.number > old here.link.newest_imported {
+    here.link.to_resend == bundle.receipt.wanted
+  }
 
   proof agreement.same_posts_have_one_fingerprint(
     there.board,
@@ -394,6 +417,8 @@ fn ask(edit here: State, edit there: State, from: Side, room: Room, requests_onl
   } else {
     export(edit here, there, false, room)
   }
+
+  prove request.receipt.heard_of == here.link.heard_of == there.link.sent
 
   // A fresh bundle is the newest, so its request is acted on.
   prove request.number > there.link.newest_imported
