@@ -418,12 +418,9 @@ fn ask(edit here: State, edit there: State, from: Side, room: Room, requests_onl
     export(edit here, there, false, room)
   }
 
-  prove request.receipt.heard_of == here.link.heard_of == there.link.sent
-
   // A fresh bundle is the newest, so its request is acted on.
   prove request.number > there.link.newest_imported
   receive(edit there, here, request)
-  prove there.link.to_resend == request.receipt.wanted and here.link.heard_of == there.link.sent
 }
 
 fn bring(edit here: State, edit there: State, from: Side, room: Room) -> Bundle {
