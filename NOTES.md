@@ -68,9 +68,9 @@
 - A held post's small files are asked for, but don't count in `file_bytes_coming` until it appears.
 - Requests go before this side's own pieces, but take at most a tenth of `max_bytes` from them, so
   that neither can crowd out the other.
-- If requests don't all fit, they take turns, and a newly wanted file joins the back of the line. One
-  that's waiting isn't taken as withdrawn. The smallest wanted file is asked for each time, and is
-  the only one if posts leave no room for two. A file that has arrived is confirmed only by a
+- If requests don't all fit, they take turns, and a newly wanted file joins the back of the line.
+  One that's waiting isn't taken as withdrawn. The smallest wanted file is asked for each time, and
+  is the only one if posts leave no room for two. A file that has arrived is confirmed only by a
   bundle that asks for all the smaller ones, so until then `resend` may send it again.
 - `first` changes only the order of the files' bytes that are due, so requests keep that share. An
   empty `first` gets 400, and a bad one gets its 400 or 404 even if the export would be `too_small`.

@@ -61,13 +61,15 @@ carry "$ship" 127.0.0.1:8081 "$shore" 127.0.0.1:8082  # the file
 curl -s -H "$shore" 127.0.0.1:8082/posts/ship-2/files/1 | cmp - data/cast14.bin
 ```
 
-**Storage is limited only by the disk.** Members have no quota, and an attached file is kept for
+**Files are limited only by the disk.** Members have no quota, and an attached file is kept for
 good. Files' bytes are in the data folder and not in memory, and the store holds 50 to 350 MB of that
-disk in reserve. Once it's full, uploads and posts get 507.
+disk in reserve. Once it's full, uploads and posts get 507. Posts are kept in memory, so they also
+get 507 once that's full.
 
 **Upgrade both sides before anyone attaches a file.** A release from before files refuses a bundle
 whose posts have them, as `unknown_format`, so later posts wait until it's upgraded. Nor can it open
-a data folder that this release has started on.
+a data folder that this release has started on. The release before this one accepts all its bundles,
+so those two may be upgraded at different times, but going back to it may need a backup.
 
 ## The API
 Bodies are JSON, and a failure is `{"error": code, "message": …}`. Every route but `/login` and
@@ -104,14 +106,15 @@ A page has 50 items, or up to 200 with `limit`. Each of a post's `files` has its
 
 Carry a bundle each way at every link, even with no new posts, since that's how a lost one is
 noticed. An import is refused with 400 if the file is damaged or has another key, and with 409 if
-it's this side's own or the sides have `diverged` (NOTES.md). An export gets 400, and changes nothing,
-if it has an unknown option, which the answer names, or any body but an empty one or `{}`.
+it's this side's own or the sides have `diverged` (NOTES.md). An export gets 400, and changes
+nothing, if it has an unknown option, which the answer names, or any body but an empty one or `{}`.
 
 **An export leaves out a file that it finds damaged on the disk,** and carries all else as usual. Its
 `damaged-files` header names the first 20, as in `ship-1/1,ship-4/2`, and is absent if there are
 none. Such a file isn't due, or counted in `bytes-left`, until the other side asks again or you use
 `resend`. If it can be read by then, it arrives. Mend it soon, by stopping the server and copying
-the damaged file in `DATA/store` from a backup, since the store in time stops saving files' bytes.
+the damaged file in `DATA/store` from a backup. The store warns that it will in time stop saving
+files' bytes, which would stop uploads, and imports that have some.
 
 ## What's proved, and what's only tested
 The proofs take the store's word for its tables. They cover calls that return, on data that this
@@ -200,8 +203,8 @@ Each change is checked against `State.rules` before it's saved: a copy keeps its
 the board or in the hold, a post appears only with its predecessors, a bundle's checkpoint stays
 until the board reaches it, a refusal as `diverged` stays counted once it's saved, and a bookmark is
 its member's and covers only what has appeared. An upload lasts until it expires, or for good once
-it's attached, a file's bytes never change, only attached files are sent, and a file that's arriving
-stays wanted and never lacks more than it did.
+it's attached, a file's bytes never change, only attached files are sent, a file that's arriving
+stays wanted and never lacks more than it did, and no request's turn is past the end of the line.
 
 Every download is checked against its post's `sha256`, and every bundle against its `max_bytes`, with
 a fixed allowance for its signature. One that failed would get 500.
@@ -215,7 +218,7 @@ a fixed allowance for its signature. One that failed would get 500.
   ones otherwise go first, and that without `resend`, only what the other side last said it lacks is
   sent again. Random voyages with losses and restores compare `received`, `state` and downloads with
   a model of each byte.
-- That requests take turns, whatever is lost, and that one that's waiting isn't taken as withdrawn.
+- That requests take turns, even if bundles are lost, and that a waiting one isn't withdrawn.
 - That requests keep their share beside `first`, and that `first-bytes-left` is right.
 - That a damaged file stops no post or other file, and is named. Scenes flip bits on the disk.
 - That no response or bundle tells who requested a file.

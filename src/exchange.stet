@@ -63,6 +63,8 @@ fn show_link(_: SignedIn<Text>, request: http.Request) -> LinkView {
   })
 }
 
+// ## Exporting
+
 type MaxBytes = Int where 10_000 <= it <= 1_000_000
 
 data ExportQuery {
@@ -229,6 +231,8 @@ fn is_damaged(file: FileId, span: Span) -> Bool {
 
   false
 }
+
+// ## Importing
 
 data Imported is Json { new: Int, duplicates: Int, appeared: Int, held: Int }
 
