@@ -3,8 +3,8 @@ import json
 import tasks
 import server/scenarios { Reply, anonymous, power_loss, start }
 import ./crew {
-  add_member, carry, column, export_from, import_into, log_in, mark_read, open_thread, reply,
-  send_reply, start_shore, with_ship,
+  add_member, back_up, carry, column, export_from, import_into, log_in, mark_read, open_thread,
+  reply, restore, send_reply, start_shore, with_ship,
 }
 
 with scenarios
@@ -289,34 +289,19 @@ test "whatever fails during an exchange, the next ones make the boards identical
   })
 }
 
-type Files = Map<Text, List<u8>>
-
-fn back_up_ship() -> Files {
-  scenarios.kill()
-  files = scenarios.main_host().edit_disk(disk => copy disk.files)
-  start([])
-  files
-}
-
-fn restore_ship(files: Files) {
-  scenarios.kill()
-  scenarios.main_host().edit_disk(disk => { disk.files = files })
-  start([])
-}
-
 test "members are told of a split until an import brings new posts" {
   with_ship(() => {
     (ship, shore) = (log_in("radio"), start_shore())
     bo = add_member(shore, "bo")
     ice = open_thread(ship, "Ice")
     _ = carry(ship, shore)
-    older = back_up_ship()
+    older = back_up(ship)
     _ = reply(ship, ice)
     answer = export_from(ship)
     expect import_into(shore, answer).int_at("new") == 1 and not crew.sees_split(bo)
-    newer = back_up_ship()
+    newer = back_up(ship)
 
-    restore_ship(older)
+    restore(ship, older)
     expect send_reply(ship, ice, "No").text_at("id") == "ship-2"
     refused = import_into(shore, export_from(ship))
     expect refused.status() == 409 and refused.text_at("error") == "diverged"
@@ -330,7 +315,7 @@ test "members are told of a split until an import brings new posts" {
     expect reply(bo, ice) == "shore-1" and crew.sees_split(bo)
     expect column(bo.get("/threads/{ice}"), "posts", "text") == "Hello Yes Yes"
 
-    restore_ship(newer)
+    restore(ship, newer)
     expect reply(ship, ice) == "ship-3"
     expect import_into(shore, export_from(ship)).int_at("new") == 1 and not crew.sees_split(bo)
   })

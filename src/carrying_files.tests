@@ -2,23 +2,12 @@
 import tasks
 import server/scenarios { TestClient, anonymous, host, wait }
 import ./crew {
-  add_member, carry, column, export_from, import_into, log_in, mark_read, open_thread, progress,
-  reply, request, share, start_shore, with_ship,
+  add_member, back_up, carry, export_all, export_from, import_into, log_in, mark_read, open_thread,
+  progress, reply, request, restore, share, start_shore, with_ship,
 }
 import ./voyage { noise }
 
 with scenarios
-
-// Exports until no file's bytes are left.
-fn export_all(operator: TestClient, max_bytes: Int) -> List<Text> {
-  var bundles = List<Text>()
-  loop {
-    exported = operator.post("/bundles/export?max_bytes={max_bytes}", "")
-    expect exported.body.size <= max_bytes
-    bundles.push(exported.body)
-    if exported.header("bytes-left") == "0" { return bundles }
-  }
-}
 
 test "a small file travels with its post" {
   with_ship(() => {
@@ -47,8 +36,8 @@ test "pieces that arrive before their post, or while it's held, are here once it
     slow = export_from(ship)
     file = noise(40_000)
     casts = share(ship, [file])
-    for bundle in export_all(ship, 10_000).reversed() {
-      expect import_into(shore, bundle).int_at("appeared") == 0
+    for exported in export_all(ship, "?max_bytes=10000").reversed() {
+      expect import_into(shore, exported.body).int_at("appeared") == 0
     }
 
     expect shore.get("/link").int_at("held") == 1
@@ -60,20 +49,13 @@ test "pieces that arrive before their post, or while it's held, are here once it
   })
 }
 
-fn restore_shore(files: Map<Text, List<u8>>) {
-  host("shore").power_loss()
-  host("shore").edit_disk(disk => { disk.files = files })
-  host("shore").start()
-  wait(1s)
-}
-
 test "a side that goes back to an empty copy gets the post and its file again" {
   with_ship(() => {
     (ship, shore) = (log_in("radio"), start_shore())
-    empty = host("shore").edit_disk(disk => copy disk.files)
+    empty = back_up(shore)
     file = noise(40_000)
     _ = (share(ship, [file]), carry(ship, shore), carry(shore, ship))
-    restore_shore(empty)
+    restore(shore, empty)
     expect shore.get("/threads/ship-1").status() == 404
 
     (first, second) = if each(false, true) { (ship, shore) } else { (shore, ship) }
@@ -121,7 +103,7 @@ test "a new post and its small file overtake a large one, whose pieces may come 
     file = request_large_file(ship, shore)
     first = export_from(ship, "?max_bytes=100000")
     winch = share(ship, [noise(10_000)])
-    var bundles = [first] + export_all(ship, 100_000)
+    var bundles = [first] + export_all(ship, "?max_bytes=100000").map(it => it.body)
     expect bundles[0].size <= 100_000 and bundles.sum(bundle => bundle.size) <= 2_300_000
     expect import_into(shore, bundles.remove(1)).int_at("appeared") == 1
     expect progress(shore, winch) == "here 10000"
@@ -144,7 +126,7 @@ test "only the lost pieces of a large file are sent again" {
   with_ship(() => {
     (ship, shore) = (log_in("radio"), start_shore())
     file = request_large_file(ship, shore)
-    bundles = export_all(ship, 100_000)
+    bundles = export_all(ship, "?max_bytes=100000").map(it => it.body)
     for at, bundle in bundles {
       if at != 2 and at != bundles.size - 1 { _ = import_into(shore, bundle) }
     }
@@ -164,9 +146,9 @@ test "no response or bundle tells who requested a file, and the log doesn't tell
     (ship, shore) = (log_in("radio"), start_shore())
     members = [add_member(shore, "ann"), add_member(shore, "bo")]
     _ = (share(ship, [noise(50_001)]), carry(ship, shore))
-    backup = host("shore").edit_disk(disk => copy disk.files)
+    backup = back_up(shore)
     outcomes = members.map(member => {
-      restore_shore(backup)
+      restore(shore, backup)
       expect request(member, "ship-1") == 204
       (shore.get("/threads/ship-1").body, shore.get("/link").body, export_from(shore))
     })
@@ -184,7 +166,8 @@ test "whatever fails while overlapping pieces arrive, a download is exact or ref
     (ship, shore) = (log_in("radio"), start_shore())
     (theirs, ours) = (noise(9_000, seed: 1), noise(100, seed: 2))
     _ = (share(shore, [theirs]), share(ship, [ours]))
-    bundles = export_all(shore, 10_000) + [export_from(shore, "?resend=true&max_bytes=11000")]
+    bundles = export_all(shore, "?max_bytes=10000").map(it => it.body)
+      + [export_from(shore, "?resend=true&max_bytes=11000")]
     replies = simulate(() => tasks.map_index(5, i => match i {
       0..=2 => import_into(ship, bundles[i])
       3 => ship.post("/bundles/export", "")

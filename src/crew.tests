@@ -1,6 +1,7 @@
 // What the scenes share: the two servers, and what people do with them.
 import json
-import server/scenarios { Reply, TestClient, anonymous, as_user, host, wait }
+import url
+import server/scenarios { Reply, TestClient, TestHost, anonymous, as_user, host, main_host, wait }
 import ./main
 
 pub const voyage_key = "the-key-of-this-voyage"
@@ -43,6 +44,11 @@ pub fn open_thread(author: TestClient, title: Str) -> Text {
   author.post("/threads", new_thread(title)).text_at("id")
 }
 
+// Opens a thread, unless an earlier call with this `i` already has.
+pub fn post_once(author: TestClient, i: Int) -> Reply {
+  author.with_header("idempotency-key", "key-{i}").post("/threads", new_thread("Ice"))
+}
+
 pub fn write_letters(author: TestClient, count: Int) {
   thread = json.object().put("title", "Log").put("text", "a".repeat(count)).finish()
   expect author.post("/threads", thread).status() == 201
@@ -65,10 +71,30 @@ pub fn column(page: Reply, list: Str, field: Str) -> Text {
   cells.join(" ").replace(`"`, "")
 }
 
-pub fn export_from(operator: TestClient, options: Str = "") -> Text {
+// The export may be refused, but a bundle has to fit in any `max_bytes` among the options.
+pub fn send_export(operator: TestClient, options: Str = "") -> Reply {
   exported = operator.post("/bundles/export{options}", "")
+  limit = url.find_param(options.trim_prefix("?"), "max_bytes")?.to_int() else 1_000_000
+  expect exported.status() != 200 or exported.body.size <= limit
+  exported
+}
+
+// Returns the bundle.
+pub fn export_from(operator: TestClient, options: Str = "") -> Text {
+  exported = send_export(operator, options)
   expect exported.status() == 200
   exported.body
+}
+
+// Exports until no file's bytes are left. Only the first export is given `resend`.
+pub fn export_all(operator: TestClient, options: Str, resend: Bool = false) -> List<Reply> {
+  var exports = List<Reply>()
+  loop {
+    exported = send_export(operator, "{options}&resend={resend and exports.is_empty()}")
+    expect exported.status() == 200
+    exports.push(exported)
+    if exported.header("bytes-left") == "0" { return exports }
+  }
 }
 
 pub fn import_into(operator: TestClient, bundle: Str) -> Reply {
@@ -78,6 +104,40 @@ pub fn import_into(operator: TestClient, bundle: Str) -> Reply {
 // Takes one bundle across, and returns how many posts appeared.
 pub fn carry(from: TestClient, to: TestClient) -> Int {
   import_into(to, export_from(from)).int_at("appeared")
+}
+
+// Takes one bundle across, and returns the export's response.
+pub fn deliver(from: TestClient, to: TestClient, options: Str = "") -> Reply {
+  exported = send_export(from, options)
+  expect exported.status() == 200 and import_into(to, exported.body).status() == 200
+  exported
+}
+
+fn machine_of(client: TestClient) -> TestHost {
+  if client.host == "shore" { host("shore") } else { main_host() }
+}
+
+pub type Backup = Map<Text, List<u8>>
+
+// Stops the client's server, copies its disk, and starts it again.
+pub fn back_up(side: TestClient) -> Backup {
+  machine = machine_of(side)
+  machine.kill()
+  backup = machine.edit_disk(disk => copy disk.files)
+  start_again(machine)
+  backup
+}
+
+pub fn restore(side: TestClient, backup: Backup) {
+  machine = machine_of(side)
+  machine.power_loss()
+  machine.edit_disk(disk => { disk.files = backup })
+  start_again(machine)
+}
+
+fn start_again(machine: TestHost) {
+  machine.start()
+  wait(1s)
 }
 
 pub fn sees_split(member: TestClient) -> Bool {

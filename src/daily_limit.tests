@@ -1,7 +1,8 @@
 import tasks
-import server/scenarios { Reply, TestClient, kill, move_clock, power_loss, start }
+import server/scenarios { TestClient, kill, move_clock, power_loss, start }
 import ./crew {
-  add_member, carry, log_in, new_thread, open_thread, reply, send_reply, start_shore, with_ship,
+  add_member, carry, log_in, new_thread, open_thread, post_once, reply, send_reply, start_shore,
+  with_ship,
 }
 
 with scenarios
@@ -51,10 +52,6 @@ test "a new login or a new password doesn't reset the count" {
     changed = ann.post("/password", `{"password":"ann-password","new_password":"only mine now"}`)
     expect is_stopped(ann.with_login(changed))
   })
-}
-
-fn post_once(author: TestClient, i: Int) -> Reply {
-  author.with_header("idempotency-key", "key-{i}").post("/threads", new_thread("Ice"))
 }
 
 test "whatever overlaps or fails, a member and an operator each get just their limit" {

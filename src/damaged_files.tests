@@ -2,9 +2,10 @@
 import random
 import sim
 import tasks
-import server/scenarios { Reply, TestClient, kill, start, wait }
+import server/scenarios { Reply, kill, start, wait }
 import ./crew {
-  carry, column, import_into, log_in, open_thread, request, share, start_shore, with_ship,
+  carry, column, deliver, export_all, import_into, log_in, open_thread, request, share, start_shore,
+  with_ship,
 }
 import ./voyage { noise }
 
@@ -38,13 +39,6 @@ fn damage(spots: [List<u8>]) {
   flip(spots)
 }
 
-// Takes one bundle ashore, and returns the export's response.
-fn send(ship: TestClient, shore: TestClient, options: Str = "") -> Reply {
-  exported = ship.post("/bundles/export{options}", "")
-  expect exported.status() == 200 and import_into(shore, exported.body).status() == 200
-  exported
-}
-
 fn reports_damage(exported: Reply) -> Bool { exported.header_text.contains("damaged-files") }
 
 test "a damaged chart stops no post or other file, and arrives once it's mended" {
@@ -57,7 +51,7 @@ test "a damaged chart stops no post or other file, and arrives once it's mended"
     _ = (request(shore, "ship-1"), request(shore, "ship-2"), carry(shore, ship))
     winch = open_thread(ship, "Winch is down")
 
-    exported = send(ship, shore)
+    exported = deliver(ship, shore)
     expect exported.header("damaged-files") == "ship-1/1" and exported.header("bytes-left") == "0"
     expect shore.get("/threads/{winch}").status() == 200
     expect shore.get("/posts/ship-2/files/1").bytes() == casts
@@ -65,12 +59,12 @@ test "a damaged chart stops no post or other file, and arrives once it's mended"
     expect early.status() == 409 and early.text_at("error") == "not_arrived"
 
     _ = carry(shore, ship)
-    again = send(ship, shore, "?resend=true&first=ship-1")
+    again = deliver(ship, shore, "?resend=true&first=ship-1")
     expect again.header("damaged-files") == "ship-1/1" and again.header("first-bytes-left") == "0"
 
     flip([spot(chart)])
     for _ in 0..3 {
-      expect not reports_damage(send(ship, shore))
+      expect not reports_damage(deliver(ship, shore))
       _ = carry(shore, ship)
     }
 
@@ -84,7 +78,7 @@ test "a small file that's damaged stops neither its own post nor the next" {
     file = noise(40_000)
     _ = (share(ship, [file]), open_thread(ship, "Winch is down"))
     damage([spot(file)])
-    exported = send(ship, shore)
+    exported = deliver(ship, shore)
     expect column(exported, "bundle.posts", "id") == "ship-1 ship-2"
     expect exported.header("damaged-files") == "ship-1/1" and exported.header("bytes-left") == "0"
   })
@@ -97,7 +91,7 @@ test "the first 20 damaged files are named, and exports that overlap leave them 
     for five in files.chunks(5) { _ = share(ship, five) }
     damage(files[..22].map(file => spot(file)))
 
-    exports = tasks.map_index(each(1, 3), _ => send(ship, shore))
+    exports = tasks.map_index(each(1, 3), _ => deliver(ship, shore))
     expect exports.all(exported => exported.header("bytes-left") == "0")
     named = exports.filter(reports_damage).map(exported => exported.header("damaged-files"))
     expect named.has(List.filled_by(20, i => "ship-{1 + i / 5}/{1 + i % 5}").join(","))
@@ -114,7 +108,7 @@ test "a damaged file that's asked for at every link takes no room from a larger 
     _ = share(ship, [photo, casts])
     damage([spot(photo)])
     for _ in 0..4 {
-      expect send(ship, shore, "?max_bytes=10000").header("damaged-files") == "ship-1/1"
+      expect deliver(ship, shore, "?max_bytes=10000").header("damaged-files") == "ship-1/1"
       _ = carry(shore, ship)
     }
 
@@ -122,23 +116,17 @@ test "a damaged file that's asked for at every link takes no room from a larger 
   })
 }
 
-// Sends bundles until no file's bytes are left, and returns the files that they said were damaged.
-fn send_all(ship: TestClient, shore: TestClient, options: Str, resend: Bool) -> Set<Text> {
+// Returns the files that a run of exports said were damaged. None may be named twice.
+fn named_in(exports: [Reply]) -> Set<Text> {
   var named = Set<Text>()
-  for count in 0..20 {
-    exported = send(ship, shore, "{options}&resend={resend and count == 0}")
-    expect exported.header("posts-left") == "0"
-    if reports_damage(exported) {
-      for name in exported.header("damaged-files").split(',') {
-        expect not named.has(name)
-        named.add(name)
-      }
+  for exported in exports.filter(reports_damage) {
+    for name in exported.header("damaged-files").split(',') {
+      expect not named.has(name)
+      named.add(name)
     }
-
-    if exported.header("bytes-left") == "0" { return named }
   }
 
-  panic("a file stays due")
+  named
 }
 
 test "whichever files are damaged, just they are named, and all else arrives" (seed: u64) {
@@ -161,10 +149,18 @@ test "whichever files are damaged, just they are named, and all else arrives" (s
 
     first = if rng.below(2) == 0 { "&first=ship-{1 + rng.below(3)}" } else { "" }
     options = "?max_bytes={[40_000, 1_000_000][rng.below(2)]}{first}"
-    var named = send_all(ship, shore, options, resend)
-    for i in 0..6 { expect request(shore, "ship-{1 + i / 2}", 1 + i % 2) == 204 }
-    _ = (carry(shore, ship), open_thread(ship, "Winch is down"))
-    named.add_all(send_all(ship, shore, options, resend: false))
+    var named = Set<Text>()
+    for is_requested in [false, true] {
+      if is_requested {
+        for i in 0..6 { expect request(shore, "ship-{1 + i / 2}", 1 + i % 2) == 204 }
+        _ = (carry(shore, ship), open_thread(ship, "Winch is down"))
+      }
+
+      exports = export_all(ship, options, resend: resend and not is_requested)
+      expect exports.size <= 20 and exports.all(it => it.header("posts-left") == "0")
+      for exported in exports { expect import_into(shore, exported.body).status() == 200 }
+      named.add_all(named_in(exports))
+    }
 
     // The disk keeps small files together, so one bit may damage several.
     expect shore.get("/link").int_at("shown") == 4

@@ -5,12 +5,12 @@ import tasks
 import server/access_test { Customer }
 import server/request_search
 import server/scenarios {
-  Reply, TestClient, anonymous, kill, power_loss, send_sigterm, set_disk_fault, start, wait,
+  TestClient, anonymous, kill, power_loss, send_sigterm, set_disk_fault, start, wait,
 }
 import server/two_worlds
 import ./crew {
-  add_member, column, credentials, log_in, mark_read, new_thread, open_thread, reply, sees_split,
-  send_reply, with_ship,
+  add_member, column, credentials, log_in, mark_read, new_thread, open_thread, post_once, reply,
+  sees_split, send_reply, with_ship,
 }
 
 test "posts are numbered in order, across a crash" with scenarios {
@@ -40,10 +40,6 @@ test "the ship's data can't be started as the shore's" with scenarios {
     refused = scenarios.run_command("SIDE=shore")
     expect refused.exit_code == 2 and refused.stderr.contains("belongs to the other side")
   })
-}
-
-fn post_once(author: TestClient, i: Int) -> Reply {
-  author.with_header("idempotency-key", "key-{i}").post("/threads", new_thread("Ice"))
 }
 
 test "whatever fails, an accepted post keeps its id and a retry doesn't post it twice"

@@ -1,17 +1,13 @@
 // These tests run both servers, on a link that's too short for one of the ship's posts.
 import random
-import server/scenarios { Reply, TestClient }
+import server/scenarios
 import ./crew {
-  carry, column, export_from, import_into, log_in, open_thread, request, share, start_shore,
-  with_ship, write_letters,
+  carry, column, export_from, import_into, log_in, open_thread, request, send_export, share,
+  start_shore, with_ship, write_letters,
 }
 import ./voyage { noise }
 
 with scenarios
-
-fn export(ship: TestClient, options: Str = "") -> Reply {
-  ship.post("/bundles/export?max_bytes=10000{options}", "")
-}
 
 test "a post that's too long for the link doesn't stop the request for a lost one" {
   with_ship(() => {
@@ -20,20 +16,20 @@ test "a post that's too long for the link doesn't stop the request for a lost on
     expect carry(shore, ship) == 0
     write_letters(ship, 12_000)
     _ = open_thread(ship, "Winch is down")
-    refused = export(ship)
+    refused = send_export(ship, "?max_bytes=10000")
     expect refused.status() == 409 and refused.text_at("error") == "too_small"
 
-    asking = export(ship, "&requests_only=true")
+    asking = send_export(ship, "?max_bytes=10000&requests_only=true")
     expect asking.status() == 200 and asking.json_at("bundle.posts") == "[]"
     expect asking.header("posts-left") == "2"
     expect import_into(shore, asking.body).status() == 200 and carry(shore, ship) == 2
 
     expect refused.text_at("message").contains("requests_only=true")
     for other in ["resend=true", "first=ship-1", "first=ship-9"] {
-      expect export(ship, "&requests_only=true&{other}").status() == 400
+      expect send_export(ship, "?max_bytes=10000&requests_only=true&{other}").status() == 400
     }
 
-    expect export(ship, "&requests_only=true&resend=false").status() == 200
+    expect send_export(ship, "?max_bytes=10000&requests_only=true&resend=false").status() == 200
     expect column(ship.post("/bundles/export", ""), "bundle.posts", "id") == "ship-1 ship-2"
   })
 }
@@ -64,7 +60,7 @@ test "whatever waits aboard and was lost ashore, the shore's posts and files get
     for _ in 0..3 {
       _ = (carry(shore, ship), request(ship, chart))
       before = ship.get("/link")
-      asking = export(ship, "&requests_only=true")
+      asking = send_export(ship, "?max_bytes=10000&requests_only=true")
       expect asking.status() == 200 and import_into(shore, asking.body).status() == 200
 
       // What's due stays due, and is counted.
