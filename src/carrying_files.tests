@@ -5,7 +5,7 @@ import ./crew {
   add_member, back_up, carry, export_all, export_from, import_into, log_in, mark_read, open_thread,
   progress, reply, request, restore, share, start_shore, with_ship,
 }
-import ./voyage { noise }
+import ./bare_side { noise }
 
 with scenarios
 

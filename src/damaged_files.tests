@@ -7,7 +7,7 @@ import ./crew {
   carry, column, deliver, export_all, import_into, log_in, open_thread, request, share, start_shore,
   with_ship,
 }
-import ./voyage { noise }
+import ./bare_side { noise }
 
 with scenarios
 

@@ -7,7 +7,7 @@ import ./file { FileId }
 import ./post { Number, PostId, Side }
 import ./room { Room }
 import ./state { State }
-import ./voyage { files_of, new_side, noise, share, unpack }
+import ./bare_side { files_of, new_side, noise, unpack, write_with_files }
 
 // What a backup has: a side's data, and what the model knows of the other side's files there.
 data Folder {
@@ -29,7 +29,7 @@ fn new_station(side: Side) -> Station {
 }
 
 fn Station.attach(edit self, files: [List<u8>]) {
-  posted = share(edit @now.state, files)
+  posted = write_with_files(edit @now.state, files)
   for at, id in @now.state.board.entry(posted).post.file_ids() { @attached[id] = files[at] }
   @backup = copy @now
 }

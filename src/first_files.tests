@@ -5,7 +5,7 @@ import ./crew {
   add_member, carry, deliver, import_into, log_in, open_thread, progress, request, send_export,
   send_reply, share, start_shore, with_ship,
 }
-import ./voyage { noise }
+import ./bare_side { noise }
 
 with scenarios
 

@@ -1,6 +1,6 @@
 import ./reading { Bookmark }
 import ./state { State }
-import ./voyage { new_side, numbers_in, pack, share, unpack, write }
+import ./bare_side { new_side, numbers_in, pack, unpack, write, write_with_files }
 
 fn thread_ids(state: State, thread: PostId) -> Text {
   reading.page(state.board, thread, Bookmark {}, 200).posts.map(post => "{post.id}").join(" ")
@@ -196,7 +196,8 @@ test "a post that saw less than the one before it stays held, since it would sor
 
 test "two posts with one number have diverged, even if only their files differ" {
   var ship = new_side(:ship), shore = new_side(:shore), restored = new_side(:ship)
-  _ = (share(edit ship, [[1]]), share(edit restored, [[2]]), unpack(edit shore, pack(edit ship)))
+  _ = (write_with_files(edit ship, [[1]]), write_with_files(edit restored, [[2]]))
+  _ = unpack(edit shore, pack(edit ship))
   expect unpack(edit shore, pack(edit restored)) fails Refusal.diverged
   expect unpack(edit restored, pack(edit shore)) fails Refusal.diverged
 }

@@ -9,7 +9,7 @@ import ./post { Post, PostId, Side, Subject }
 import ./reading { Bookmark }
 import ./state { State }
 import ./unread { Reader }
-import ./voyage { new_side, pack, unpack, write }
+import ./bare_side { new_side, pack, unpack, write }
 
 type Person = ann | bo
 type Few = Int where 1 <= it <= 3

@@ -1,5 +1,5 @@
 import ./room { Room }
-import ./voyage { files_of, new_side, noise, pack, share, unpack, write }
+import ./bare_side { files_of, new_side, noise, pack, unpack, write, write_with_files }
 
 // Returns each piece's post, position and bytes.
 fn pieces_in(bundle: Bundle) -> Text {
@@ -12,15 +12,16 @@ fn pieces_in(bundle: Bundle) -> Text {
 
 test "files wait for every post, and then go by size, number and position" {
   var ship = new_side(:ship)
-  _ = (share(edit ship, [noise(9), noise(5), noise(5)]), share(edit ship, [noise(5), noise(2)]))
+  _ = write_with_files(edit ship, [noise(9), noise(5), noise(5)])
+  _ = write_with_files(edit ship, [noise(5), noise(2)])
   expect pieces_in(pack(edit ship, 1)) == "" and ship.outbox.due_bytes() == 26
   expect pieces_in(pack(edit ship, 1)) == "2.2:1-2 1.2:1-5 1.3:1-5 2.1:1-5 1.1:1-9"
 }
 
 test "files that are put first keep their post's order, and the rest still go by size" {
   var ship = new_side(:ship)
-  _ = share(edit ship, [noise(9), noise(5)])
-  chart = share(edit ship, [noise(7), noise(50_001), noise(2), noise(8)])
+  _ = write_with_files(edit ship, [noise(9), noise(5)])
+  chart = write_with_files(edit ship, [noise(7), noise(50_001), noise(2), noise(8)])
   first = files_of(ship, chart)
   expect pieces_in(ship.export(false, first: first)) == "2.1:1-7 2.3:1-2 2.4:1-8 1.2:1-5 1.1:1-9"
 
@@ -31,7 +32,7 @@ test "files that are put first keep their post's order, and the rest still go by
 
 test "no post waits for a file that's put first" {
   var ship = new_side(:ship)
-  chart = share(edit ship, [noise(50_000)])
+  chart = write_with_files(edit ship, [noise(50_000)])
   first = files_of(ship, chart)
   for _ in 0..100 { _ = write(edit ship, :title("Winch is down")) }
   var usual = copy ship
@@ -43,9 +44,12 @@ test "no post waits for a file that's put first" {
 
 test "requests keep their share beside a file that's put first" {
   var ship = new_side(:ship), shore = new_side(:shore)
-  for _ in 0..each(1, 10) { _ = share(edit shore, List.filled(5, noise(20_000))) }
+  for _ in 0..each(1, 10) {
+    _ = write_with_files(edit shore, List.filled(5, noise(20_000)))
+  }
+
   _ = unpack(edit ship, shore.export(false, Room { bytes: 10_000 }))
-  chart = share(edit ship, [noise(50_000), noise(20_000)])
+  chart = write_with_files(edit ship, [noise(50_000), noise(20_000)])
   first = files_of(ship, chart)
   var usual = copy ship
   bundle = ship.export(false, Room { bytes: 10_000 }, first)
@@ -59,7 +63,7 @@ test "requests keep their share beside a file that's put first" {
 
 test "pieces use the room that's left" {
   var ship = new_side(:ship)
-  _ = share(edit ship, [noise(each(1, 2, 3)), noise(20_000)])
+  _ = write_with_files(edit ship, [noise(each(1, 2, 3)), noise(20_000)])
   bytes = each(10_000..10_004)
   expect bytes - 4 <= ship.export(false, Room { bytes }).carried_size() <= bytes
 }
@@ -67,17 +71,17 @@ test "pieces use the room that's left" {
 test "pieces of a post that was lost don't get into the next file with its number and size" {
   var ship = new_side(:ship), shore = new_side(:shore), restored = new_side(:ship)
   (lost, kept) = (noise(9_000, seed: 1), noise(9_000, seed: 2))
-  _ = (share(edit ship, [lost]), ship.export(false, Room { bytes: 10_000 }))
+  _ = (write_with_files(edit ship, [lost]), ship.export(false, Room { bytes: 10_000 }))
   _ = unpack(edit shore, pack(edit ship))
 
-  casts = share(edit restored, [kept])
+  casts = write_with_files(edit restored, [kept])
   expect unpack(edit shore, pack(edit restored)) == 1
   expect shore.download(:ship, shore.board.entry(casts).post.file_ids()[0]) == kept
 }
 
 test "a lost post is sent again with just the pieces that were lost" {
   var ship = new_side(:ship), shore = new_side(:shore)
-  _ = share(edit ship, [noise(20_000)])
+  _ = write_with_files(edit ship, [noise(20_000)])
   bundles = List.filled_by(3, _ => ship.export(false, Room { bytes: 10_000 }))
   _ = unpack(edit shore, bundles[1])  // The third is still on its way.
   request = pack(edit shore)
@@ -101,9 +105,13 @@ test "a lost post is sent again with just the pieces that were lost" {
 
 test "a resend covers the unconfirmed pieces, and not those of a held post that have arrived" {
   var ship = new_side(:ship), shore = new_side(:shore)
-  _ = (share(edit ship, [noise(5)]), pack(edit ship), share(edit ship, [noise(6)]))
+  _ = (
+    write_with_files(edit ship, [noise(5)]),
+    pack(edit ship),
+    write_with_files(edit ship, [noise(6)]),
+  )
   _ = (unpack(edit shore, pack(edit ship)), unpack(edit ship, pack(edit shore)))
-  _ = share(edit ship, [noise(7), noise(50_001)])
+  _ = write_with_files(edit ship, [noise(7), noise(50_001)])
   expect pieces_in(pack(edit ship)) == "1.1:1-5 3.1:1-7" and pieces_in(pack(edit ship)) == ""
   again = ship.export(resend: true)
   expect again.posts.size == 3 and pieces_in(again) == "1.1:1-5 3.1:1-7"
@@ -111,7 +119,7 @@ test "a resend covers the unconfirmed pieces, and not those of a held post that 
 
 test "a bundle that's full of posts neither asks for a file nor confirms one" {
   var ship = new_side(:ship), shore = new_side(:shore)
-  _ = share(edit ship, [noise(20_000)])
+  _ = write_with_files(edit ship, [noise(20_000)])
   _ = unpack(edit shore, ship.export(false, Room { bytes: 10_000 }))
   _ = (write(edit shore, :title("Ice")), write(edit shore, :title("Krill")))
   (due, full) = (ship.outbox.due_bytes(), pack(edit shore, 1))
@@ -121,7 +129,11 @@ test "a bundle that's full of posts neither asks for a file nor confirms one" {
 
 test "a refused import takes in no piece or request" {
   var ship = new_side(:ship), shore = new_side(:shore)
-  _ = (share(edit ship, [noise(5)]), share(edit shore, [noise(6)]), pack(edit shore))
+  _ = (
+    write_with_files(edit ship, [noise(5)]),
+    write_with_files(edit shore, [noise(6)]),
+    pack(edit shore),
+  )
   _ = unpack(edit ship, pack(edit shore))
   bundle = pack(edit ship)
   untrue = Bundle { ..bundle, receipt: Receipt { ..bundle.receipt, heard_of: 2 } }
@@ -132,7 +144,7 @@ test "a refused import takes in no piece or request" {
 
 test "a damaged file is due again only once it's asked for, or with a resend" {
   var ship = new_side(:ship), shore = new_side(:shore)
-  casts = share(edit ship, [noise(5), noise(6)])
+  casts = write_with_files(edit ship, [noise(5), noise(6)])
   damaged = [files_of(ship, casts)[0]]
   bundle = ship.export(false, damaged: damaged)
   expect pieces_in(bundle) == "1.2:1-6"

@@ -2,25 +2,20 @@
 import random
 import server/scenarios
 import ./bundle { Bundle, Piece }
-import ./crew { carry, export_from, import_into, log_in, request, start_shore, with_ship }
+import ./crew { carry, export_from, import_into, log_in, request, share, start_shore, with_ship }
 import ./file { FileId }
 import ./room { Room }
 import ./state { State }
-import ./voyage { files_of, new_side, noise, pack, share, unpack }
+import ./bare_side { files_of, new_side, noise, pack, unpack, write_with_files }
 
 test "a chart's request doesn't wait for 30 photos, even after lost bundles" with scenarios {
   set_time_limit(120s)
   with_ship(() => {
     (ship, shore) = (log_in("radio"), start_shore())
     files = List.filled_by(30, i => noise(60_000, seed: u64(i))) + [noise(400_000, seed: 30)]
-    for some_files in files.chunks(5) { _ = crew.share(shore, some_files) }
+    for some_files in files.chunks(5) { _ = share(shore, some_files) }
     survey = noise(5_000_000, seed: 31)
-    _ = (
-      crew.share(ship, [survey]),
-      carry(ship, shore),
-      request(shore, "ship-1"),
-      carry(shore, ship),
-    )
+    _ = (share(ship, [survey]), carry(ship, shore), request(shore, "ship-1"), carry(shore, ship))
     for i in 0..31 { expect request(ship, "shore-{1 + i / 5}", 1 + i % 5) == 204 }
 
     lost = each(0, 4)
@@ -48,7 +43,7 @@ test "a chart's request doesn't wait for 30 photos, even after lost bundles" wit
 // The shore posts a small file, and all its bytes are lost but for a few, which leave these gaps.
 fn want_file(edit ship: State, edit shore: State, size: Int, gaps: Int = 1) -> FileId {
   outbox = copy shore.outbox
-  post = share(edit shore, [List.filled(size, u8(0))])
+  post = write_with_files(edit shore, [List.filled(size, u8(0))])
   file = files_of(shore, post)[0]
   pieces = List.filled_by(gaps - 1, i => Piece { file, first: 2 * i + 2, bytes: [0] })
   _ = unpack(edit ship, Bundle { ..pack(edit shore), pieces })
@@ -59,7 +54,7 @@ fn want_file(edit ship: State, edit shore: State, size: Int, gaps: Int = 1) -> F
 // Returns a ship that always has more of its own to send than `ask` has room for.
 fn busy_ship() -> State {
   var ship = new_side(:ship)
-  _ = share(edit ship, [noise(10_000)])
+  _ = write_with_files(edit ship, [noise(10_000)])
   ship
 }
 

@@ -5,7 +5,7 @@ import ./crew {
   carry, column, export_from, import_into, log_in, open_thread, request, send_export, share,
   start_shore, with_ship, write_letters,
 }
-import ./voyage { noise }
+import ./bare_side { noise }
 
 with scenarios
 

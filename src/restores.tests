@@ -4,7 +4,7 @@ import random
 import ./bundle { Bundle }
 import ./post { Post, Side }
 import ./state { State }
-import ./voyage { new_side, pack, unpack, write }
+import ./bare_side { new_side, pack, unpack, write }
 
 data Station { state: State, backups: List<State> = [], exported: List<Bundle> = [] }
 

@@ -1,5 +1,5 @@
 import ./state { State }
-import ./voyage { new_side, pack, share, unpack, write }
+import ./bare_side { new_side, pack, unpack, write, write_with_files }
 
 fn try_export(state: State, room: Room) -> Bundle {
   var trial = copy state
@@ -40,7 +40,7 @@ test "even an empty bundle needs its room" {
 
 test "a bundle of requests needs only an empty one's room, and may use all that it has" {
   var ship = new_side(:ship), shore = new_side(:shore)
-  for _ in 0..20 { _ = share(edit shore, List.filled(5, [1])) }
+  for _ in 0..20 { _ = write_with_files(edit shore, List.filled(5, [1])) }
   _ = (write(edit shore, :title("Ice")), unpack(edit ship, pack(edit shore, 20)))
   size = ship.link.empty_bundle(ship.board, :ship).carried_size()
   _ = write(edit ship, :title("Winch is down"))

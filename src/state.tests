@@ -3,7 +3,7 @@
 import ./board { Counts }
 
 import ./reading { Bookmark }
-import ./voyage { new_side, pack, share, unpack, upload, write }
+import ./bare_side { new_side, pack, unpack, upload, write, write_with_files }
 
 const ice = PostId { side: :ship, number: 1 }
 
@@ -11,8 +11,8 @@ const ice = PostId { side: :ship, number: 1 }
 // has refused an import and has two uploads. The first is attached.
 fn broken_by(make_edit: fn(edit State)) -> Text? {
   var before = new_side(:ship), shore = new_side(:shore)
-  _ = share(edit before, [[1]])
-  _ = (write(edit shore, :title("Krill")), pack(edit shore), share(edit shore, [[2]]))
+  _ = write_with_files(edit before, [[1]])
+  _ = (write(edit shore, :title("Krill")), pack(edit shore), write_with_files(edit shore, [[2]]))
   _ = unpack(edit before, pack(edit shore))
   before.split.report()
   _ = upload(edit before, "abc")

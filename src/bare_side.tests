@@ -28,7 +28,7 @@ pub fn write(edit state: State, subject: Subject, author: Str = "ann") -> PostId
 }
 
 // Opens a thread with these files.
-pub fn share(edit state: State, files: [List<u8>]) -> PostId {
+pub fn write_with_files(edit state: State, files: [List<u8>]) -> PostId {
   upload_ids = files.map(bytes => upload(edit state, bytes))
   draft = Draft {
     subject: :title("Casts"),
