@@ -1,6 +1,6 @@
 import tasks
 import server/scenarios { TestClient, anonymous, start }
-import ./crew { credentials, export_from, with_ship }
+import ./crew { credentials, export_from, new_thread, open_thread, with_ship }
 
 with scenarios
 
@@ -88,5 +88,48 @@ test "when operators all shut each other out at once, the newest is left" {
     operators = names.map(name => new_operator(name))
     _ = simulate(only: [], () => tasks.map_index(9, i => shut(operators[i / 3], names[i % 3])))
     expect operators.map(operator => operator.get("/link").status()) == [401, 401, 200]
+  })
+}
+
+test "only the operator adds members, shuts them out and lets them back in" {
+  with_ship(() => {
+    radio = crew.log_in("radio")
+    ann = crew.add_member(radio, "ann")
+    reset = `{"password":"ann-password"}`
+    expect anonymous().post("/members", credentials("bo")).status() == 401
+    expect ann.post("/members", credentials("bo")).status() == 403
+    expect ann.delete("/members/radio").status() == 403
+    expect ann.put("/members/radio/password", reset).status() == 403
+    expect radio.delete("/members/radio").status() == 403
+    expect radio.delete("/members/nobody").status() == 404
+
+    expect radio.delete("/members/ann").status() == 204
+    expect ann.post("/threads", new_thread("Ice")).status() == 401
+    expect radio.post("/members", credentials("ann")).status() == 409
+
+    expect radio.put("/members/ann/password", reset).status() == 204
+    expect open_thread(crew.log_in("ann"), "Ice") == "ship-1"
+  })
+}
+
+test "a member changes their own password" {
+  with_ship(() => {
+    ann = crew.add_member(crew.log_in("radio"), "ann")
+    expect ann.post("/password", `{"password":"a guess","new_password":"only mine now"}`).status()
+      == 403
+    expect ann.post("/password", `{"password":"ann-password","new_password":"only mine now"}`)
+        .status()
+      == 200
+    expect anonymous().post("/login", credentials("ann")).status() == 401
+    expect anonymous().post("/login", `{"name":"ann","password":"only mine now"}`).status() == 200
+  })
+}
+
+test "a member whose name is an address can be shut out too" {
+  with_ship(() => {
+    radio = crew.log_in("radio")
+    bo = crew.add_member(radio, "bo@example.com")
+    expect radio.delete("/members/bo@example.com").status() == 204
+    expect bo.post("/threads", new_thread("Ice")).status() == 401
   })
 }

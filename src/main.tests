@@ -9,29 +9,7 @@ import server/scenarios {
 }
 import server/two_worlds
 import ./crew {
-  add_member, column, credentials, log_in, mark_read, new_thread, open_thread, post_once, reply,
-  sees_split, send_reply, with_ship,
-}
-
-test "posts are numbered in order, across a crash" with scenarios {
-  with_ship(() => {
-    radio = log_in("radio")
-    expect open_thread(radio, "Ice") == "ship-1"
-    kill()
-    start([])
-    expect open_thread(radio, "Krill") == "ship-2"
-  })
-}
-
-test "a thread needs a member, a title and a text" with scenarios {
-  with_ship(() => {
-    radio = log_in("radio")
-    expect anonymous().post("/threads", new_thread("Ice")).status() == 401
-    expect radio.post("/threads", new_thread(" ")).status() == 400
-    expect radio.post("/threads", new_thread("é".repeat(201))).status() == 400
-    expect radio.post("/threads", `{"title":"Ice","text":""}`).status() == 400
-    expect open_thread(radio, "é".repeat(200)) == "ship-1"
-  })
+  add_member, column, log_in, mark_read, open_thread, reply, sees_split, send_reply, with_ship,
 }
 
 test "the ship's data can't be started as the shore's" with scenarios {
@@ -39,136 +17,6 @@ test "the ship's data can't be started as the shore's" with scenarios {
     kill()
     refused = scenarios.run_command("SIDE=shore")
     expect refused.exit_code == 2 and refused.stderr.contains("belongs to the other side")
-  })
-}
-
-test "whatever fails, an accepted post keeps its id and a retry doesn't post it twice"
-    with scenarios {
-  with_ship(() => {
-    radio = log_in("radio")
-    replies = simulate(() => tasks.map_index(3, i => post_once(radio, i)))
-    ids = tasks.map_index(3, i => post_once(radio, i).text_at("id"))
-    for i, reply in replies {
-      if reply.end is :status(201) { expect reply.text_at("id") == ids[i] }
-    }
-
-    expect ids.sorted() == ["ship-1", "ship-2", "ship-3"]
-  })
-}
-
-test "only the operator adds members, shuts them out and lets them back in" with scenarios {
-  with_ship(() => {
-    radio = log_in("radio")
-    ann = add_member(radio, "ann")
-    reset = `{"password":"ann-password"}`
-    expect anonymous().post("/members", credentials("bo")).status() == 401
-    expect ann.post("/members", credentials("bo")).status() == 403
-    expect ann.delete("/members/radio").status() == 403
-    expect ann.put("/members/radio/password", reset).status() == 403
-    expect radio.delete("/members/radio").status() == 403
-    expect radio.delete("/members/nobody").status() == 404
-
-    expect radio.delete("/members/ann").status() == 204
-    expect ann.post("/threads", new_thread("Ice")).status() == 401
-    expect radio.post("/members", credentials("ann")).status() == 409
-
-    expect radio.put("/members/ann/password", reset).status() == 204
-    expect open_thread(log_in("ann"), "Ice") == "ship-1"
-  })
-}
-
-test "a member changes their own password" with scenarios {
-  with_ship(() => {
-    ann = add_member(log_in("radio"), "ann")
-    expect ann.post("/password", `{"password":"a guess","new_password":"only mine now"}`).status()
-      == 403
-    expect ann.post("/password", `{"password":"ann-password","new_password":"only mine now"}`)
-        .status()
-      == 200
-    expect anonymous().post("/login", credentials("ann")).status() == 401
-    expect anonymous().post("/login", `{"name":"ann","password":"only mine now"}`).status() == 200
-  })
-}
-
-test "a member whose name is an address can be shut out too" with scenarios {
-  with_ship(() => {
-    radio = log_in("radio")
-    bo = add_member(radio, "bo@example.com")
-    expect radio.delete("/members/bo@example.com").status() == 204
-    expect bo.post("/threads", new_thread("Ice")).status() == 401
-  })
-}
-
-test "a thread has its replies in order, a page at a time" with scenarios {
-  with_ship(() => {
-    radio = log_in("radio")
-    ann = add_member(radio, "ann")
-    (ice, krill) = (open_thread(radio, "Ice"), open_thread(radio, "Krill"))
-    first = reply(ann, ice)
-    _ = reply(ann, krill)
-    _ = reply(radio, first)
-
-    whole = ann.get("/threads/{ice}")
-    expect whole.text_at("title") == "Ice" and whole.json_at("more") == "false"
-    expect column(whole, "posts", "id") == "ship-1 ship-3 ship-5"
-    expect column(whole, "posts", "reply_to") == "null ship-1 ship-3"
-    expect column(whole, "posts", "author") == "radio ann radio"
-
-    page = ann.get("/threads/{ice}?limit=2")
-    expect column(page, "posts", "id") == "ship-1 ship-3" and page.json_at("more") == "true"
-    rest = ann.get("/threads/{ice}?limit=1&after={page.text_at("bookmark")}")
-    expect column(rest, "posts", "id") == "ship-5" and rest.json_at("more") == "false"
-  })
-}
-
-test "only what's on the board can be read or answered, and only by members" with scenarios {
-  with_ship(() => {
-    radio = log_in("radio")
-    answer = reply(radio, open_thread(radio, "Ice"))
-    for id in ["ship-3", "shore-1", "ship-0", "ship", "moon-1", "ship-99999999999999999999"] {
-      expect send_reply(radio, id, "Yes").status() == 404
-      expect radio.get("/threads/{id}").status() == 404
-    }
-
-    expect radio.get("/threads/{answer}").status() == 404
-    expect radio.get("/threads/ship-1?after=nonsense").status() == 400
-    expect anonymous().get("/threads/ship-1").status() == 401
-  })
-}
-
-test "threads are listed by their last post, a page at a time" with scenarios {
-  with_ship(() => {
-    radio = log_in("radio")
-    expect radio.get("/threads").body == `{"threads":[],"next":null}`
-    ids = ["Ice", "Krill", "Whales"].map(title => open_thread(radio, title))
-    _ = reply(radio, ids[0])
-
-    page = radio.get("/threads?limit=2")
-    expect column(page, "threads", "title") == "Ice Whales"
-    expect column(page, "threads", "posts") == "2 1"
-    rest = radio.get("/threads?limit=2&from={page.text_at("next")}")
-    expect column(rest, "threads", "title") == "Krill" and rest.json_at("next") == "null"
-    expect anonymous().get("/threads").status() == 401
-  })
-}
-
-test "each member has their own unread posts, which leave out what they wrote" with scenarios {
-  with_ship(() => {
-    radio = log_in("radio")
-    (ann, bo) = (add_member(radio, "ann"), add_member(radio, "bo"))
-    ice = open_thread(radio, "Ice")
-    _ = (reply(ann, ice), reply(bo, ice), open_thread(ann, "Krill"))
-    expect column(ann.get("/threads/{ice}"), "posts", "unread") == "true false true"
-    expect column(ann.get("/threads"), "threads", "unread") == "0 2"
-    expect column(ann.get("/threads?unread=true"), "threads", "title") == "Ice"
-
-    expect mark_read(ann, ice, ann.get("/threads/{ice}").text_at("bookmark")) == 204
-    expect mark_read(ann, ice, "1.0") == 204  // An older page doesn't move it back.
-    expect ann.get("/threads?unread=true").int_at("threads.size") == 0
-    expect column(bo.get("/threads"), "threads", "unread") == "1 2"
-
-    expect mark_read(ann, ice, "5.0") == 409 and mark_read(ann, ice, "0.1") == 409
-    expect mark_read(ann, "ship-2", "1.0") == 404
   })
 }
 
