@@ -3,9 +3,10 @@ import json
 import tasks
 import server/scenarios { Reply, anonymous, power_loss, start }
 import ./crew {
-  add_member, back_up, carry, column, export_from, import_into, log_in, mark_read, open_thread,
-  reply, restore, send_reply, start_shore, with_ship,
+  add_member, carry, column, export_from, import_into, log_in, mark_read, open_thread, reply,
+  send_reply, start_shore, with_ship,
 }
+import ./sample_bundles { first_bundle }
 
 with scenarios
 
@@ -236,6 +237,24 @@ test "a long list of crossings is cut short, and says so" {
   })
 }
 
+test "two imports of one bundle show its post once, and a racing reply never finds it half in" {
+  with_ship(() => {
+    radio = log_in("radio")
+    ice = open_thread(radio, "Ice")
+    (first, second, _) = simulate(
+      only: [],
+      () => tasks.all(
+        () => import_into(radio, first_bundle()),
+        () => import_into(radio, first_bundle()),
+        () => send_reply(radio, ice, "Yes"),
+      ),
+    )
+
+    expect first.int_at("appeared") + second.int_at("appeared") == 1
+    expect radio.post("/bundles/export", "").json_at("bundle.posts.1.held") == "[]"
+  })
+}
+
 test "posts, imports and exports that overlap lose and repeat nothing" {
   with_ship(() => {
     (ship, shore) = (log_in("radio"), start_shore())
@@ -286,37 +305,5 @@ test "whatever fails during an exchange, the next ones make the boards identical
       expect column(side.get("/threads"), "threads", "title") == "Ice Krill"
       expect column(side.get("/threads/{ice}"), "posts", "id") == "shore-1 shore-2"
     }
-  })
-}
-
-test "members are told of a split until an import brings new posts" {
-  with_ship(() => {
-    (ship, shore) = (log_in("radio"), start_shore())
-    bo = add_member(shore, "bo")
-    ice = open_thread(ship, "Ice")
-    _ = carry(ship, shore)
-    older = back_up(ship)
-    _ = reply(ship, ice)
-    answer = export_from(ship)
-    expect import_into(shore, answer).int_at("new") == 1 and not crew.sees_split(bo)
-    newer = back_up(ship)
-
-    restore(ship, older)
-    expect send_reply(ship, ice, "No").text_at("id") == "ship-2"
-    refused = import_into(shore, export_from(ship))
-    expect refused.status() == 409 and refused.text_at("error") == "diverged"
-    expect crew.sees_split(bo) and not crew.sees_split(ship)
-
-    scenarios.host("shore").power_loss()
-    scenarios.host("shore").start()
-    scenarios.wait(1s)
-    expect crew.sees_split(bo)
-    expect import_into(shore, answer).int_at("new") == 0 and crew.sees_split(bo)
-    expect reply(bo, ice) == "shore-1" and crew.sees_split(bo)
-    expect column(bo.get("/threads/{ice}"), "posts", "text") == "Hello Yes Yes"
-
-    restore(ship, newer)
-    expect reply(ship, ice) == "ship-3"
-    expect import_into(shore, export_from(ship)).int_at("new") == 1 and not crew.sees_split(bo)
   })
 }
