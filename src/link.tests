@@ -1,13 +1,10 @@
 import ./reading { Bookmark }
-import ./state { State }
+import ./state { State, broken_by }
 import ./bare_side { new_side, numbers_in, pack, unpack, write, write_with_files }
 
 fn thread_ids(state: State, thread: PostId) -> Text {
   reading.page(state.board, thread, Bookmark {}, 200).posts.map(post => "{post.id}").join(" ")
 }
-
-// Drops a checkpoint too early, as a bug might.
-pub fn forget_checkpoint(edit link: Link, count: Number) { link.checkpoints.remove(count) }
 
 test "a post waits for its side's earlier posts, even those in another thread" {
   var ship = new_side(:ship), shore = new_side(:shore)
@@ -200,4 +197,12 @@ test "two posts with one number have diverged, even if only their files differ" 
   _ = unpack(edit shore, pack(edit ship))
   expect unpack(edit shore, pack(edit restored)) fails Refusal.diverged
   expect unpack(edit restored, pack(edit shore)) fails Refusal.diverged
+}
+
+// Drops a checkpoint too early, as a bug might.
+fn forget_checkpoint(edit link: Link, count: Number) { link.checkpoints.remove(count) }
+
+test "a checkpoint stays until the board reaches it" {
+  expect broken_by(state => forget_checkpoint(edit state.link, 1))
+    == "a checkpoint stays until the board reaches it"
 }

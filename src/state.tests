@@ -1,7 +1,7 @@
 // These tests break each rule in `State.rules` on purpose. The routes never do, so nothing else
-// would notice if a rule were weakened or removed.
+// would notice if a rule were weakened or removed. A rule that only another module's own code could
+// break is tested with that module, in board.tests, link.tests or inbox.tests.
 import ./board { Counts }
-
 import ./reading { Bookmark }
 import ./bare_side { new_side, pack, unpack, upload, write, write_with_files }
 
@@ -9,7 +9,7 @@ const ice = PostId { side: :ship, number: 1 }
 
 // Returns the rule that refuses this edit by Ann, on a ship that shows ship-1, holds shore-2,
 // has refused an import and has two uploads. The first is attached.
-fn broken_by(make_edit: fn(edit State)) -> Text? {
+pub fn broken_by(make_edit: fn(edit State)) -> Text? {
   var before = new_side(:ship), shore = new_side(:shore)
   _ = write_with_files(edit before, [[1]])
   _ = (write(edit shore, :title("Krill")), pack(edit shore), write_with_files(edit shore, [[2]]))
@@ -31,19 +31,6 @@ test "posts stay, on the board or in the hold" {
   expect broken_by(state => { state.board = Board.new() }) == "a post is never changed or removed"
   expect broken_by(state => { state.link = Link.new() })
     == "a held post leaves the hold only for the board"
-}
-
-test "a checkpoint stays until the board reaches it" {
-  expect broken_by(state => link.forget_checkpoint(edit state.link, 1))
-    == "a checkpoint stays until the board reaches it"
-}
-
-test "a post appears only with its predecessors" {
-  (id, rule) = (PostId { side: :ship, number: 2 }, "a post appears only with its predecessors")
-  expect broken_by(state => board.force(edit state.board, id, seen: 0)) is none
-  expect broken_by(state => board.force(edit state.board, id, seen: 1)) == rule
-  expect broken_by(state => board.force(edit state.board, PostId { ..id, number: 3 }, seen: 0))
-    == rule
 }
 
 test "a refusal stays counted, and is cleared only afterward" {
@@ -98,10 +85,4 @@ test "only a file on one of this side's posts is sent" {
 test "what has arrived of a file stays" {
   expect broken_by(state => { state.inbox = Inbox.new() })
     == "a file stays wanted, and never lacks more than it did"
-}
-
-test "a request's turn is never past the end of the line" {
-  expect broken_by(state => inbox.put_off(edit state.inbox, 1)) is none
-  expect broken_by(state => inbox.put_off(edit state.inbox, 2))
-    == "no request goes further back than the end of the line"
 }
