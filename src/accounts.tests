@@ -1,6 +1,6 @@
 import tasks
 import server/scenarios { TestClient, anonymous, start }
-import ./crew { credentials, export_from, new_thread, open_thread, with_ship }
+import ./crew { back_up, credentials, export_from, new_thread, open_thread, restore, with_ship }
 
 with scenarios
 
@@ -39,6 +39,17 @@ test "the relief shuts out the operator who left, and can let them back in to th
       radio.with_login(anonymous().post("/login", `{"name":"radio","password":"welcome back"}`))
     _ = export_from(back)
     expect shut(back, "relief") == 403
+  })
+}
+
+test "going back to a backup lets in an operator who was shut out since, with their old token" {
+  with_ship(() => {
+    radio = crew.log_in("radio")
+    relief = new_operator("relief")
+    backup = back_up(relief)
+    expect shut(relief, "radio") == 204 and radio.get("/link").status() == 401
+    restore(relief, backup)
+    expect radio.get("/link").status() == 200
   })
 }
 

@@ -55,6 +55,16 @@ test "a bundle that's damaged, cut short or this side's own changes nothing" {
   })
 }
 
+test "a bundle that gains a line ending on the way is still read" {
+  with_ship(() => {
+    (ship, shore) = (log_in("radio"), start_shore())
+    _ = open_thread(ship, "Ice")
+    imported = import_into(shore, export_from(ship) + "\r\n")
+    expect imported.status() == 200
+    expect imported.int_at("new") == 1 and imported.int_at("appeared") == 1
+  })
+}
+
 test "a bundle that has another voyage's key is refused" {
   with_ship(() => {
     (ship, shore) = (log_in("radio"), start_shore(key: "the-key-of-another-voyage"))

@@ -90,6 +90,30 @@ test "a file of over 50,000 bytes waits for a request, which outlasts a lost bun
   })
 }
 
+test "two files with the same bytes are requested and carried separately" {
+  with_ship(() => {
+    (ship, shore) = (log_in("radio"), start_shore())
+    (bo, file) = (add_member(shore, "bo"), noise(60_000))
+    _ = (share(ship, [file, file]), carry(ship, shore))
+    expect request(bo, "ship-1", 2) == 204
+    for _ in 0..3 { _ = (carry(shore, ship), carry(ship, shore)) }
+    expect bo.get("/posts/ship-1/files/2").bytes() == file
+    expect progress(bo, "ship-1", 1) == "on_request 0"
+    expect bo.get("/posts/ship-1/files/1").status() == 409
+  })
+}
+
+test "a member's file still travels after they're shut out" {
+  with_ship(() => {
+    (ship, shore) = (log_in("radio"), start_shore())
+    file = noise(40_000)
+    _ = share(add_member(ship, "ann"), [file])
+    expect ship.delete("/members/ann").status() == 204
+    expect ship.get("/link").int_at("file_bytes_to_send") == 40_000
+    expect carry(ship, shore) == 1 and shore.get("/posts/ship-1/files/1").bytes() == file
+  })
+}
+
 // Returns the bytes of ship-1's large file, once the shore's request for it has reached the ship.
 fn request_large_file(ship: TestClient, shore: TestClient) -> List<u8> {
   file = noise(1_500_000)

@@ -2,7 +2,7 @@
 import json
 import random
 import server/scenarios
-import ./crew { log_in, with_ship, write_letters }
+import ./crew { column, log_in, open_thread, send_export, with_ship, write_letters }
 
 with scenarios
 
@@ -63,5 +63,19 @@ test "an export heeds all that it's given, or else is refused and changes nothin
 
     exported = ship.post(right, ["", `{}`, "\{}\n"][rng.below(3)])
     expect exported.int_at("bundle.number") == 1 and exported.int_at("bundle.posts.size") == 1
+  })
+}
+
+test "an option that's repeated or empty is refused, and requests_only=false goes with first" {
+  with_ship(() => {
+    ship = log_in("radio")
+    _ = open_thread(ship, "Ice")
+    for options in ["?max_bytes=30000&max_bytes=40000", "?requests_only="] {
+      expect send_export(ship, options).status() == 400
+    }
+
+    exported = send_export(ship, "?requests_only=false&first=ship-1")
+    expect exported.int_at("bundle.number") == 1 and exported.header("first-bytes-left") == "0"
+    expect column(exported, "bundle.posts", "id") == "ship-1"
   })
 }

@@ -2,8 +2,8 @@
 import random
 import server/scenarios
 import ./crew {
-  carry, column, export_from, import_into, log_in, open_thread, request, send_export, share,
-  start_shore, with_ship, write_letters,
+  carry, column, deliver, export_from, import_into, log_in, open_thread, request, send_export,
+  share, start_shore, with_ship, write_letters,
 }
 import ./bare_side { noise }
 
@@ -31,6 +31,28 @@ test "a post that's too long for the link doesn't stop the request for a lost on
 
     expect send_export(ship, "?max_bytes=10000&requests_only=true&resend=false").status() == 200
     expect column(ship.post("/bundles/export", ""), "bundle.posts", "id") == "ship-1 ship-2"
+  })
+}
+
+test "500 gaps make even an empty bundle too large, and one of the size that's needed fills them" {
+  set_time_limit(120s)
+  with_ship(() => {
+    (ship, shore) = (log_in("radio"), start_shore(settings: ["DAILY_POSTS=1000"]))
+    for number in 1..=1_000 {
+      _ = open_thread(shore, "Weather")
+      bundle = export_from(shore)
+      if number % 2 == 0 { _ = import_into(ship, bundle) }
+    }
+
+    expect ship.get("/link").int_at("held") == 500 and open_thread(ship, "Ice") == "ship-1"
+    refused = send_export(ship, "?requests_only=true&max_bytes=10000")
+    expect refused.status() == 409 and refused.text_at("error") == "too_small"
+    expect refused.text_at("message") == "even an empty bundle needs a larger max_bytes"
+
+    needed = refused.header("bytes-needed")
+    asking = deliver(ship, shore, "?requests_only=true&max_bytes={needed}")
+    expect asking.int_at("bundle.number") == 1 and "{asking.body.size}" == needed
+    expect asking.header("posts-left") == "1" and carry(shore, ship) == 1_000
   })
 }
 
