@@ -18,7 +18,7 @@ limits src/main.stet
   only src/state may use src/contents.Contents.read
 
   // Only an import sets or clears `diverged`.
-  only src/exchange may use src/split.Split.report, src/split.Split.clear
+  only src/importing may use src/split.Split.report, src/split.Split.clear
 
   // Either of these would get around the order of operators.
   nobody may use members.allowed_by_app, members.set_role

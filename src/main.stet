@@ -12,6 +12,7 @@ import server/saved_state
 import server/saved_state_disk
 import ./accounts
 import ./exchange
+import ./importing
 import ./post { Side }
 import ./seal
 import ./sharing
@@ -68,7 +69,7 @@ fn main() {
   with saved_state.Store = saved_state_disk.open(database),
       settings.Given = settings.give(daily_limit) {
     claim_side(side)
-    _ = exchange.release_rest() catch e {
+    _ = importing.release_rest() catch e {
       Log.line("some held posts won't appear until the next import or start: {e}")
     }
 

@@ -1,0 +1,55 @@
+// What the operator may ask of an export.
+import error
+import url
+import server/http
+import ./file { FileId }
+import ./post { PostId }
+import ./room { Room }
+import ./state { State }
+
+pub type MaxBytes = Int where 10_000 <= it <= 1_000_000
+
+pub data ExportQuery {
+  resend: Bool = false,
+  max_bytes: MaxBytes = 1_000_000,
+  first: PostId? = none,
+  requests_only: Bool = false,
+}
+
+// An empty `first` is refused, or a slip in the operator's script would spend the link on other
+// files.
+pub ExportQuery is http.Query { null_is_none = false }
+
+// The library would skip any other name, and a body.
+const option_names: [Str] = ["resend", "max_bytes", "first", "requests_only"]
+
+// Fails unless the export can heed all that the operator gave it.
+pub fn read_options(
+  request: http.Request,
+  given: http.Later<ExportQuery>,
+  body: http.Body,
+) -> ExportQuery {
+  (_, query_text) = request.target().cut('?')
+  for option in url.parse_query(query_text else "") {
+    if not option_names.has(option.name) {
+      fail error.with_field(error.bad_request("an export has no such option"), option.name)
+    }
+  }
+
+  if not body.bytes.is_empty() and body.bytes.trim() != `{}`.bytes {
+    fail error.bad_request("an export takes its options in the query, and has no body")
+  }
+
+  query = given.read()
+  if query.requests_only and (query.resend or query.first is not none) {
+    fail error.bad_request("requests_only can't go with resend or first")
+  }
+
+  query
+}
+
+pub fn ExportQuery.room(self) -> Room { Room { bytes: @max_bytes } }
+
+pub fn ExportQuery.first_files(self, state: State) -> List<FileId> {
+  if @first is some(id) { error.found(state.own_files(id)) } else { [] }
+}
