@@ -5,7 +5,7 @@ import ./bundle { Bundle }
 import ./file { File, FileId, hash_of }
 import ./post { PostId, Side, Subject }
 import ./room { Room }
-import ./state { DailyLimit, State }
+import ./state { DailyLimit, Plan, State }
 
 pub fn new_side(side: Side) -> State { State { side } }
 
@@ -46,7 +46,7 @@ pub fn files_of(side: State, post: PostId) -> List<FileId> {
 }
 
 pub fn pack(edit state: State, max_posts: Int = 1_000) -> Bundle {
-  state.export(resend: false, room: Room { posts: max_posts })
+  state.export(Plan { room: Room { posts: max_posts } })
 }
 
 // Returns how many posts appeared.

@@ -5,7 +5,7 @@ import server/http
 import ./file { FileId }
 import ./post { PostId }
 import ./room { Room }
-import ./state { State }
+import ./state { Plan, State }
 
 pub type MaxBytes = Int where 10_000 <= it <= 1_000_000
 
@@ -48,8 +48,12 @@ pub fn read_options(
   query
 }
 
-pub fn ExportQuery.room(self) -> Room { Room { bytes: @max_bytes } }
-
-pub fn ExportQuery.first_files(self, state: State) -> List<FileId> {
-  if @first is some(id) { error.found(state.own_files(id)) } else { [] }
+// Fails with 404 if `first` isn't one of this side's posts.
+pub fn ExportQuery.plan(self, state: State, damaged: [FileId]) -> Plan {
+  Plan {
+    room: Room { bytes: @max_bytes },
+    resend: @resend,
+    first: if @first is some(id) { error.found(state.own_files(id)) } else { [] },
+    damaged,
+  }
 }

@@ -86,18 +86,14 @@ fn explain_stop(stop: StopReport) -> error.Error {
 
 fn export_without(damaged: [FileId], caller: Staff<Text>, query: ExportQuery) -> Exported {
   database.change(caller, (state, _) => {
-    first = query.first_files(state)
-    bundle = if query.requests_only {
-      state.export_requests(query.room())
-    } else {
-      state.export(query.resend, query.room(), first, damaged)
-    }
+    plan = query.plan(state, damaged)
+    bundle = if query.requests_only { state.export_requests(plan.room) } else { state.export(plan) }
 
     Exported {
       bundle,
       posts_left: state.link.due_count(state.board, state.here()),
       bytes_left: state.outbox.due_bytes(),
-      first_bytes_left: state.outbox.due_bytes_of(first),
+      first_bytes_left: state.outbox.due_bytes_of(plan.first),
       damaged,
     }
   })
@@ -106,9 +102,7 @@ fn export_without(damaged: [FileId], caller: Staff<Text>, query: ExportQuery) ->
 // Reads what the export would send, until enough has been readable to fill its bundle. Returns the
 // damaged files that it met, apart from those already `known`.
 fn find_damaged(query: ExportQuery, known: [FileId]) -> List<FileId> {
-  line = store.read_state(database.state(), state => {
-    state.bytes_in_line(query.resend, query.room(), query.first_files(state), known)
-  })
+  line = store.read_state(database.state(), state => state.bytes_in_line(query.plan(state, known)))
 
   var found = List<FileId>(), left: Int = query.max_bytes
   for (file, due) in line {

@@ -6,7 +6,7 @@ import ./bundle { Bundle }
 import ./file { FileId }
 import ./post { Number, PostId, Side }
 import ./room { Room }
-import ./state { State }
+import ./state { Plan, State }
 import ./bare_side { files_of, new_side, noise, unpack, write_with_files }
 
 // What a backup has: a side's data, and what the model knows of the other side's files there.
@@ -50,7 +50,7 @@ fn Station.export(edit self, resend: Bool = false, first: Number? = none) -> Bun
   (side, room) = (@now.state.here(), Room { bytes: 10_000 })
   files = first.map(number => files_of(@now.state, PostId { side, number })) else []
   var usual = copy @now.state
-  bundle = @now.state.export(resend, room, files)
+  bundle = @now.state.export(Plan { room, resend, first: files })
   if @now.state.link.due_count(@now.state.board, side) > 0 {
     expect bundle.pieces == [] and bundle.requests == []
   }
@@ -64,7 +64,7 @@ fn Station.export(edit self, resend: Bool = false, first: Number? = none) -> Bun
 
   // Naming a post changes just which of the due bytes go now.
   if first is not none {
-    ordinary = usual.export(resend, room)
+    ordinary = usual.export(Plan { room, resend })
     expect bundle.posts == ordinary.posts
     if @now.state.outbox.due_bytes_of(files) == 0 and not turns.any(turn => turn.0 == 0) {
       expect bundle == ordinary
@@ -212,7 +212,7 @@ test "a file still arrives when it has more gaps than a bundle can list" {
   shore.request(ship.attached.keys()[0])
   _ = ship.take_in(shore.export())
   while ship.now.state.outbox.due_bytes() > 0 {
-    bundle = ship.now.state.export(false, Room { bytes: 1_000 })
+    bundle = ship.now.state.export(Plan { room: Room { bytes: 1_000 } })
     if bundle.number % 2 == 0 { _ = shore.take_in(bundle) }
   }
 

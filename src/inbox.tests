@@ -2,7 +2,7 @@
 import random
 import ./bundle { Bundle }
 import ./room { Room }
-import ./state { State, broken_by }
+import ./state { Plan, State, broken_by }
 import ./bare_side { files_of, new_side, noise, pack, unpack, write_with_files }
 
 // The shore posts a small file, and all its bytes are lost but for a few, which leave these gaps.
@@ -25,7 +25,7 @@ fn busy_ship() -> State {
 
 // The ship's own pieces are lost, so that it stays busy.
 fn ask(edit ship: State) -> Bundle {
-  Bundle { ..ship.export(resend: true, room: Room { bytes: 10_000 }), pieces: [] }
+  Bundle { ..ship.export(Plan { room: Room { bytes: 10_000 }, resend: true }), pieces: [] }
 }
 
 // Nothing that's asked for is ever sent, so no request can be waiting for a file to arrive.
@@ -84,7 +84,11 @@ test "files are still confirmed while the smallest is damaged, so resends don't 
   for _ in 0..15 { _ = want_file(edit ship, edit shore, 3_000) }
   for _ in 0..100 {
     _ = unpack(edit shore, ask(edit ship))
-    _ = unpack(edit ship, shore.export(true, Room { bytes: 10_000 }, damaged: damaged))
+    _ = unpack(edit ship, shore.export(Plan {
+      room: Room { bytes: 10_000 },
+      resend: true,
+      damaged,
+    }))
   }
 
   expect ship.inbox.coming_bytes(ship.link.heard_of) == 200 * damaged.size

@@ -1,5 +1,5 @@
 import ./reading { Bookmark }
-import ./state { State, broken_by }
+import ./state { Plan, State, broken_by }
 import ./bare_side { new_side, numbers_in, pack, unpack, write, write_with_files }
 
 fn thread_ids(state: State, thread: PostId) -> Text {
@@ -44,8 +44,8 @@ test "what doesn't fit in a bundle goes in the next" {
   var ship = new_side(:ship)
   for _ in 0..4 { _ = write(edit ship, :title("Ice")) }
   expect numbers_in(pack(edit ship, 2)) == [1, 2] and ship.link.due_count(ship.board, :ship) == 2
-  expect ship.export(false, Room { bytes: 1 }) fails TooSmall { .. }
-  expect numbers_in(ship.export(false, Room { bytes: 550 })) == [3]
+  expect ship.export(Plan { room: Room { bytes: 1 } }) fails TooSmall { .. }
+  expect numbers_in(ship.export(Plan { room: Room { bytes: 550 } })) == [3]
   expect numbers_in(pack(edit ship)) == [4]
   expect numbers_in(pack(edit ship)) == []
 }

@@ -1,4 +1,5 @@
 import ./room { Room }
+import ./state { Plan }
 import ./bare_side { files_of, new_side, noise, pack, unpack, write, write_with_files }
 
 // Returns each piece's post, position and bytes.
@@ -23,11 +24,12 @@ test "files that are put first keep their post's order, and the rest still go by
   _ = write_with_files(edit ship, [noise(9), noise(5)])
   chart = write_with_files(edit ship, [noise(7), noise(50_001), noise(2), noise(8)])
   first = files_of(ship, chart)
-  expect pieces_in(ship.export(false, first: first)) == "2.1:1-7 2.3:1-2 2.4:1-8 1.2:1-5 1.1:1-9"
+  expect pieces_in(ship.export(Plan { first })) == "2.1:1-7 2.3:1-2 2.4:1-8 1.2:1-5 1.1:1-9"
 
   // They're on their way, and nobody has asked for the large one.
-  expect pieces_in(ship.export(false, first: first)) == ""
-  expect pieces_in(ship.export(true, first: first)) == "2.1:1-7 2.3:1-2 2.4:1-8 1.2:1-5 1.1:1-9"
+  expect pieces_in(ship.export(Plan { first })) == ""
+  expect pieces_in(ship.export(Plan { resend: true, first }))
+    == "2.1:1-7 2.3:1-2 2.4:1-8 1.2:1-5 1.1:1-9"
 }
 
 test "no post waits for a file that's put first" {
@@ -38,7 +40,7 @@ test "no post waits for a file that's put first" {
   var usual = copy ship
   room = each(Room { bytes: 10_000 }, Room { posts: 30, bytes: 10_000 })
   while ship.link.due_count(ship.board, :ship) > 0 {
-    expect ship.export(false, room, first) == usual.export(false, room)
+    expect ship.export(Plan { room, first }) == usual.export(Plan { room })
   }
 }
 
@@ -48,12 +50,12 @@ test "requests keep their share beside a file that's put first" {
     _ = write_with_files(edit shore, List.filled(5, noise(20_000)))
   }
 
-  _ = unpack(edit ship, shore.export(false, Room { bytes: 10_000 }))
+  _ = unpack(edit ship, shore.export(Plan { room: Room { bytes: 10_000 } }))
   chart = write_with_files(edit ship, [noise(50_000), noise(20_000)])
   first = files_of(ship, chart)
   var usual = copy ship
-  bundle = ship.export(false, Room { bytes: 10_000 }, first)
-  expect bundle.requests == usual.export(false, Room { bytes: 10_000 }).requests
+  bundle = ship.export(Plan { room: Room { bytes: 10_000 }, first })
+  expect bundle.requests == usual.export(Plan { room: Room { bytes: 10_000 } }).requests
   expect bundle.requests != [] and bundle.pieces.map(piece => piece.file) == [first[0]]
 
   // Base64 may leave three bytes, and each list is counted with one comma too many.
@@ -65,13 +67,13 @@ test "pieces use the room that's left" {
   var ship = new_side(:ship)
   _ = write_with_files(edit ship, [noise(each(1, 2, 3)), noise(20_000)])
   bytes = each(10_000..10_004)
-  expect bytes - 4 <= ship.export(false, Room { bytes }).carried_size() <= bytes
+  expect bytes - 4 <= ship.export(Plan { room: Room { bytes } }).carried_size() <= bytes
 }
 
 test "pieces of a post that was lost don't get into the next file with its number and size" {
   var ship = new_side(:ship), shore = new_side(:shore), restored = new_side(:ship)
   (lost, kept) = (noise(9_000, seed: 1), noise(9_000, seed: 2))
-  _ = (write_with_files(edit ship, [lost]), ship.export(false, Room { bytes: 10_000 }))
+  _ = (write_with_files(edit ship, [lost]), ship.export(Plan { room: Room { bytes: 10_000 } }))
   _ = unpack(edit shore, pack(edit ship))
 
   casts = write_with_files(edit restored, [kept])
@@ -82,7 +84,7 @@ test "pieces of a post that was lost don't get into the next file with its numbe
 test "a lost post is sent again with just the pieces that were lost" {
   var ship = new_side(:ship), shore = new_side(:shore)
   _ = write_with_files(edit ship, [noise(20_000)])
-  bundles = List.filled_by(3, _ => ship.export(false, Room { bytes: 10_000 }))
+  bundles = List.filled_by(3, _ => ship.export(Plan { room: Room { bytes: 10_000 } }))
   _ = unpack(edit shore, bundles[1])  // The third is still on its way.
   request = pack(edit shore)
   _ = unpack(edit ship, request)
@@ -113,14 +115,14 @@ test "a resend covers the unconfirmed pieces, and not those of a held post that 
   _ = (unpack(edit shore, pack(edit ship)), unpack(edit ship, pack(edit shore)))
   _ = write_with_files(edit ship, [noise(7), noise(50_001)])
   expect pieces_in(pack(edit ship)) == "1.1:1-5 3.1:1-7" and pieces_in(pack(edit ship)) == ""
-  again = ship.export(resend: true)
+  again = ship.export(Plan { resend: true })
   expect again.posts.size == 3 and pieces_in(again) == "1.1:1-5 3.1:1-7"
 }
 
 test "a bundle that's full of posts neither asks for a file nor confirms one" {
   var ship = new_side(:ship), shore = new_side(:shore)
   _ = write_with_files(edit ship, [noise(20_000)])
-  _ = unpack(edit shore, ship.export(false, Room { bytes: 10_000 }))
+  _ = unpack(edit shore, ship.export(Plan { room: Room { bytes: 10_000 } }))
   _ = (write(edit shore, :title("Ice")), write(edit shore, :title("Krill")))
   (due, full) = (ship.outbox.due_bytes(), pack(edit shore, 1))
   _ = unpack(edit ship, full)
@@ -146,17 +148,18 @@ test "a damaged file is due again only once it's asked for, or with a resend" {
   var ship = new_side(:ship), shore = new_side(:shore)
   casts = write_with_files(edit ship, [noise(5), noise(6)])
   damaged = [files_of(ship, casts)[0]]
-  bundle = ship.export(false, damaged: damaged)
+  bundle = ship.export(Plan { damaged })
   expect pieces_in(bundle) == "1.2:1-6"
   _ = unpack(edit ship, pack(edit shore))  // It doesn't know of the post yet.
   expect ship.outbox.due_bytes() == 0
 
   _ = (unpack(edit shore, bundle), unpack(edit ship, pack(edit shore)))
   expect ship.outbox.due_bytes() == 5
-  expect pieces_in(ship.export(true, damaged: damaged)) == "" and ship.outbox.due_bytes() == 0
+  expect pieces_in(ship.export(Plan { resend: true, damaged })) == ""
+    and ship.outbox.due_bytes() == 0
 
   // The shore hasn't had that last bundle, and needn't.
   resend = each(false, true)
   if not resend { _ = unpack(edit ship, pack(edit shore)) }
-  expect pieces_in(ship.export(resend)) == "1.1:1-5"
+  expect pieces_in(ship.export(Plan { resend })) == "1.1:1-5"
 }

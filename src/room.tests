@@ -1,9 +1,9 @@
-import ./state { State }
+import ./state { Plan, State }
 import ./bare_side { new_side, pack, unpack, write, write_with_files }
 
 fn try_export(state: State, room: Room) -> Bundle {
   var trial = copy state
-  trial.export(false, room)
+  trial.export(Plan { room })
 }
 
 test "a post goes in just when the whole bundle then fits, to the byte" (is_lost: [Bool; 8]) {

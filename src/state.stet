@@ -172,60 +172,54 @@ fn State.read(self, from: Side, id: FileId, span: Span) -> List<u8> {
   @contents.read(label, span)
 }
 
-// With `resend`, all that isn't confirmed is due again. If the room is too small, the store undoes
-// that with the rest of the failed change. The files in `first` go ahead of other files, and not of
-// posts. Those in `damaged` are left out.
-pub fn State.export(
-  edit self,
-  resend: Bool,
+// What one export is to carry.
+pub data Plan {
   room: Room = Room {},
-  first: [FileId] = [],
-  damaged: [FileId] = [],
-) -> Bundle {
+  resend: Bool = false,        // whether all that isn't confirmed is due again
+  first: List<FileId> = [],    // These go ahead of other files, and not of posts.
+  damaged: List<FileId> = [],  // These are left out.
+}
+
+// If the room is too small, the store undoes a `resend` with the rest of the failed change.
+pub fn State.export(edit self, plan: Plan) -> Bundle {
   claim if (old self).is_valid() { @is_valid() }
-  claim if succeeds { result.carried_size() <= room.bytes }
+  claim if succeeds { result.carried_size() <= plan.room.bytes }
 
   // Files get no room while a post is waiting, and only other posts keep one waiting.
   claim if succeeds and (old self).is_valid() {
     waiting = @link.due(@board.shown.of(result.from))
     (waiting == [] or (result.pieces == [] and result.requests == []))
-      and room.takes_no_more(result, @board, waiting)
+      and plan.room.takes_no_more(result, @board, waiting)
   }
 
-  var bundle = @start_bundle(resend, room, damaged)
-  if @link.next_due(@board.shown.of(@here())) is none { @add_files(edit bundle, room, first) }
-  room.check(bundle)
+  var bundle = @start_bundle(plan)
+  if @link.next_due(@board.shown.of(@here())) is none { @add_files(edit bundle, plan) }
+  plan.room.check(bundle)
   bundle
 }
 
 // Returns a bundle that has only its posts so far, and settles which files' bytes are due.
-fn State.start_bundle(edit self, resend: Bool, room: Room, damaged: [FileId]) -> Bundle {
-  if resend {
+fn State.start_bundle(edit self, plan: Plan) -> Bundle {
+  if plan.resend {
     @link.resend_unconfirmed()
     @outbox.resend_unconfirmed()
   }
 
-  bundle = @link.make_bundle(@board, @here(), room)
+  bundle = @link.make_bundle(@board, @here(), plan.room)
 
   // If the other side has lost a post that it once confirmed, it has lost the files too.
   for post in bundle.posts { @outbox.offer(post) }
-  for id in damaged { @outbox.set_aside(id) }
+  for id in plan.damaged { @outbox.set_aside(id) }
   bundle
 }
 
 // Returns the bytes that such an export would choose from, in its order, without reading any.
-pub fn State.bytes_in_line(
-  self,
-  resend: Bool,
-  room: Room,
-  first: [FileId],
-  damaged: [FileId],
-) -> List<(FileId, Span)> {
+pub fn State.bytes_in_line(self, plan: Plan) -> List<(FileId, Span)> {
   var trial = copy self, unlimited = Int.max_value()
 
   // allow(lost-edit): This is a dry run.
-  number = trial.start_bundle(resend, room, damaged).number
-  trial.outbox.take_due(first, number, edit unlimited)
+  number = trial.start_bundle(plan).number
+  trial.outbox.take_due(plan.first, number, edit unlimited)
 }
 
 // Reads some of this side's bytes, only so that the store stops the task if they're damaged.
@@ -233,15 +227,15 @@ pub fn State.try_reading(self, id: FileId, span: Span) -> Int { @read(@here(), i
 
 // Fills the room that the bundle's posts have left. Requests get up to a tenth of the bundle before
 // the pieces do. With no limit, two sides that both had many would never send a piece.
-fn State.add_files(edit self, edit bundle: Bundle, room: Room, first: [FileId]) {
-  var left = room.bytes - bundle.carried_size()
-  share = min(left, room.bytes / 10)
+fn State.add_files(edit self, edit bundle: Bundle, plan: Plan) {
+  var left = plan.room.bytes - bundle.carried_size()
+  share = min(left, plan.room.bytes / 10)
   var unused = share
   _ = @inbox.requests(bundle.receipt.shown, edit unused)
   reserved = share - unused
 
   left -= reserved
-  bundle.pieces = @outbox.take_due(first, bundle.number, edit left).map(((file, span)) => {
+  bundle.pieces = @outbox.take_due(plan.first, bundle.number, edit left).map(((file, span)) => {
     Piece { file, first: span.first, bytes: @read(@here(), file, span) }
   })
 

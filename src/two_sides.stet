@@ -3,12 +3,12 @@
 import ./agreement { look_alike }
 import ./board { Draft }
 import ./bundle { Bundle }
-import ./file { File, FileId, FileName, FileSize, Position, hash_of }
+import ./file { File, FileName, FileSize, Position, hash_of }
 import ./link
 import ./post { Number, Post, PostId, Side }
 import ./room { Room, TooSmall }
 import ./spans
-import ./state { DailyLimit, State }
+import ./state { DailyLimit, Plan, State }
 
 spec fn has_fingerprint(state: State, side: Side, count: Number, fingerprint: Str) -> Bool {
   count <= state.board.shown.of(side) and state.board.fingerprint_at(side, count) == fingerprint
@@ -130,14 +130,7 @@ fn request_file(edit here: State, there: State, id: PostId, position: Position) 
   _ = here.request_file(id, position)
 }
 
-fn export(
-  edit here: State,
-  there: State,
-  resend: Bool,
-  room: Room,
-  first: [FileId] = [],
-  damaged: [FileId] = [],
-) -> Bundle {
+fn export(edit here: State, there: State, plan: Plan) -> Bundle {
   proved require are_in_step(here, there)
   claim are_in_step(here, there), only_grew(old here, here)
   claim if succeeds {
@@ -147,7 +140,7 @@ fn export(
   claim received_just(old here, here, []), here.link.heard_of == old here.link.heard_of
   claim if succeeds { asks_for_gaps(here, result) }
 
-  here.export(resend, room, first, damaged)
+  here.export(plan)
 }
 
 fn export_requests(edit here: State, there: State, room: Room) -> Bundle {
@@ -203,7 +196,7 @@ pub type Event =
   | upload(id: Text, owner: Text, name: FileName, bytes: List<u8>)
   | publish(Draft, DailyLimit)
   | request_file(PostId, Position)
-  | export(Bool, Room, first: List<FileId>, damaged: List<FileId>)
+  | export(Plan)
   | export_requests(Room)
   | receive(Int)
   | release(Int)
@@ -231,10 +224,8 @@ fn act(edit here: Station, there: Station, event: Event) {
     :upload(id, owner, name, bytes) => upload(edit here.state, there.state, id, owner, name, bytes)
     :publish(draft, limit) => publish(edit here.state, there.state, draft, limit)
     :request_file(id, position) => request_file(edit here.state, there.state, id, position)
-    :export(resend, room, first, damaged) => {
-      here.exported.push(
-        export(edit here.state, there.state, resend, room, first, damaged)
-      ) catch TooSmall(_) {}
+    :export(plan) => {
+      here.exported.push(export(edit here.state, there.state, plan)) catch TooSmall(_) {}
     }
     :export_requests(room) => {
       here.exported.push(export_requests(edit here.state, there.state, room)) catch TooSmall(_) {}
@@ -398,7 +389,7 @@ pub fn recover(
       and room.takes_no_more(result, there.board, due_from(there, from))
   }
 
-  news = export(edit there, here, false, room)
+  news = export(edit there, here, Plan { room })
   receive(edit here, there, news)
   prove here.link.heard_of == there.link.sent
 
@@ -415,7 +406,7 @@ fn ask(edit here: State, edit there: State, from: Side, room: Room, requests_onl
   request = if requests_only {
     export_requests(edit here, there, room)
   } else {
-    export(edit here, there, false, room)
+    export(edit here, there, Plan { room })
   }
 
   // A fresh bundle is the newest, so its request is acted on.
@@ -434,7 +425,7 @@ fn bring(edit here: State, edit there: State, from: Side, room: Room) -> Bundle 
   }
 
   spec was_due = due_from(there, from)
-  bundle = export(edit there, here, false, room)
+  bundle = export(edit there, here, Plan { room })
   prove was_due == link.numbers_of(bundle.posts) + due_from(there, from)
   receive(edit here, there, bundle)
   bundle
