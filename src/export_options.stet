@@ -1,5 +1,6 @@
 // What the operator may ask of an export.
 import error
+import format
 import url
 import server/http
 import ./file { FileId }
@@ -20,10 +21,10 @@ pub data ExportQuery {
 // files.
 pub ExportQuery is http.Query { null_is_none = false }
 
-// The library would skip any other name, and a body.
-const option_names: [Str] = ["resend", "max_bytes", "first", "requests_only"]
+const option_names = format.names_of<ExportQuery, http.InQuery>()
 
-// Fails unless the export can heed all that the operator gave it.
+// Fails unless the export can heed all that the operator gave it. The library would skip an unknown
+// option, and a body.
 pub fn read_options(
   request: http.Request,
   given: http.Later<ExportQuery>,
