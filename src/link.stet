@@ -98,7 +98,7 @@ pub fn Link.next_due(self, written: Count) -> Number? {
   if @sent == written { none } else { @sent + 1 }
 }
 
-fn Link.take_due(edit self, written: Count) -> Number? {
+fn Link.take_next_post(edit self, written: Count) -> Number? {
   claim result == (old self).next_due(written)
   claim if old @sent <= written {
     @sent <= written
@@ -221,7 +221,7 @@ pub fn Link.make_bundle(edit self, board: Board, here: Side, room: Room = Room {
       break
     }
 
-    _ = @take_due(written)
+    _ = @take_next_post(written)
     bytes += added
     posts.push(post)
   }

@@ -219,7 +219,7 @@ pub fn State.bytes_in_line(self, plan: Plan) -> List<(FileId, Span)> {
 
   // allow(lost-edit): This is a dry run.
   number = trial.start_bundle(plan).number
-  trial.outbox.take_due(plan.first, number, edit unlimited)
+  trial.outbox.take_pieces(plan.first, number, edit unlimited)
 }
 
 // Reads some of this side's bytes, only so that the store stops the task if they're damaged.
@@ -235,7 +235,7 @@ fn State.add_files(edit self, edit bundle: Bundle, plan: Plan) {
   reserved = share - unused
 
   left -= reserved
-  bundle.pieces = @outbox.take_due(plan.first, bundle.number, edit left).map(((file, span)) => {
+  bundle.pieces = @outbox.take_pieces(plan.first, bundle.number, edit left).map(((file, span)) => {
     Piece { file, first: span.first, bytes: @read(@here(), file, span) }
   })
 
