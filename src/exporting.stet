@@ -2,17 +2,14 @@
 import error
 import tasks { StopReport }
 import server/http { Response, Staff }
-import server/store
 import ./bundle { Bundle }
+import ./damage { find_damaged }
 import ./export_options { ExportQuery, read_options }
 import ./file { FileId }
 import ./post { PostId }
-import ./room { TooSmall, fit_piece }
+import ./room { TooSmall }
 import ./seal
-import ./spans { Span }
 import ./state { database }
-
-const max_damaged_named = 20
 
 // If the response is lost, that's just a lost bundle, so this needs no idempotency key.
 pub fn export_bundle(
@@ -22,32 +19,14 @@ pub fn export_bundle(
   body: http.Body,
 ) -> Response {
   query = read_options(request, given, body)
-  made = export_readable(caller, query) catch TooSmall(small) {
-    advice: error.Sentence = if query.requests_only {
-      "even an empty bundle needs a larger max_bytes"
-    } else {
-      "the next bundle needs a larger max_bytes, or requests_only=true to leave out its posts"
-    }
-
-    refusal = error.conflict(advice, code: "too_small")
-    return http.coded_errors(request, refusal).header("bytes-needed", "{small.needed}")
+  exported = export_readable(caller, query) catch TooSmall(small) {
+    return refuse_too_small(request, query, small)
   }
 
-  var response = http.json(200, seal.seal(made.bundle))
-    .header("posts-left", "{made.posts_left}")
-    .header("bytes-left", "{made.bytes_left}")
-  if query.first is not none {
-    response = response.header("first-bytes-left", "{made.first_bytes_left}")
-  }
-
-  if made.damaged.is_empty() { return response }
-  names = made.damaged.first_items(max_damaged_named).map(id => {
-    post = PostId { side: made.bundle.from, number: id.number }
-    "{post}/{id.position}"
-  })
-
-  response.header("damaged-files", names.join(","))
+  exported.response(query)
 }
+
+// ## Making the bundle
 
 data Exported {
   bundle: Bundle,
@@ -99,29 +78,34 @@ fn export_without(damaged: [FileId], caller: Staff<Text>, query: ExportQuery) ->
   })
 }
 
-// Reads what the export would send, until enough has been readable to fill its bundle. Returns the
-// damaged files that it met, apart from those already `known`.
-fn find_damaged(query: ExportQuery, known: [FileId]) -> List<FileId> {
-  line = store.read_state(database.state(), state => state.bytes_in_line(query.plan(state, known)))
+// ## Answering
 
-  var found = List<FileId>(), left: Int = query.max_bytes
-  for (file, due) in line {
-    if found.last() == file { continue }
-    var left_after = left
-    span = fit_piece(edit left_after, file, due) else break
-    if is_damaged(file, span) { found.push(file) } else { left = left_after }
+const max_damaged_named = 20
+
+fn Exported.response(self, query: ExportQuery) -> Response {
+  var response = http.json(200, seal.seal(@bundle))
+    .header("posts-left", "{@posts_left}")
+    .header("bytes-left", "{@bytes_left}")
+  if query.first is not none {
+    response = response.header("first-bytes-left", "{@first_bytes_left}")
   }
 
-  found
+  if @damaged.is_empty() { return response }
+  names = @damaged.first_items(max_damaged_named).map(id => {
+    post = PostId { side: @bundle.from, number: id.number }
+    "{post}/{id.position}"
+  })
+
+  response.header("damaged-files", names.join(","))
 }
 
-fn is_damaged(file: FileId, span: Span) -> Bool {
-  _ = store.read_state(
-    database.state(),
-    state => state.try_reading(file, span),
-  ) catch error.Error { cause: :damaged, .. } {
-    return true
+fn refuse_too_small(request: http.Request, query: ExportQuery, small: TooSmall) -> Response {
+  advice: error.Sentence = if query.requests_only {
+    "even an empty bundle needs a larger max_bytes"
+  } else {
+    "the next bundle needs a larger max_bytes, or requests_only=true to leave out its posts"
   }
 
-  false
+  refusal = error.conflict(advice, code: "too_small")
+  http.coded_errors(request, refusal).header("bytes-needed", "{small.needed}")
 }

@@ -130,6 +130,8 @@ spec fn Outbox.gave_up(self, before: Outbox, pieces: [(FileId, Span)]) -> Bool {
 
 // Chooses the pieces for what's left of a bundle's room: those of `first` in its order, and then
 // the others, smallest file first. By the time that a file comes up again, nothing of it is due.
+// `damage.search` fills the room in the same way, so change them together. If it missed a damaged
+// byte that this takes, exports would fail.
 pub fn Outbox.take_pieces(
   edit self,
   first: [FileId],
