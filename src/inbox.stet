@@ -56,50 +56,69 @@ pub fn Inbox.coming_bytes(self, shown: Count) -> Int {
   })
 }
 
-// Returns the requests that fit in what's left of a bundle's room, and whether that's all of them.
-// If it isn't, they take turns. The smallest file's always goes, and has up to half of the room.
-pub fn Inbox.requests(self, shown: Count, edit left: Int) -> (List<Request>, Extent) {
-  whole = left
-  (by_size, extent) = fit_requests(@rows.all_by(it => it.unfinished), shown, edit left)
-  if extent is :full or by_size.is_empty() { return (by_size, extent) }
+// A bundle's requests, whether they're all that this side has, and how many bytes they take.
+pub data RequestList { requests: List<Request>, extent: Extent, size: Int }
 
-  smallest = by_size[0].file
-  missing = @of(smallest).missing
-  var unused = whole / 2
-  if fit_request(edit unused, smallest, missing) is none { return (by_size, :part) }
-  reserved = whole / 2 - unused
-
-  left = whole - reserved
-  (others, _) = fit_requests(@rows.all_by(it => it.by_turn), shown, edit left, except: smallest)
-  left += reserved
-  own = fit_request(edit left, smallest, missing) else panic("it has room reserved")
-
-  // The other side takes a file as unwanted if it's left out, and is smaller than the list's last
-  // (`Bundle.speaks_for`). So that's the largest before which none is left out.
-  asked = Set.of(others.filter(other => other.is_whole()).map(other => other.file))
-  last = by_size[by_size[1..].find_where(next => not asked.has(next.file)) else (by_size.size - 1)]
-  ((others + [own]).sorted_by(request => request.file == last.file), :part)
+// Returns the requests for `room` bytes of a bundle. They go smallest file first if they all fit,
+// or if there's too little room to share. Otherwise they take turns.
+pub fn Inbox.requests(self, shown: Count, room: Int) -> RequestList {
+  by_size = fit_requests(@rows.all_by(it => it.unfinished), shown, room)
+  if by_size.extent is :full { return by_size }
+  @requests_by_turn(by_size.requests, shown, room) else by_size
 }
 
-// A file that's ahead of its post has a request even if it's whole, or it would be sent again with
-// that post.
+// The smallest file's request goes whatever its turn. The other side takes a file as unwanted if
+// it's left out and is smaller than the list's last (`Bundle.speaks_for`), so any list without that
+// request would withdraw it. Returns none if it can't fit in half of the room.
+fn Inbox.requests_by_turn(self, by_size: [Request], shown: Count, room: Int) -> RequestList? {
+  smallest = (try by_size.first()).file
+  missing = @of(smallest).missing
+
+  // At most half is kept for it, or its gaps could crowd out the others. It's fitted again after
+  // them, to get whatever they leave too.
+  (_, reserved) = try fit_request(room / 2, smallest, missing)
+  others = fit_requests(@rows.all_by(it => it.by_turn), shown, room - reserved, except: smallest)
+  (request, size) =
+    fit_request(room - others.size, smallest, missing) else panic("it has room reserved")
+
+  last = file_to_list_last(by_size, others.requests)
+  RequestList {
+    requests: (others.requests + [request]).sorted_by(it => it.file == last),
+    extent: :part,
+    size: others.size + size,
+  }
+}
+
+// Returns the largest file that can end a list of the smallest's request and these others without
+// withdrawing any. The larger it is, the more of the files that have arrived the list confirms.
+fn file_to_list_last(by_size: [Request], others: [Request]) -> FileId {
+  asked = Set.of(others.filter(other => other.is_whole()).map(other => other.file))
+  var last = 0
+  while by_size.get(last + 1) is some(next) and asked.has(next.file) { last += 1 }
+  by_size[last].file
+}
+
+// Takes the rows in order until the room is full. A file that's ahead of its post has a request
+// even if it's whole, or it would be sent again with that post.
 fn fit_requests<I: store.SavedKey>(
   take rows: store.Iter<FileId, Arrival, store.InMemory, store.ByIndex<I>>,
   shown: Count,
-  edit left: Int,
+  room: Int,
   except: FileId? = none,
-) -> (List<Request>, Extent) {
-  var requests = List<Request>()
+) -> RequestList {
+  var list = RequestList { requests: [], extent: :part, size: 0 }
   for row in take rows {
     (id, arrival) = (row.key(), row.value())
     if id == except { continue }
     if id.number <= shown and not arrival.is_wanted { continue }  // Another post took its number.
-    request = fit_request(edit left, id, arrival.missing) else return (requests, :part)
-    requests.push(request)
-    if not request.is_whole() { return (requests, :part) }
+    (request, size) = fit_request(room - list.size, id, arrival.missing) else return list
+    list.requests.push(request)
+    list.size += size
+    if not request.is_whole() { return list }
   }
 
-  (requests, :full)
+  list.extent = :full
+  list
 }
 
 // Sends the requests that have had their turn to the back of the line. Some go one turn further

@@ -69,21 +69,19 @@ pub fn fit_piece(edit left: Int, file: FileId, span: Span) -> Span? {
   Span { ..span, last: span.first + size - 1 }
 }
 
-// Returns a request for as many of the spans as fit, and takes its size from what's left.
-pub fn fit_request(edit left: Int, file: FileId, missing: [Span]) -> Request? {
+// Returns a request for as many of the spans as fit in `room` bytes, and its size.
+pub fn fit_request(room: Int, file: FileId, missing: [Span]) -> (Request, Int)? {
   var size = json.encode(Request { file, through: file.size, missing: [] }).size + ",".size
-  if size > left { return none }
+  if size > room { return none }
   for at, span in missing {
     added = json.encode(span).size + ",".size
-    if size + added > left {
+    if size + added > room {
       last = try missing[..at].last()
-      left -= size
-      return Request { file, through: last.last, missing: missing[..at] }
+      return (Request { file, through: last.last, missing: missing[..at] }, size)
     }
 
     size += added
   }
 
-  left -= size
-  Request { file, through: file.size, missing }
+  (Request { file, through: file.size, missing }, size)
 }

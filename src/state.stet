@@ -5,7 +5,7 @@ import ./board { Board, DayKey, Draft, day_key, key }
 import ./bundle { Bundle, Piece }
 import ./contents { Contents }
 import ./file { File, FileId, Position, all_bytes, hash_of }
-import ./inbox { Arrival, Inbox }
+import ./inbox { Arrival, Inbox, RequestList }
 import ./link { Link, Refusal }
 import ./outbox { Outbox }
 import ./post { Count, Number, Post, PostId, Side }
@@ -229,11 +229,9 @@ pub fn State.try_reading(self, id: FileId, span: Span) -> Int { @read(@here(), i
 // the pieces do. With no limit, two sides that both had many would never send a piece.
 fn State.add_files(edit self, edit bundle: Bundle, plan: Plan) {
   var left = plan.room.bytes - bundle.carried_size()
-  share = min(left, plan.room.bytes / 10)
-  var unused = share
-  _ = @inbox.requests(bundle.receipt.shown, edit unused)
-  reserved = share - unused
 
+  // This only measures the requests. They're chosen after the pieces, to get what those leave too.
+  reserved = @inbox.requests(bundle.receipt.shown, min(left, plan.room.bytes / 10)).size
   left -= reserved
   bundle.pieces = @outbox.take_pieces(plan.first, bundle.number, edit left).map(((file, span)) => {
     Piece { file, first: span.first, bytes: @read(@here(), file, span) }
@@ -267,8 +265,7 @@ pub fn State.export_requests(edit self, room: Room) -> Bundle {
 }
 
 fn State.add_requests(edit self, edit bundle: Bundle, room_left: Int) {
-  var left = room_left
-  (requests, extent) = @inbox.requests(bundle.receipt.shown, edit left)
+  RequestList { requests, extent, .. } = @inbox.requests(bundle.receipt.shown, room_left)
   if extent is :part { @inbox.end_turn(requests) }
   bundle.requests = requests
   bundle.request_list = extent
