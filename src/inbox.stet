@@ -21,14 +21,17 @@ pub fn Arrival.state(self) -> FileState {
 }
 
 // A file is unfinished if it's coming, or if it's a small one whose pieces came before its post.
-pub data ArrivalIndexes { unfinished: store.Index<FileId>, by_turn: store.Index<Int> }
+pub data ArrivalIndexes {
+  unfinished_by_size: store.Index<FileId>,  // A FileId sorts by its size first.
+  unfinished_by_turn: store.Index<Int>,
+}
 
 pub ArrivalIndexes is store.Indexes<FileId, Arrival> {
   fn add_keys(edit self, id: FileId, arrival: Arrival) {
     is_early = id.travels_unasked() and not arrival.is_wanted
     if is_early or arrival.state() is :coming {
-      @unfinished.add(id)
-      @by_turn.add(arrival.turn)
+      @unfinished_by_size.add(id)
+      @unfinished_by_turn.add(arrival.turn)
     }
   }
 }
@@ -51,7 +54,7 @@ pub fn label(id: FileId) -> Text { "{id.number} {id.position} {id.size} {id.sha2
 
 // Returns what's still to come for the other side's first `shown` posts.
 pub fn Inbox.coming_bytes(self, shown: Count) -> Int {
-  @rows.all_by(it => it.unfinished).to_list().sum(((id, arrival)) => {
+  @rows.all_by(it => it.unfinished_by_size).to_list().sum(((id, arrival)) => {
     if id.number <= shown and arrival.is_wanted { arrival.missing_bytes() } else { 0 }
   })
 }
@@ -62,7 +65,7 @@ pub data RequestList { requests: List<Request>, extent: Extent, size: Int }
 // Returns the requests for `room` bytes of a bundle. They go smallest file first if they all fit,
 // or if there's too little room to share. Otherwise they take turns.
 pub fn Inbox.requests(self, shown: Count, room: Int) -> RequestList {
-  by_size = fit_requests(@rows.all_by(it => it.unfinished), shown, room)
+  by_size = fit_requests(@rows.all_by(it => it.unfinished_by_size), shown, room)
   if by_size.extent is :full { return by_size }
   @requests_by_turn(by_size.requests, shown, room) else by_size
 }
@@ -77,7 +80,12 @@ fn Inbox.requests_by_turn(self, by_size: [Request], shown: Count, room: Int) -> 
   // At most half is kept for it, or its gaps could crowd out the others. It's fitted again after
   // them, to get whatever they leave too.
   (_, reserved) = try fit_request(room / 2, smallest, missing)
-  others = fit_requests(@rows.all_by(it => it.by_turn), shown, room - reserved, except: smallest)
+  others = fit_requests(
+    @rows.all_by(it => it.unfinished_by_turn),
+    shown,
+    room - reserved,
+    except: smallest,
+  )
   (request, size) =
     fit_request(room - others.size, smallest, missing) else panic("it has room reserved")
 
