@@ -10,7 +10,6 @@ limits src/main.stet
 
   // Posts reach the board only through State's methods, which are what the proofs are about.
   only src/state may use src/board.Board.write, src/link.Link.make_bundle
-  only src/state may use src/link.Link.make_empty_bundle
   only src/state may use src/link.Link.receive, src/link.Link.release
   only src/link may use src/board.Board.show
 

@@ -138,6 +138,7 @@ fn checkpoints_around(posts: [Post], board: Board, here: Side) -> List<Checkpoin
   counts.keys().map(count => Checkpoint { count, fingerprint: board.fingerprint(here, count) })
 }
 
+// Returns the next bundle as it is before any post is added. Only `make_bundle` uses up its number.
 pub fn Link.empty_bundle(self, board: Board, here: Side) -> Bundle {
   shown = board.shown.of(here.other())
   receipt = Receipt {
@@ -151,6 +152,7 @@ pub fn Link.empty_bundle(self, board: Board, here: Side) -> Bundle {
   Bundle { from: here, number: @bundles_made + 1, sent: @sent, posts: [], receipt }
 }
 
+// With room for no posts, the bundle only confirms and asks, whatever is waiting.
 pub fn Link.make_bundle(edit self, board: Board, here: Side, room: Room = Room {}) -> Bundle {
   claim if (old self).fits(board, here) { @fits(board, here) }
   claim if succeeds { result.pieces == [] and result.requests == [] }
@@ -161,7 +163,7 @@ pub fn Link.make_bundle(edit self, board: Board, here: Side, room: Room = Room {
     empty = @empty_bundle(board, here)
     small.needed > room.bytes
       and small.needed
-        == if @next_due(board.shown.of(here)) is some(number) {
+        == if room.posts > 0 and @next_due(board.shown.of(here)) is some(number) {
           size_with(empty, board.entry(PostId { side: here, number }).post)
         } else {
           empty.carried_size()
@@ -233,14 +235,6 @@ pub fn Link.make_bundle(edit self, board: Board, here: Side, room: Room = Room {
   @bundles_made += 1
   checkpoints = checkpoints_around(posts, board, here)
   Bundle { ..empty, sent: @sent, posts, checkpoints }
-}
-
-// Makes a bundle that only confirms and asks, whatever posts are waiting.
-pub fn Link.make_empty_bundle(edit self, board: Board, here: Side, room: Room) -> Bundle {
-  empty = @empty_bundle(board, here)
-  if empty.carried_size() > room.bytes { fail TooSmall { needed: empty.carried_size() } }
-  @bundles_made += 1
-  empty
 }
 
 // ## Importing

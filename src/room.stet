@@ -8,13 +8,14 @@ import ./spans { Span }
 
 // The most that a bundle may have, counting its bytes as it's carried. The defaults let the other
 // side import it in one change.
-pub data Room { posts: Int = 1_000, bytes: Int = 1_000_000 } where posts > 0, bytes > 0
+pub data Room { posts: Int = 1_000, bytes: Int = 1_000_000 } where posts >= 0, bytes > 0
 
 pub fn Room.check(self, bundle: Bundle) {
   if bundle.carried_size() > @bytes { panic("a bundle's size is counted as it's filled") }
 }
 
-// A bundle takes this many bytes with just the first post that's due, or with none if none is.
+// A bundle takes this many bytes with just the first post that's due, or with none if none is to
+// go.
 pub data TooSmall { needed: Int }
 
 pub fn digits(count: Count) -> Int { "{count}".size }

@@ -178,7 +178,7 @@ pub data Plan {
   resend: Bool = false,        // whether all that isn't confirmed is due again
   first: List<FileId> = [],    // These go ahead of other files, and not of posts.
   damaged: List<FileId> = [],  // These are left out.
-}
+} where room.posts > 0
 
 // If the room is too small, the store undoes a `resend` with the rest of the failed change.
 pub fn State.export(edit self, plan: Plan) -> Bundle {
@@ -258,7 +258,7 @@ pub fn State.export_requests(edit self, room: Room) -> Bundle {
   claim every written: Count { @link.due(written) == (old @link).due(written) }
   claim identical(@outbox, old @outbox)
 
-  var bundle = @link.make_empty_bundle(@board, @here(), room)
+  var bundle = @link.make_bundle(@board, @here(), Room { ..room, posts: 0 })
   @add_requests(edit bundle, room.bytes - bundle.carried_size())
   room.check(bundle)
   bundle
