@@ -56,5 +56,6 @@ pub fn ExportQuery.plan(self, state: State, damaged: [FileId]) -> Plan {
     resend: @resend,
     first: if @first is some(id) { error.found(state.own_files(id)) } else { [] },
     damaged,
+    requests_only: @requests_only,
   }
 }

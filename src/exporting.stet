@@ -66,8 +66,7 @@ fn explain_stop(stop: StopReport) -> error.Error {
 fn export_without(damaged: [FileId], caller: Staff<Text>, query: ExportQuery) -> Exported {
   database.change(caller, (state, _) => {
     plan = query.plan(state, damaged)
-    bundle = if query.requests_only { state.export_requests(plan.room) } else { state.export(plan) }
-
+    bundle = state.export(plan)
     Exported {
       bundle,
       posts_left: state.link.due_count(state.board, state.here()),

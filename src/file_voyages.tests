@@ -139,7 +139,8 @@ fn Station.step(edit self, there: Station, edit rng: random.Rng) {
       @exported.push(@export(resend: rng.below(8) == 0, first: first))
     }
     12..=18 => _ = @take_in(rng.choice(there.exported.last_items(4)) else return)
-    19 | 20 => @exported.push(@now.state.export_requests(Room { bytes: 1_000 }))
+    19 | 20 =>
+      @exported.push(@now.state.export(Plan { room: Room { bytes: 1_000 }, requests_only: true }))
     else => {
       @now = copy @backup
       return

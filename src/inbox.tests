@@ -43,7 +43,7 @@ test "each request is heard within a bundle for each file in line, and stays hea
     for file in new { deadlines[file] = link + in_line - 1 }
 
     bundle = if rng.below(4) == 0 {
-      ship.export_requests(Room { bytes: 1_500 })
+      ship.export(Plan { room: Room { bytes: 1_500 }, requests_only: true })
     } else {
       ask(edit ship)
     }

@@ -38,6 +38,8 @@ test "even an empty bundle needs its room" {
   panic("it was too large")
 }
 
+fn only_requests(bytes: Int) -> Plan { Plan { room: Room { bytes }, requests_only: true } }
+
 test "a bundle of requests needs only an empty one's room, and may use all that it has" {
   var ship = new_side(:ship), shore = new_side(:shore)
   for _ in 0..20 { _ = write_with_files(edit shore, List.filled(5, [1])) }
@@ -45,7 +47,7 @@ test "a bundle of requests needs only an empty one's room, and may use all that 
   size = ship.link.empty_bundle(ship.board, :ship).carried_size()
   _ = write(edit ship, :title("Winch is down"))
 
-  expect ship.export_requests(Room { bytes: size - 1 }) fails TooSmall { .. }
-  expect ship.export_requests(Room { bytes: size }).number == 1
-  expect 9_800 < ship.export_requests(Room { bytes: 10_000 }).carried_size() <= 10_000
+  expect ship.export(only_requests(size - 1)) fails TooSmall { .. }
+  expect ship.export(only_requests(size)).number == 1
+  expect 9_800 < ship.export(only_requests(10_000)).carried_size() <= 10_000
 }

@@ -175,16 +175,23 @@ fn State.read(self, from: Side, id: FileId, span: Span) -> List<u8> {
 // What one export is to carry.
 pub data Plan {
   room: Room = Room {},
-  resend: Bool = false,        // whether all that isn't confirmed is due again
-  first: List<FileId> = [],    // These go ahead of other files, and not of posts.
-  damaged: List<FileId> = [],  // These are left out.
+  resend: Bool = false,         // whether all that isn't confirmed is due again
+  first: List<FileId> = [],     // These go ahead of other files, and not of posts.
+  damaged: List<FileId> = [],   // These are left out.
+  requests_only: Bool = false,  // With this, only the room's bytes matter.
 } where room.posts > 0
 
-// If the room is too small, the store undoes a `resend` with the rest of the failed change.
 pub fn State.export(edit self, plan: Plan) -> Bundle {
   claim if (old self).is_valid() { @is_valid() }
   claim if succeeds { result.carried_size() <= plan.room.bytes }
 
+  bundle = if plan.requests_only { @export_requests(plan.room) } else { @export_ordinary(plan) }
+  plan.room.check(bundle)
+  bundle
+}
+
+// If the room is too small, the store undoes a `resend` with the rest of the failed change.
+fn State.export_ordinary(edit self, plan: Plan) -> Bundle {
   // Files get no room while a post is waiting, and only other posts keep one waiting.
   claim if succeeds and (old self).is_valid() {
     waiting = @link.due(@board.shown.of(result.from))
@@ -194,7 +201,6 @@ pub fn State.export(edit self, plan: Plan) -> Bundle {
 
   var bundle = @start_bundle(plan)
   if @link.next_due(@board.shown.of(@here())) is none { @add_files(edit bundle, plan) }
-  plan.room.check(bundle)
   bundle
 }
 
@@ -241,9 +247,7 @@ fn State.add_files(edit self, edit bundle: Bundle, plan: Plan) {
 }
 
 // Makes a bundle with no posts or pieces, whose room is all for requests.
-pub fn State.export_requests(edit self, room: Room) -> Bundle {
-  claim if (old self).is_valid() { @is_valid() }
-
+fn State.export_requests(edit self, room: Room) -> Bundle {
   // No waiting post stops it, and it confirms and asks for the same posts as any other bundle.
   claim if @side is some(here) {
     empty = (old @link).empty_bundle(@board, here)
@@ -251,16 +255,12 @@ pub fn State.export_requests(edit self, room: Room) -> Bundle {
   }
 
   // It carries no post or piece, and what's due stays due.
-  claim if succeeds {
-    result.posts == [] and result.pieces == [] and result.carried_size() <= room.bytes
-  }
-
+  claim if succeeds { result.posts == [] and result.pieces == [] }
   claim every written: Count { @link.due(written) == (old @link).due(written) }
   claim identical(@outbox, old @outbox)
 
   var bundle = @link.make_bundle(@board, @here(), Room { ..room, posts: 0 })
   @add_requests(edit bundle, room.bytes - bundle.carried_size())
-  room.check(bundle)
   bundle
 }
 

@@ -143,19 +143,6 @@ fn export(edit here: State, there: State, plan: Plan) -> Bundle {
   here.export(plan)
 }
 
-fn export_requests(edit here: State, there: State, room: Room) -> Bundle {
-  proved require are_in_step(here, there)
-  claim are_in_step(here, there), only_grew(old here, here)
-  claim if succeeds {
-    could_have_sent(here, result) and result.number > there.link.newest_imported
-  }
-
-  claim received_just(old here, here, []), here.link.heard_of == old here.link.heard_of
-  claim if succeeds { asks_for_gaps(here, result) }
-
-  here.export_requests(room)
-}
-
 fn receive(edit here: State, there: State, bundle: Bundle) {
   proved require are_in_step(here, there), could_have_sent(there, bundle)
   claim succeeds
@@ -197,7 +184,6 @@ pub type Event =
   | publish(Draft, DailyLimit)
   | request_file(PostId, Position)
   | export(Plan)
-  | export_requests(Room)
   | receive(Int)
   | release(Int)
 
@@ -226,9 +212,6 @@ fn act(edit here: Station, there: Station, event: Event) {
     :request_file(id, position) => request_file(edit here.state, there.state, id, position)
     :export(plan) => {
       here.exported.push(export(edit here.state, there.state, plan)) catch TooSmall(_) {}
-    }
-    :export_requests(room) => {
-      here.exported.push(export_requests(edit here.state, there.state, room)) catch TooSmall(_) {}
     }
     :release(limit) => release(edit here.state, there.state, limit)
     :receive(index) => if there.exported.get(index) is some(bundle) {
@@ -403,11 +386,7 @@ fn ask(edit here: State, edit there: State, from: Side, room: Room, requests_onl
   claim are_in_step(here, there), there.side == from
   claim if succeeds { nothing_is_stranded(here, there, from) }
 
-  request = if requests_only {
-    export_requests(edit here, there, room)
-  } else {
-    export(edit here, there, Plan { room })
-  }
+  request = export(edit here, there, Plan { room, requests_only })
 
   // A fresh bundle is the newest, so its request is acted on.
   prove request.number > there.link.newest_imported
