@@ -184,6 +184,15 @@ pub data Plan {
 pub fn State.export(edit self, plan: Plan) -> Bundle {
   claim if (old self).is_valid() { @is_valid() }
   claim if succeeds { result.carried_size() <= plan.room.bytes }
+  claim if succeeds and plan.requests_only { result.posts == [] and result.pieces == [] }
+
+  // Its checkpoints are those of this side's own posts.
+  claim if succeeds and (old self).is_valid() {
+    every checkpoint in result.checkpoints {
+      checkpoint.count <= @board.shown.of(result.from)
+        and checkpoint.fingerprint == @board.fingerprint_at(result.from, checkpoint.count)
+    }
+  }
 
   bundle = if plan.requests_only { @export_requests(plan.room) } else { @export_ordinary(plan) }
   plan.room.check(bundle)
@@ -254,8 +263,7 @@ fn State.export_requests(edit self, room: Room) -> Bundle {
     if succeeds { result.receipt == empty.receipt } else { empty.carried_size() > room.bytes }
   }
 
-  // It carries no post or piece, and what's due stays due.
-  claim if succeeds { result.posts == [] and result.pieces == [] }
+  // What's due stays due.
   claim every written: Count { @link.due(written) == (old @link).due(written) }
   claim identical(@outbox, old @outbox)
 

@@ -138,7 +138,9 @@ fn export(edit here: State, there: State, plan: Plan) -> Bundle {
   }
 
   claim received_just(old here, here, []), here.link.heard_of == old here.link.heard_of
-  claim if succeeds { asks_for_gaps(here, result) }
+  claim if succeeds {
+    result.sent == here.link.sent and asks_for_gaps(here, result)
+  }
 
   here.export(plan)
 }
@@ -148,7 +150,7 @@ fn receive(edit here: State, there: State, bundle: Bundle) {
   claim succeeds
   claim are_in_step(here, there), only_grew(old here, here)
   claim received_just(old here, here, bundle.posts)
-  claim here.link.sent == old here.link.sent
+  claim here.link.sent == old here.link.sent, bundle.sent <= here.link.heard_of
   claim if bundle.number > old here.link.newest_imported {
     here.link.to_resend == bundle.receipt.wanted
   }
