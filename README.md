@@ -1,75 +1,140 @@
 # Ship and Shore Board
 
-A discussion board for a research vessel and its colleagues ashore. Each side runs its own copy of
-this HTTP service, and an operator carries bundles of posts between them. A post is held back until
-everything that its author could see has arrived, and the next bundle asks for what's missing.
-Readers see late arrivals as unread. Two replies whose authors couldn't see each other's are pointed
-out: as crossed if they passed on the way, or as unseen if one had arrived and was being held back.
-A post may have files, which follow in the room that the posts leave.
+This is a discussion board for a research vessel and its colleagues ashore, who have a satellite
+link only a few times a day. Each side runs its own copy of this HTTP service. At each link, an
+operator exports a *bundle* of posts from one copy and imports it into the other.
 
-## Running it
-`stet build` writes the program to tmp/main. This runs both sides on one machine:
+A post is held back until everything that its author could see has arrived, and the next bundle asks
+for what's missing. Readers see late arrivals as unread. Two replies whose authors couldn't see each
+other's are pointed out: as *crossed* if they passed on the way, or as *unseen* if one had arrived
+and was being held back. A post may have files, which follow in *pieces*, in the room that the posts
+leave.
+
+## Trying it
+Paste all of this into bash, in the project's folder. It builds the program, which takes a few
+minutes the first time, and runs both sides on one machine. It needs curl 7.82 or later.
 
 ```sh
+work=$(mktemp -d)
+stet build < /dev/null > "$work/build.log" 2>&1 || cat "$work/build.log"
+
+# Start both sides, and wait until they answer.
 export BUNDLE_KEY=$(head -c 24 /dev/urandom | base64)
 export OPERATOR_NAME=radio OPERATOR_PASSWORD='a long password'
-mkdir -p data
-SIDE=ship PORT=8081 DATA=data/ship tmp/main &
-SIDE=shore PORT=8082 DATA=data/shore tmp/main &
+ship=8081 shore=8082
+SIDE=ship PORT=$ship DATA="$work/ship" tmp/main > "$work/ship.log" 2>&1 & ship_pid=$!
+SIDE=shore PORT=$shore DATA="$work/shore" tmp/main > "$work/shore.log" 2>&1 & shore_pid=$!
+for port in $ship $shore; do
+  curl -s --retry 30 --retry-delay 1 --retry-connrefused -o /dev/null 127.0.0.1:$port/healthz
+  curl -sS 127.0.0.1:$port/login --json '{"name": "radio", "password": "a long password"}' |
+    sed 's/.*"token":"\([^"]*\)".*/Authorization: Bearer \1/' > "$work/$port.login"
+done
+
+call() { curl -sS -H "@$work/$1.login" "127.0.0.1:$1$2" "${@:3}"; }
+show() { call "$@"; echo; }
+carry() { call $1 /bundles/export -X POST | show $2 /bundles/import --data-binary @-; }
+
+echo 'A thread is started aboard, carried ashore and listed there:'
+show $ship /threads --json '{"title": "Ice", "text": "Pack ice ahead."}'
+carry $ship $shore
+show $shore /threads
+
+echo 'A reply has a file of over 50,000 bytes, which stays aboard:'
+head -c 60000 /dev/urandom > "$work/cast14.bin"
+id=$(call $ship '/files?name=cast14.bin' --data-binary "@$work/cast14.bin" |
+  sed 's/.*"id":"\([^"]*\)".*/\1/')
+show $ship /posts/ship-1/replies --json '{"text": "Cast 14", "files": ["'$id'"]}'
+carry $ship $shore
+
+echo 'The shore requests the file, and one bundle each way brings it:'
+call $shore /posts/ship-2/files/1/request -X POST
+carry $shore $ship
+carry $ship $shore
+call $shore /posts/ship-2/files/1 | cmp - "$work/cast14.bin" && echo 'The file is the same.'
+
+kill $ship_pid $shore_pid; wait $ship_pid $shore_pid
 ```
+
+Apart from the shell's notices about its jobs, it prints this:
+
+```text
+A thread is started aboard, carried ashore and listed there:
+{"id":"ship-1","thread":"ship-1"}
+{"new":1,"duplicates":0,"appeared":1,"held":0}
+{"threads":[{"id":"ship-1","title":"Ice","side":"ship","author":"radio","posts":1,"unread":1,"read_to":"0.0"}],"next":null}
+A reply has a file of over 50,000 bytes, which stays aboard:
+{"id":"ship-2","thread":"ship-1"}
+{"new":1,"duplicates":0,"appeared":1,"held":0}
+The shore requests the file, and one bundle each way brings it:
+{"new":0,"duplicates":0,"appeared":0,"held":0}
+{"new":0,"duplicates":0,"appeared":0,"held":0}
+The file is the same.
+```
+
+## Settings
+The program reads these environment variables.
 
 | Setting | Meaning |
 |-|-|
 | `SIDE` | `ship` or `shore`. A data folder keeps the side that it was first started as |
 | `BUNDLE_KEY` | A secret of 16 bytes or more that signs bundles. Both sides need the same one, and a new board needs a new one |
-| `OPERATOR_NAME`, `OPERATOR_PASSWORD` | An operator's account, which is added if the name is new. That's the only way to add an operator |
+| `OPERATOR_NAME`, `OPERATOR_PASSWORD` | An operator's account, which is added if the name is new. That's the only way to add an operator. A name that's in use promotes nobody, and lets nobody back in |
 | `DAILY_POSTS` | How many threads and replies each member or operator may write in a UTC day, from 1 to 1,000,000. It's 200 by default. One more gets 429 `daily_limit` |
 | `DATA`, `HOST`, `PORT` | The data folder and the address: data, 127.0.0.1 and 8080 by default |
 | `HOSTS` | The names that the server is called by, once it's deployed |
 
-Start a thread aboard, carry it ashore, and read it there:
+## The operator's work
+### At each link
+Carry a bundle each way at every link, even with no new posts, since that's how a lost one is
+noticed.
 
-```sh
-log_in() {
-  curl -s "$1/login" --json '{"name": "radio", "password": "a long password"}' |
-    sed 's/.*"token":"\([^"]*\)".*/Authorization: Bearer \1/'
-}
-ship=$(log_in 127.0.0.1:8081) shore=$(log_in 127.0.0.1:8082)
+1. **Import first.** Send each bundle that has come, unchanged, to `POST /bundles/import`. Their
+   order doesn't matter, and a repeat does no harm. A bundle that's damaged or has another key gets
+   400. One that this side made gets 409 `own_bundle`, and one that disagrees with this side about
+   what was posted gets 409 `diverged` (see [Limits](#limits)).
+2. **Export** with `POST /bundles/export`, and send the answer's body to the other side. Add
+   `?max_bytes=` for what the link can take, from 10,000 to the default of 1,000,000. The bundle asks
+   for this side's missing posts. It carries those that the other side asked for, and then new ones,
+   up to 1,000 in all. Once no post is waiting, files get the rest of the room, smallest first,
+   beside this side's requests for files.
+3. **Export again** while the link lasts, until the `posts-left` and `bytes-left` headers are both 0.
+4. **Look for a `damaged-files` header.** If there is one, [mend the disk](#mending-a-damaged-disk)
+   soon.
 
-curl -H "$ship" 127.0.0.1:8081/threads --json '{"title": "Ice", "text": "Pack ice ahead."}'
-curl -H "$ship" -X POST 127.0.0.1:8081/bundles/export -o data/bundle.json
-curl -H "$shore" 127.0.0.1:8082/bundles/import --data-binary @data/bundle.json
-curl -H "$shore" 127.0.0.1:8082/threads/ship-1
-```
+Three more options are for when something goes wrong or is urgent. Each applies to just one export.
 
-Send a file. This one is over 50,000 bytes, so it travels only once someone ashore asks for it:
+- **If you know that a bundle was lost,** add `resend=true` to save a round trip. It sends again all
+  that isn't confirmed. It starts over each time, so fetch what's left without it.
+- **If one post's files are urgent,** name that post, as in `first=shore-2`. What's due of its files
+  goes ahead of all other files, in the post's order, but still after any waiting posts. This makes
+  nothing due, so a large file still has to be requested. Repeat it until the `first-bytes-left`
+  header is 0. A post that wasn't written on this side gets 404, and anything but a post's id gets
+  400.
+- **If the next post doesn't fit,** the export gets 409 `too_small`, and its `bytes-needed` header
+  says what `max_bytes` would do. If the link can't take that much, add `requests_only=true`. That
+  bundle has no posts and no files' bytes, but it confirms what has arrived, and asks for missing
+  posts and for as many wanted files as fit. What's due stays due, and the headers count it. It's
+  `too_small` only if an empty bundle is, and it gets 400 with `resend=true` or `first`.
 
-```sh
-carry() {  # from, to
-  curl -s -H "$1" -X POST "$2/bundles/export?max_bytes=100000" |
-    curl -H "$3" "$4/bundles/import" --data-binary @-
-}
-head -c 60000 /dev/urandom > data/cast14.bin
-id=$(curl -s -H "$ship" '127.0.0.1:8081/files?name=cast14.bin' --data-binary @data/cast14.bin |
-  sed 's/.*"id":"\([^"]*\)".*/\1/')
-curl -H "$ship" 127.0.0.1:8081/posts/ship-1/replies --json '{"text": "Cast", "files": ["'$id'"]}'
-carry "$ship" 127.0.0.1:8081 "$shore" 127.0.0.1:8082  # the post
+An export gets 400, and changes nothing, if an option is unknown, repeated or empty, or if it has any
+body but an empty one or `{}`. The answer names an unknown option.
 
-curl -H "$shore" -X POST 127.0.0.1:8082/posts/ship-2/files/1/request
-carry "$shore" 127.0.0.1:8082 "$ship" 127.0.0.1:8081  # the request
-carry "$ship" 127.0.0.1:8081 "$shore" 127.0.0.1:8082  # the file
-curl -s -H "$shore" 127.0.0.1:8082/posts/ship-2/files/1 | cmp - data/cast14.bin
-```
+### Taking a backup
+Stop the server, copy its whole data folder to another disk, as with
+`cp -a "$DATA" /media/backup/board-monday`, and start it again. Take backups often, and keep several.
+To go back to one, stop the server and put a copy of it in the data folder's place, but read
+[Limits](#limits) first.
 
-**Files are limited only by the disk.** Members have no quota, and an attached file is kept for
-good. Files' bytes are in the data folder and not in memory, and the store holds 50 to 350 MB of that
-disk in reserve. Once it's full, uploads and posts get 507. Posts are kept in memory, so they also
-get 507 once that's full.
+### Mending a damaged disk
+An export leaves out any member's file that it finds damaged, and carries all else as usual. Its
+`damaged-files` header names the first 20 by post and position, as in `ship-1/1,ship-4/2`. Such a
+file isn't due, or counted in `bytes-left`, until the other side asks again or you use `resend`. If
+it can be read by then, it arrives.
 
-**Upgrade both sides before anyone attaches a file.** A release from before files refuses a bundle
-whose posts have them, as `unknown_format`, so later posts wait until it's upgraded. Nor can it open
-a data folder that this release has started on. The release before this one accepts all its bundles,
-so those two may be upgraded at different times, but going back to it may need a backup.
+Members' files are kept inside the store's own files, and it's one of those that you replace. The
+server's log names it, as in `store: 10106804646.table is damaged`. Stop the server, copy the file of
+that name from a backup's `store` folder into `DATA/store`, and start the server again. Only a backup
+that was taken after the store wrote that file has it.
 
 ## The API
 Bodies are JSON, and a failure is `{"error": code, "message": …}`. Every route but `/login` and
@@ -95,30 +160,69 @@ A page has 50 items, or up to 200 with `limit`. Each of a post's `files` has its
 
 | Operator | |
 |-|-|
-| `POST /bundles/export?max_bytes=` | Returns the next bundle: what the other side asked for, then new posts, and a request for this side's gaps. Once no post is waiting, files get the rest, smallest first, beside requests for files, which take turns if they don't all fit. It's full at 1,000 posts or `max_bytes` (10,000 to 1,000,000, the default), so export again while the `posts-left` or `bytes-left` header isn't 0. If the first post can't fit, that's 409 `too_small`, and `bytes-needed` says what would do |
-| `POST /bundles/export?resend=true` | Also sends again all that isn't confirmed. Use it when you know that a bundle was lost, to save a round trip. It starts over each time, so fetch what's left without it |
-| `POST /bundles/export?first=shore-2` | Puts what's due of that post's files ahead of all other files, in the post's order, for this one export. Waiting posts still go before them, and requests keep their share. It makes nothing due, so a large file still has to be requested. Repeat it while the `first-bytes-left` header, which counts what's still due of those files, isn't 0. A post that wasn't written on this side gets 404, and anything but a post's id 400 |
-| `POST /bundles/export?requests_only=true` | Returns a bundle with no posts and no files' bytes, for a link that's too short for the next post. It confirms what has arrived, and asks for missing posts and for as many wanted files as fit. What's due stays due, and the headers count it. It's `too_small` only if an empty bundle is, and gets 400 with `resend=true` or `first` |
+| `POST /bundles/export?max_bytes=&resend=&first=&requests_only=` | Returns the next bundle. Leave out the options that you don't need (see [At each link](#at-each-link)) |
 | `POST /bundles/import` | Takes a bundle's exact bytes. Returns how many posts were `new` or `duplicates`, how many `appeared`, and how many are still `held` |
 | `POST /members` `{name, password}` | Adds a member on this side |
 | `DELETE /members/:name` | Shuts out a member, or an operator who was added before you. Their posts stay |
 | `PUT /members/:name/password` `{password}` | Replaces such a member's password, and lets them back in |
 
-Carry a bundle each way at every link, even with no new posts, since that's how a lost one is
-noticed. An import is refused with 400 if the file is damaged or has another key, and with 409 if
-it's this side's own or the sides have `diverged` (NOTES.md). An export gets 400, and changes
-nothing, if it has an unknown option, which the answer names, or any body but an empty one or `{}`.
+## Limits
+### Disk and memory
+- Files are limited only by the disk. Members have no quota, and an attached file is kept for good.
+  The store also holds 50 to 350 MB of that disk in reserve.
+- Once the disk is full, uploads and posts get 507. While writes fail, exports, imports, logins and
+  shutting out get 507 too. A real full disk hasn't been tried.
+- Posts are kept in memory, so they also get 507 once that's full.
+- One bad bit may damage several small files, or stop the start if it's among the store's own rows.
+- Until damage is mended, the store warns that it will in time stop saving files' bytes. That would
+  stop uploads, and imports that have pieces.
 
-**An export leaves out a file that it finds damaged on the disk,** and carries all else as usual. Its
-`damaged-files` header names the first 20, as in `ship-1/1,ship-4/2`, and is absent if there are
-none. Such a file isn't due, or counted in `bytes-left`, until the other side asks again or you use
-`resend`. If it can be read by then, it arrives. Mend it soon, by stopping the server and copying
-the damaged file in `DATA/store` from a backup. The store warns that it will in time stop saving
-files' bytes, which would stop uploads, and imports that have some.
+### The link
+- Lost pieces may be sent twice when bundles cross, so import before exporting.
+- A shut-out member's files stay due. Use `first` to get other files past them.
+- Bundles are signed, but they aren't encrypted.
+
+### Going back to a backup
+- It lets in anyone who was shut out since, with their old token.
+- It can split the board, if the backup lacks posts that this side had exported. Their numbers go to
+  new posts, and imports are refused as `diverged`. Nothing repairs that but the lost data or a new
+  board, since a post's id never changes.
+- `GET /link` shows a split only on a side that has refused an import, so the other side's members
+  may not know. Members can still post, though what they write may never be carried over.
+
+### Older releases
+- **A release without files** refuses a bundle whose posts have them, as `unknown_format`. So it also
+  refuses earlier posts that share such a bundle, and later posts wait until it's upgraded. Upgrade
+  both sides before anyone attaches a file. That release can't open a data folder once a release
+  with files has started on it.
+- **A release with files but without `requests_only`** accepts all of this program's bundles, so the
+  two sides may be upgraded from it at different times. Going back to it may need a backup.
 
 ## What's proved, and what's only tested
-The proofs take the store's word for its tables. They cover calls that return, on data that this
-program made from an empty folder. That nothing panics or loops forever is only tested.
+A proof covers every input, and a test covers just the cases that it tries. In short:
+
+- **No post appears before everything that its author could see.** This is proved while neither side
+  loses data. After a side goes back to a backup, it's only tested.
+- **Importing bundles twice or out of order does no harm.** This is proved of posts, while neither
+  side loses data. For files, single steps are proved, and the whole is only tested.
+- **Fully exchanged boards show the same threads.** That they have the same posts, threads and places
+  to sort by is proved, while neither side loses data. The order of the list of threads, and from one
+  page to the next, is only tested.
+- **Two replies are crossed only if neither side had received the other.** This is proved.
+- **A late arrival is unread.** It's proved that no bookmark covers it before it appears. The counts
+  of unread posts are only tested.
+- **A post is never changed, and a lost one is sent again.** This is proved, if neither side loses
+  data and the exports have room. That posts outlast a crash is only tested.
+- **Each member has their own daily limit.** This is proved. Retries and restarts are only tested.
+- **No post waits for a file.** It's proved that files take no room from posts. That a damaged file
+  stops no post is only tested.
+- **A download is exact, and a bundle fits its `max_bytes`.** These are checked on every call.
+- **Every wanted file arrives, nobody can tell what you've read, and nobody can shut out the newest
+  operator.** These are only tested.
+
+The rest of this page says exactly what each proof covers. They all take the store's word for its
+tables, and stop short of HTTP. They cover calls that return, on data that this program made from an
+empty folder. That nothing panics or loops forever is only tested.
 
 ### Proved of each side, whatever bundles it's given
 - A new post has the author and the words that it was given. It records exactly what was on its
@@ -187,13 +291,10 @@ of order.
 
 ### Where the proofs stop
 **They stop where a post's number has been reused.** A side that goes back to a backup from before
-some of its exported posts gives their numbers to new ones. The first two lists still hold then, but
-go by numbers. It's only tested that a post still never appears without the very posts that its
-author saw, and that boards which can't agree end in a refused import. Both sides need a release
-whose bundles have `checkpoints` for that. Nothing repairs such a split but the lost data or a new
-board, since a post's id never changes. `GET /link` shows it only on a side that has refused an
-import, so the other side's members may not know. Members can still post, though what they write may
-never be carried over.
+some of its exported posts gives their numbers to new ones. What's proved of each side, and of
+single steps, still holds then, but goes by numbers. It's only tested that a post still never
+appears without the very posts that its author saw, and that boards which can't agree end in a
+refused import. Both sides need a release whose bundles have `checkpoints` for that.
 
 They also stop short of HTTP: that each route passes the right values and sends the answer is only
 tested.
@@ -227,7 +328,7 @@ a fixed allowance for its signature. One that failed would get 500.
 - That a retry isn't counted or stopped by the daily limit, and that the count outlasts a restart
   and a new password.
 - That no response, bundle or line of the server's log tells anyone else what a member has read.
-- Sign-in and roles, requests that overlap or meet a crash, a power loss or a full disk, and
-  starting on a full disk.
+- Sign-in and roles, requests that overlap or meet a crash, a power loss or a simulated full disk,
+  and starting on such a disk.
 - test/voyage.py runs the built program with the longest posts and the largest files, checks the
   size of its bundles, and kills it while it releases 30,000 held posts.
